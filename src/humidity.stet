@@ -1,0 +1,35 @@
+// What a humidity reading says about a room.
+//
+// Doubt is settled in the artworks' favor: a reading that's out of range counts however old it is,
+// while a safe one has to be fresh.
+
+// The relative humidity that's safe for a room, in percent. Both ends are safe.
+pub data Range { low: F64, high: F64 }
+
+// `age` is how old the measurement was when the sensor service answered, which was at some point
+// between `asked_at` and `received_at`.
+pub data Reading {
+  percent: F64,
+  age: Duration,
+  asked_at: MonotonicTime,
+  received_at: MonotonicTime,
+}
+
+pub type Verdict = safe | out_of_range | unknown
+
+// The measurement was made between these two times.
+pub fn Reading.earliest(self) -> MonotonicTime { @asked_at - @age }
+pub fn Reading.latest(self) -> MonotonicTime { @received_at - max(@age, 0s) }
+
+// A negative age means that some clock is wrong, so it says nothing of how fresh the reading is.
+pub fn Reading.is_fresh(self, max_age: Duration) -> Bool {
+  @age >= 0s and @received_at - @earliest() <= max_age
+}
+
+pub fn Range.judge(self, reading: Reading, max_age: Duration) -> Verdict {
+  claim (result is :out_of_range) == not (@low <= reading.percent <= @high)
+  claim (result is :safe) == (@low <= reading.percent <= @high and reading.is_fresh(max_age))
+
+  if not (@low <= reading.percent <= @high) { return :out_of_range }
+  if reading.is_fresh(max_age) { :safe } else { :unknown }
+}
