@@ -1,0 +1,98 @@
+// How far an alarm has got through the call list. Each step is one conservator's turn.
+
+// A call that keeps failing may have a bad number, so the next person gets a turn after this many.
+pub const max_attempts = 8
+
+pub type Stage =
+  | due                             // this step's call is to be placed now
+  | retrying(until: MonotonicTime)  // the last attempt failed
+  | ringing(until: MonotonicTime)   // the paging service has confirmed the call
+  | acknowledged(by: Text)
+
+// What came of a request to the paging service.
+pub type Event =
+  | call_placed
+  | call_failed
+  | unanswered(as_of: MonotonicTime)
+  | acknowledged(by: Text)
+
+// `step` counts on past the end of the call list, so that every turn has a number of its own.
+pub type Escalation {
+  pub readonly time_to_acknowledge: Duration,
+  pub readonly step: Int = 0,
+  pub readonly stage: Stage = :due,
+  pub readonly failures: Int = 0,
+}
+
+pub fn Escalation.new(time_to_acknowledge: Duration) -> Escalation {
+  claim result.step == 0 and result.stage is :due
+
+  Escalation { time_to_acknowledge }
+}
+
+// When the list runs out, it starts again from the top.
+pub fn conservator_at(step: Int, call_list: [Text]) -> Str {
+  require step >= 0, not call_list.is_empty()
+
+  call_list[step % call_list.size]
+}
+
+table retry_delay(failures: Int) -> Duration {
+  1    => 2s
+  2    => 4s
+  3    => 8s
+  4    => 16s
+  5    => 32s
+  else => 60s
+}
+
+// Only `unanswered` ends a wait, so the pager is always asked for a last-moment acknowledgment
+// before another call goes out.
+pub fn Escalation.record(edit self, take event: Event, now: MonotonicTime) {
+  // Nobody is skipped, and a turn ends only when its time or its attempts have run out.
+  claim @step == old @step + if turn_is_over(old self, old event) { 1 } else { 0 }
+  claim if @step != old @step { @stage is :due and @failures == 0 }
+  claim if old @stage is :due and old event is :call_placed {
+    @stage is :ringing(until) and until == now + @time_to_acknowledge
+  }
+
+  // A failed call is tried again within a minute.
+  claim if old @stage is :due and old event is :call_failed {
+    @stage is :retrying(until) and until <= now + 60s and @failures == old @failures + 1
+  }
+
+  claim if old @stage is :retrying(until) and old event is :unanswered(as_of) and as_of >= until {
+    @stage is :due
+  }
+
+  // An acknowledgment stops the calls for good, and nothing else stops them.
+  claim (@stage is :acknowledged(_))
+    == (old @stage is :acknowledged(_) or old event is :acknowledged(_))
+
+  match (@stage, event) {
+    (_, :acknowledged(by)) => @stage = :acknowledged(by)
+    (:due, :call_placed) => @stage = :ringing(now + @time_to_acknowledge)
+    (:due, :call_failed) => {
+      @failures += 1
+      @stage = :retrying(now + retry_delay(@failures))
+    }
+    (:ringing(until), :unanswered(as_of)) if as_of >= until => @start_next_turn()
+    (:retrying(until), :unanswered(as_of)) if as_of >= until => {
+      if @failures >= max_attempts { @start_next_turn() } else { @stage = :due }
+    }
+    else => {}
+  }
+}
+
+spec fn turn_is_over(escalation: Escalation, event: Event) -> Bool {
+  :unanswered(as_of) = event else return false
+  match escalation.stage {
+    :ringing(until) => as_of >= until
+    :retrying(until) => as_of >= until and escalation.failures >= 8
+    :due | :acknowledged(_) => false
+  }
+}
+
+fn Escalation.start_next_turn(edit self) {
+  self = Escalation { time_to_acknowledge: @time_to_acknowledge, step: @step + 1 }
+}

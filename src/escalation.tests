@@ -1,0 +1,37 @@
+fn at(elapsed: Duration) -> MonotonicTime { MonotonicTime.distant_past() + 1h + elapsed }
+
+test "a conservator's time runs from when their call is placed" {
+  var escalation = Escalation(5m)
+  escalation.record(:call_placed, at(10s))
+  escalation.record(:unanswered(at(309s)), at(315s))  // This answer was slow, and is out of date.
+  expect escalation.step == 0
+
+  escalation.record(:unanswered(at(310s)), at(316s))
+  expect escalation.step == 1 and escalation.stage == :due
+}
+
+test "the call list starts again when it runs out" {
+  call_list: List<Text> = ["ann", "bo"]
+  expect [0, 1, 2, 3].map(step => "{conservator_at(step, call_list)}") == ["ann", "bo", "ann", "bo"]
+}
+
+test "retries back off, and after eight attempts it's the next person's turn" {
+  var escalation = Escalation(5m), now = at(0s)
+  for delay in [2s, 4s, 8s, 16s, 32s, 60s, 60s, 60s] {
+    expect escalation.step == 0 and escalation.stage == :due
+    escalation.record(:call_failed, now)
+    now += delay
+    expect escalation.stage == :retrying(now)
+    escalation.record(:unanswered(now), now)
+  }
+
+  expect escalation.step == 1 and escalation.stage == :due and escalation.failures == 0
+}
+
+test "an acknowledgment ends the calls, even between retries" {
+  var escalation = Escalation(5m)
+  escalation.record(each(Event.call_placed, Event.call_failed), at(0s))
+  escalation.record(:acknowledged("ann"), at(1s))
+  escalation.record(:unanswered(at(1h)), at(1h))
+  expect escalation.step == 0 and escalation.stage == :acknowledged("ann")
+}
