@@ -1,0 +1,100 @@
+// One room's alarm: when it opens and when it closes. Nothing here waits or calls a service.
+import ./escalation { Escalation, Event }
+import ./humidity { Range, Reading }
+
+pub data Rules { range: Range, max_reading_age: Duration, time_to_acknowledge: Duration }
+
+// One unbroken spell out of range. Each of a room's alarms has a higher number than the last.
+pub data Alarm {
+  number: Int,
+  opened_at: MonotonicTime,
+  last_bad_at: MonotonicTime,  // No reading that was out of range was measured after this.
+  percent: F64,                // the last reading that was out of range
+  escalation: Escalation,
+}
+
+pub type Change = opened | recovered
+
+pub type Room {
+  pub readonly rules: Rules,
+  pub readonly alarm: Alarm? = none,
+  pub readonly alarms_opened: Int = 0,
+}
+
+pub fn Room.new(rules: Rules) -> Room { Room { rules } }
+
+pub fn Room.has_open(self, number: Int) -> Bool { @alarm is some(open) and open.number == number }
+
+// Takes in the result of one poll, which is none if the sensor service gave no reading.
+pub fn Room.observe(edit self, polled: Reading?) -> Change? {
+  // A room that's out of range always has an alarm, and one that isn't never gets a new one.
+  claim if polled is some(reading) and not is_in(@rules.range, reading) { @alarm is not none }
+  claim if old @alarm is none and @alarm is not none {
+    polled is some(reading) and not is_in(@rules.range, reading)
+  }
+
+  // Silence never closes an alarm. A fresh, safe reading from after the last bad one always does.
+  claim if old @alarm is some(was) {
+    (@alarm is none) == (polled is some(reading) and shows_recovery(@rules, was, reading))
+  }
+
+  // While an alarm stays open, readings don't disturb its calls.
+  claim if old @alarm is some(was) and @alarm is some(open) {
+    open.number == was.number and open.escalation == was.escalation
+  }
+
+  reading = try polled
+  match @rules.range.judge(reading, @rules.max_reading_age) {
+    :out_of_range => @observe_bad(reading)
+    :safe => @observe_safe(reading)
+    :unknown => none
+  }
+}
+
+spec fn is_in(range: Range, reading: Reading) -> Bool { range.low <= reading.percent <= range.high }
+
+spec fn shows_recovery(rules: Rules, alarm: Alarm, reading: Reading) -> Bool {
+  measured_at = reading.asked_at - reading.age
+  is_in(rules.range, reading)
+    and reading.age >= 0s
+    and reading.received_at - measured_at <= rules.max_reading_age
+    and measured_at > alarm.last_bad_at
+}
+
+fn Room.observe_bad(edit self, reading: Reading) -> Change? {
+  if edit @alarm is some(open) {
+    open.last_bad_at = max(open.last_bad_at, reading.latest())
+    open.percent = reading.percent
+    return none
+  }
+
+  @alarms_opened += 1
+  @alarm = Alarm {
+    number: @alarms_opened,
+    opened_at: reading.received_at,
+    last_bad_at: reading.latest(),
+    percent: reading.percent,
+    escalation: Escalation(@rules.time_to_acknowledge),
+  }
+
+  :opened
+}
+
+fn Room.observe_safe(edit self, reading: Reading) -> Change? {
+  open = try @alarm
+
+  // A service that has lost touch with a sensor might fall back on an earlier reading.
+  if reading.earliest() <= open.last_bad_at { return none }
+
+  @alarm = none
+  :recovered
+}
+
+// Takes in what came of a request about the alarm with this number.
+pub fn Room.record(edit self, number: Int, take event: Event, now: MonotonicTime) {
+  // A late answer about an alarm that has closed changes nothing.
+  claim if not (old self).has_open(number) { identical(self, old self) }
+  claim (@alarm is none) == (old @alarm is none)
+
+  if edit @alarm is some(open) and open.number == number { open.escalation.record(event, now) }
+}
