@@ -19,15 +19,16 @@ pub type Event =
 // `step` counts on past the end of the call list, so that every turn has a number of its own.
 pub type Escalation {
   pub readonly time_to_acknowledge: Duration,
+  pub readonly time_left: Duration,  // what this step's conservator gets once the call is placed
   pub readonly step: Int = 0,
   pub readonly stage: Stage = :due,
   pub readonly failures: Int = 0,
 }
 
 pub fn Escalation.new(time_to_acknowledge: Duration) -> Escalation {
-  claim result.step == 0 and result.stage is :due
+  claim result.step == 0 and result.stage is :due and result.time_left == time_to_acknowledge
 
-  Escalation { time_to_acknowledge }
+  Escalation { time_to_acknowledge, time_left: time_to_acknowledge }
 }
 
 // When the list runs out, it starts again from the top.
@@ -52,8 +53,10 @@ pub fn Escalation.record(edit self, take event: Event, now: MonotonicTime) {
   // Nobody is skipped, and a turn ends only when its time or its attempts have run out.
   claim @step == old @step + if turn_is_over(old self, old event) { 1 } else { 0 }
   claim if @step != old @step { @stage is :due and @failures == 0 }
+  claim @time_left == if @step == old @step { old @time_left } else { old @time_to_acknowledge }
+  claim @time_to_acknowledge == old @time_to_acknowledge
   claim if old @stage is :due and old event is :call_placed {
-    @stage is :ringing(until) and until == now + @time_to_acknowledge
+    @stage is :ringing(until) and until == now + @time_left
   }
 
   // A failed call is tried again within a minute.
@@ -71,7 +74,7 @@ pub fn Escalation.record(edit self, take event: Event, now: MonotonicTime) {
 
   match (@stage, event) {
     (_, :acknowledged(by)) => @stage = :acknowledged(by)
-    (:due, :call_placed) => @stage = :ringing(now + @time_to_acknowledge)
+    (:due, :call_placed) => @stage = :ringing(now + @time_left)
     (:due, :call_failed) => {
       @failures += 1
       @stage = :retrying(now + retry_delay(@failures))
@@ -94,5 +97,21 @@ spec fn turn_is_over(escalation: Escalation, event: Event) -> Bool {
 }
 
 fn Escalation.start_next_turn(edit self) {
-  self = Escalation { time_to_acknowledge: @time_to_acknowledge, step: @step + 1 }
+  self = Escalation { ..Escalation(@time_to_acknowledge), step: @step + 1 }
+}
+
+// Returns where a relapse picks up, if the room recovers at `now`. Recovery cancels the call, so
+// it's due again. The time and the attempts that this step has used stay used, or a room that
+// hovers at its limit would never get past someone who is away.
+pub fn Escalation.paused(self, now: MonotonicTime) -> Escalation {
+  claim result.step == @step and result.stage is :due and result.failures == @failures
+  claim if @stage is :ringing(until) { result.time_left == max(until - now, 0s) }
+
+  time_left = match @stage {
+    :due | :retrying(_) => @time_left
+    :ringing(until) => max(until - now, 0s)
+    :acknowledged(_) => @time_to_acknowledge
+  }
+
+  Escalation { ..self, stage: :due, time_left }
 }

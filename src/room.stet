@@ -1,8 +1,13 @@
-// One room's alarm: when it opens and when it closes. Nothing here waits or calls a service.
+// One room's alarm: when it opens, closes and resumes. Nothing here waits or calls a service.
 import ./escalation { Escalation, Event }
 import ./humidity { Range, Reading }
 
-pub data Rules { range: Range, max_reading_age: Duration, time_to_acknowledge: Duration }
+pub data Rules {
+  range: Range,
+  max_reading_age: Duration,
+  time_to_acknowledge: Duration,
+  grace_period: Duration,
+}
 
 // One unbroken spell out of range. Each of a room's alarms has a higher number than the last.
 pub data Alarm {
@@ -13,13 +18,18 @@ pub data Alarm {
   escalation: Escalation,
 }
 
-pub type Change = opened | recovered
+// What's kept of an alarm that has closed, in case of a relapse.
+pub data Recovery { at: MonotonicTime, escalation: Escalation }
+
+pub type Change = opened | resumed | recovered
 
 pub type Room {
   pub readonly rules: Rules,
   pub readonly alarm: Alarm? = none,
+  pub readonly last_recovery: Recovery? = none,
   pub readonly alarms_opened: Int = 0,
 }
+  claim if @last_recovery is some(kept) { kept.escalation.stage is :due }
 
 pub fn Room.new(rules: Rules) -> Room { Room { rules } }
 
@@ -43,6 +53,22 @@ pub fn Room.observe(edit self, polled: Reading?) -> Change? {
     open.number == was.number and open.escalation == was.escalation
   }
 
+  // A recovery keeps the step that was reached, and nothing else changes what's kept.
+  claim if old @alarm is some(was) and @alarm is none {
+    @last_recovery is some(kept)
+      and polled is some(reading)
+      and kept.at == reading.received_at
+      and kept.escalation.step == was.escalation.step
+  } else {
+    @last_recovery == old @last_recovery
+  }
+
+  // A new alarm calls someone at once: at that step after a quick relapse, or else at the top.
+  claim if old @alarm is none and @alarm is some(open) and polled is some(reading) {
+    open.escalation.stage is :due
+      and open.escalation.step == first_step(old self, reading.received_at)
+  }
+
   reading = try polled
   match @rules.range.judge(reading, @rules.max_reading_age) {
     :out_of_range => @observe_bad(reading)
@@ -61,6 +87,16 @@ spec fn shows_recovery(rules: Rules, alarm: Alarm, reading: Reading) -> Bool {
     and measured_at > alarm.last_bad_at
 }
 
+spec fn first_step(room: Room, now: MonotonicTime) -> Int {
+  kept = room.last_recovery else return 0
+  if now - kept.at <= room.rules.grace_period { kept.escalation.step } else { 0 }
+}
+
+fn Room.escalation_to_resume(self, now: MonotonicTime) -> Escalation? {
+  recovery = try @last_recovery
+  if now - recovery.at <= @rules.grace_period { recovery.escalation } else { none }
+}
+
 fn Room.observe_bad(edit self, reading: Reading) -> Change? {
   if edit @alarm is some(open) {
     open.last_bad_at = max(open.last_bad_at, reading.latest())
@@ -68,16 +104,17 @@ fn Room.observe_bad(edit self, reading: Reading) -> Change? {
     return none
   }
 
+  resumed = @escalation_to_resume(reading.received_at)
   @alarms_opened += 1
   @alarm = Alarm {
     number: @alarms_opened,
     opened_at: reading.received_at,
     last_bad_at: reading.latest(),
     percent: reading.percent,
-    escalation: Escalation(@rules.time_to_acknowledge),
+    escalation: resumed else Escalation(@rules.time_to_acknowledge),
   }
 
-  :opened
+  if resumed is none { :opened } else { :resumed }
 }
 
 fn Room.observe_safe(edit self, reading: Reading) -> Change? {
@@ -86,6 +123,8 @@ fn Room.observe_safe(edit self, reading: Reading) -> Change? {
   // A service that has lost touch with a sensor might fall back on an earlier reading.
   if reading.earliest() <= open.last_bad_at { return none }
 
+  now = reading.received_at
+  @last_recovery = Recovery { at: now, escalation: open.escalation.paused(now) }
   @alarm = none
   :recovered
 }
@@ -94,7 +133,7 @@ fn Room.observe_safe(edit self, reading: Reading) -> Change? {
 pub fn Room.record(edit self, number: Int, take event: Event, now: MonotonicTime) {
   // A late answer about an alarm that has closed changes nothing.
   claim if not (old self).has_open(number) { identical(self, old self) }
-  claim (@alarm is none) == (old @alarm is none)
+  claim (@alarm is none) == (old @alarm is none) and @last_recovery == old @last_recovery
 
   if edit @alarm is some(open) and open.number == number { open.escalation.record(event, now) }
 }

@@ -2,7 +2,7 @@ fn at(elapsed: Duration) -> MonotonicTime { MonotonicTime.distant_past() + 1000h
 
 fn new_room() -> Room {
   range = Range { low: 45.0, high: 55.0 }
-  Room(Rules { range, max_reading_age: 2m, time_to_acknowledge: 5m })
+  Room(Rules { range, max_reading_age: 2m, time_to_acknowledge: 5m, grace_period: 10m })
 }
 
 fn Room.read(edit self, percent: F64, elapsed: Duration, age: Duration = 0s) -> Change? {
@@ -42,4 +42,53 @@ test "a late acknowledgment of one alarm doesn't silence the next" {
   _ = room.read(70.0, 20s)
   room.record(1, :acknowledged("ann"), at(21s))
   expect room.has_open(2) and room.escalation().stage == :due
+}
+
+// Returns a room that recovered at 6m, one minute into the second conservator's turn.
+fn recovered_at_second_step() -> Room {
+  var room = new_room()
+  _ = room.read(70.0, 0s)
+  room.record(1, :call_placed, at(0s))
+  room.record(1, :unanswered(at(5m)), at(5m))
+  room.record(1, :call_placed, at(5m))
+  expect room.read(50.0, 6m) == :recovered
+  room
+}
+
+test "a relapse up to the end of the grace period resumes, with the time that was left" {
+  var room = recovered_at_second_step()
+  expect room.read(each(30.0, 70.0), each(361s, 16m)) == :resumed
+  expect room.escalation().step == 1 and room.escalation().time_left == 4m
+}
+
+test "a later relapse starts from the top, and safe readings don't extend the grace period" {
+  var room = recovered_at_second_step()
+  _ = room.read(50.0, 15m)
+  expect room.read(70.0, 16m + 1ms) == :opened
+  expect room.escalation() == Escalation(5m)
+}
+
+test "a relapse after an acknowledgment calls the same step again, with all of its time" {
+  var room = recovered_at_second_step()
+  _ = room.read(70.0, 7m)
+  room.record(2, :acknowledged("bo"), at(8m))
+  _ = room.read(50.0, 9m)
+  expect room.read(70.0, 10m) == :resumed
+  escalation = room.escalation()
+  expect escalation.step == 1 and escalation.stage == :due and escalation.time_left == 5m
+}
+
+test "a room that hovers at its limit still gets past someone who can't be reached" {
+  var room = new_room()
+  outcome = each(Event.call_placed, Event.call_failed)
+  for spell in 1..=8 {
+    start = 2m * spell
+    _ = room.read(55.1, start)
+    room.record(spell, outcome, at(start))
+    room.record(spell, :unanswered(at(start + 1m)), at(start + 1m))
+    _ = room.read(54.9, start + 1m)
+  }
+
+  _ = room.read(55.1, 20m)
+  expect room.escalation().step == 1
 }
