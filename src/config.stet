@@ -1,0 +1,54 @@
+// The operator's config file: the rooms to watch, and the timings.
+import json { Json }
+import time
+import ./humidity { Range }
+import ./room { Rules }
+
+type Name = Text where not it.is_blank(), "can't be blank"
+type Percent = F64 where 0.0 <= it <= 100.0, "must be from 0 to 100"
+type Interval = time.Seconds where it > 0s, "must be more than 0"
+type GracePeriod = time.Seconds where it >= 0s, "can't be negative"
+
+type CallList = List<Text>
+  where not it.is_empty(), "needs at least one conservator",
+    it.all(name => not name.is_blank()), "can't have a blank name"
+
+pub data RoomConfig { name: Name, low: Percent, high: Percent, call: CallList }
+  where low < high, "low has to be below high"
+
+pub data Config {
+  rooms: List<RoomConfig>,
+  poll_interval: Interval = 15s,
+  max_reading_age: Interval = 2m,
+  time_to_acknowledge: Interval = 5m,
+  grace_period: GracePeriod = 10m,
+  request_timeout: Interval = 10s,
+}
+  where not rooms.is_empty(), "needs at least one room",
+    has_distinct_names(rooms), "two rooms have the same name"
+
+pub Config is Json {
+  poll_interval as "poll_seconds"
+  max_reading_age as "max_reading_age_seconds"
+  time_to_acknowledge as "acknowledge_seconds"
+  grace_period as "grace_seconds"
+  request_timeout as "timeout_seconds"
+}
+
+fn has_distinct_names(rooms: [RoomConfig]) -> Bool {
+  var names = Set<Text>()
+  for each_room in rooms {
+    if not names.add(each_room.name) { return false }
+  }
+
+  true
+}
+
+pub fn Config.rules_for(self, watched: RoomConfig) -> Rules {
+  Rules {
+    range: Range { low: watched.low, high: watched.high },
+    max_reading_age: @max_reading_age,
+    time_to_acknowledge: @time_to_acknowledge,
+    grace_period: @grace_period,
+  }
+}
