@@ -33,6 +33,8 @@ pub type Room {
 
 pub fn Room.new(rules: Rules) -> Room { Room { rules } }
 
+pub fn Room.snapshot(self) -> Room { self }
+
 pub fn Room.has_open(self, number: Int) -> Bool { @alarm is some(open) and open.number == number }
 
 // Takes in the result of one poll, which is none if the sensor service gave no reading.
