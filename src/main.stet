@@ -1,7 +1,8 @@
 // escalator CONFIG
 //
 // Watches the humidity of the rooms in CONFIG until it's stopped, and then prints the alarms that
-// are still open. SENSOR_URL says where the sensor service is.
+// are still open. SENSOR_URL and PAGER_URL say where the two services are, and PAGER_TOKEN is the
+// paging service's token, if it needs one.
 import cli
 import client
 import error
@@ -10,9 +11,10 @@ import settings
 import sockets
 import tasks
 import ./config { Config }
+import ./pager { Pager }
 import ./report
 import ./sensors { Sensors }
-import ./watcher
+import ./watcher { Clients }
 
 must only panic explicitly
 
@@ -24,15 +26,17 @@ Options is cli.Cli { config as "CONFIG" }
 // How long after a signal the process is ended, even if it hasn't finished.
 const shutdown_limit = 10s
 
-fn set_up(options: Options) -> (Config, Sensors) {
+fn set_up(options: Options) -> (Config, Clients) {
   setup = settings.json_file<Config>(options.config.path())
   sensor_url = settings.url("SENSOR_URL") else fail error.bad_request("SENSOR_URL isn't set")
-  (setup, Sensors(sensor_url, setup.request_timeout))
+  pager_url = settings.url("PAGER_URL") else fail error.bad_request("PAGER_URL isn't set")
+  timeout = setup.request_timeout
+  (setup, Clients { sensors: Sensors(sensor_url, timeout), pager: Pager(pager_url, timeout) })
 }
 
-fn run(setup: Config, sensor_service: Sensors) -> u8 {
+fn run(setup: Config, clients: Clients) -> u8 {
   Log.line("watching {setup.rooms.size.with_noun("room", "rooms")}")
-  outcomes = watcher.watch_all(setup, sensor_service)
+  outcomes = watcher.watch_all(setup, clients)
 
   text = report.render(outcomes, Clock.monotonic())
   as_cleanup(() => io.write_stdout(text)) catch e {
@@ -44,10 +48,10 @@ fn run(setup: Config, sensor_service: Sensors) -> u8 {
 
 fn main() -> u8 {
   options = cli.read<Options>("escalator") catch e { return cli.report(e) }
-  (setup, sensor_service) = set_up(options) catch e { return io.report(2, "escalator: {e}") }
+  (setup, clients) = set_up(options) catch e { return io.report(2, "escalator: {e}") }
 
   // The client would log every failed poll, and one outage would bury the alarms.
   with Http = client.new_pool(quiet: true) {
-    sockets.until_signal([:term, :int, :hup], shutdown_limit, () => run(setup, sensor_service)).0
+    sockets.until_signal([:term, :int, :hup], shutdown_limit, () => run(setup, clients)).0
   }
 }

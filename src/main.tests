@@ -1,6 +1,7 @@
 // These tests run the real main against fake services, on a simulated network and clock.
 import server/scenarios {
-  FakeResponse, HostProcess, Peers, peer_address, run_command, start_command, wait, write_file,
+  Behavior, FakeResponse, HostProcess, Peers, checkpoint, peer_address, run_command, set_peer,
+  set_peer_behavior, start_command, wait, write_file,
 }
 import ./services { Services, reading }
 
@@ -17,7 +18,11 @@ const two_rooms = """
   """
 
 fn with_services(scene: fn()) {
-  variables: [Str] = ["SENSOR_URL={peer_address("sensors")}"]
+  variables: [Str] = [
+    "SENSOR_URL={peer_address("sensors")}",
+    "PAGER_URL={peer_address("pager")}",
+    "PAGER_TOKEN=placeholder-token",
+  ]
   scenarios.run(main, autostart: false, settings: variables, files: [("rooms", two_rooms)], scene)
 }
 
@@ -41,6 +46,72 @@ fn stop(worker: HostProcess) -> Text {
 }
 
 fn set_humidity(room: Str, percent: F64) { Peers.set_sensor(room, reading(percent)) }
+
+// ## Escalating
+
+test "conservators are called in order, a minute apart, and then from the top again" {
+  _ = report_after(_ => {
+    wait(30s)
+    expect Peers.attempts == 0
+
+    since = checkpoint()
+    set_humidity("paper", each(30.5, 70.5))
+    wait(200s)
+    expect Peers.called("paper") == "ann bo cy ann" and Peers.attempts == 4
+    for i in 1..4 {
+      expect 60s <= Peers.rings[i].at - Peers.rings[i - 1].at < 61s
+    }
+
+    expect since.outgoing_calls("PUT")[0].contains(`0.5,"low":45,"high":55}`)
+  })
+}
+
+test "an acknowledgment stops the calls, even at the last moment or after one's turn" {
+  (delay, called) = each((10s, "ann"), (63s, "ann"), (90s, "ann bo"))
+  _ = report_after(_ => {
+    set_humidity("paper", 70.0)  // The next poll is in 4 s.
+    wait(delay)
+    Peers.acknowledge("ann")
+    wait(3m)
+    expect Peers.called("paper") == called
+  })
+}
+
+test "the calls go on if acknowledgments can't be read" {
+  _ = report_after(_ => {
+    set_peer_behavior("pager", Behavior { body: "<html>" })
+    since = checkpoint()
+    set_humidity("paper", 70.0)
+    wait(130s)
+    expect since.outgoing_calls("PUT").size == 3
+  })
+}
+
+// ## Calls that stall
+
+test "a stalled call is retried, and doesn't hold up another room" {
+  _ = report_after(_ => {
+    Peers.stall_calls("paper")
+    set_humidity("paper", 70.0)
+    set_humidity("oil & wood", 70.0)
+    wait(66s)
+    expect Peers.called("oil & wood") == "di ed"
+    expect Peers.called("paper") == "" and Peers.attempts == 2 + 4
+  })
+}
+
+test "a call whose reply is lost is retried without ringing twice" {
+  _ = report_after(_ => {
+    set_peer("pager", :late(1s))
+    set_humidity("paper", 70.0)
+    wait(15s)
+    set_peer("pager", :ok)
+    wait(30s)
+    expect Peers.called("paper") == "ann" and Peers.attempts == 4
+  })
+}
+
+// ## Starting and stopping
 
 test "the report has the alarms that are still open, and not those that closed" {
   printed = report_after(_ => {

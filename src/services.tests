@@ -1,13 +1,36 @@
-// Fakes of the services, as README.md describes them, and a scene that runs the real main on them.
-import server/scenarios { FakeResponse, HostProcess, PeerRequest, Peers }
+// Fakes of the two services, as README.md describes them.
+import json
+import server/scenarios { FakeResponse, PeerRequest, Peers }
+
+// One ring of a conservator's phone.
+pub data Ring { alarm: Text, step: Text, room: Text, to: Text, at: Moment }
 
 // A room reads 50% until a test says otherwise.
-pub shared type Services { sensor_replies: Map<Text, FakeResponse> = Map() }
+pub shared type Services {
+  sensor_replies: Map<Text, FakeResponse> = Map(),
+  acknowledgments: Map<Text, Text> = Map(),
+  stalled_rooms: Set<Text> = Set(),
+  pub readonly rings: List<Ring> = [],
+  pub readonly attempts: Int = 0,  // requests to place a call, whether or not they rang
+}
 
 pub fn Services.new() -> Services { Services {} }
 
 pub fn Services.set_sensor(edit self, room: Str, take reply: FakeResponse) {
   @sensor_replies[room] = reply
+}
+
+// Calls about this room hang, and never ring.
+pub fn Services.stall_calls(edit self, room: Str) { @stalled_rooms.add(room) }
+
+// Acknowledges the last call that this conservator got.
+pub fn Services.acknowledge(edit self, name: Str) {
+  ring = @rings.last_where(each_ring => each_ring.to == name) else panic("they weren't called")
+  @acknowledgments[ring.alarm] = name
+}
+
+pub fn Services.called(self, room: Str) -> Text {
+  @rings.filter(ring => ring.room == room).map(ring => ring.to).join(" ")
 }
 
 pub fn reading(percent: F64, age_seconds: Int = 0) -> FakeResponse {
@@ -16,8 +39,35 @@ pub fn reading(percent: F64, age_seconds: Int = 0) -> FakeResponse {
 
 pub Services is Peers {
   fn respond(edit self, request: PeerRequest) -> FakeResponse {
-    expect request.peer == "sensors" and request.route == ["GET", "humidity"]
-    room = request.query.get("room") else panic("no room was named")
-    @sensor_replies.get(room) else reading(50.0)
+    if request.peer == "sensors" {
+      expect request.route == ["GET", "humidity"] and request.header("authorization") is none
+      room = request.query.get("room") else panic("no room was named")
+      return @sensor_replies.get(room) else reading(50.0)
+    }
+
+    expect request.header("authorization") == "Bearer placeholder-token"
+    match request.route {
+      ["PUT", "alarms", alarm, "calls", step] => @place_call(alarm, step, request)
+      ["GET", "alarms", alarm] => @status(alarm)
+      else => panic("the paging service has no such route")
+    }
   }
+}
+
+fn Services.place_call(edit self, alarm: Str, step: Str, request: PeerRequest) -> FakeResponse {
+  @attempts += 1
+  room = request.text_at("room")
+  if @stalled_rooms.has(room) { return FakeResponse { status: 504, delay_ms: 60_000 } }
+
+  if not @rings.any(ring => ring.alarm == alarm and ring.step == step) {
+    @rings.push(Ring { alarm, step, room, to: request.text_at("to"), at: request.at })
+  }
+
+  FakeResponse { status: 204 }
+}
+
+fn Services.status(self, alarm: Str) -> FakeResponse {
+  if not @rings.any(ring => ring.alarm == alarm) { return FakeResponse { status: 404 } }
+  name = @acknowledgments.get(alarm) else return FakeResponse { body: `{"acknowledged_by": null}` }
+  FakeResponse { body: json.object().put("acknowledged_by", name).finish() }
 }

@@ -1,32 +1,59 @@
 // Watches the rooms. Each has tasks and state of its own, so a stalled request holds up no other.
 import tasks
+import uuid
 import ./config { Config, RoomConfig }
-import ./room { Change, Room }
+import ./escalation { conservator_at }
+import ./pager { Call, Pager }
+import ./room { Alarm, Change, Room }
 import ./sensors { Sensors }
 
-shared port State = Room { observe, snapshot }
+shared port State = Room { observe, record, snapshot }
+
+pub data Clients { sensors: Sensors, pager: Pager }
+
+// What one room's tasks have in common, apart from its State.
+type Watcher {
+  settings: RoomConfig,
+  clients: read Clients,
+  poll_interval: Duration,
+  id: Text,               // It's random, so that alarm ids differ between rooms and between runs.
+  changed: tasks.Notify,  // woken when an alarm opens or closes
+}
 
 // How a room stood when the watching stopped.
 pub data Outcome { settings: RoomConfig, state: Room }
 
 // Watches every room until the task is canceled.
-pub fn watch_all(setup: Config, sensor_service: Sensors) -> List<Outcome> {
+pub fn watch_all(setup: Config, clients: Clients) -> List<Outcome> {
   tasks.map(setup.rooms, settings => {
+    watcher = Watcher {
+      settings,
+      clients,
+      poll_interval: setup.poll_interval,
+      id: "{uuid.v4(Random.bytes(16))}",
+      changed: tasks.Notify.new(),
+    }
+
     with State = Room(setup.rules_for(settings)) {
-      poll(settings.name, sensor_service, setup.poll_interval)
+      _ = tasks.all(() => watcher.poll_sensor(), () => watcher.escalate())
       Outcome { settings, state: State.snapshot() }
     }
   })
 }
 
-fn poll(name: Str, sensor_service: Sensors, interval: Duration) {
+fn Watcher.alarm_id(self, number: Int) -> Text { "{@id}-{number}" }
+
+// ## The sensor
+
+fn Watcher.poll_sensor(self) {
   loop {
-    reading = sensor_service.read(name) catch _ { none }
+    reading = @clients.sensors.read(@settings.name) catch _ { none }
     if State.observe(reading) is some(change) and reading is some(known) {
-      Log.line("{name}: {known.percent}%, {describe(change)}")
+      @changed.wake_all()
+      Log.line("{@settings.name}: {known.percent}%, {describe(change)}")
     }
 
-    if tasks.sleep(interval) is not :woke { return }
+    if tasks.sleep(@poll_interval) is not :woke { return }
   }
 }
 
@@ -34,4 +61,59 @@ table describe(change: Change) -> LogLine {
   :opened    => "out of range, so calls start from the top"
   :resumed   => "out of range again, so calls resume"
   :recovered => "back in range, so calls are canceled"
+}
+
+// ## The calls
+
+// Each round looks at the alarm afresh, and a recovery cancels whatever the round is waiting for.
+fn Watcher.escalate(self) {
+  while not tasks.is_canceled() {
+    tasks.cancel_on_wake(@changed, () => {
+      alarm = State.snapshot().alarm else return idle()
+      match alarm.escalation.stage {
+        :due => @place_call(alarm)
+        :ringing(until) | :retrying(until) => @listen(alarm, until)
+        :acknowledged(_) => idle()
+      }
+    })
+  }
+}
+
+fn idle() { _ = tasks.sleep(forever) }
+
+fn Watcher.place_call(self, alarm: Alarm) {
+  RoomConfig { name, low, high, .. } = @settings
+  step = alarm.escalation.step
+  call = Call {
+    to: conservator_at(step, @settings.call),
+    room: name,
+    percent: alarm.percent,
+    low,
+    high,
+  }
+
+  @clients.pager.place_call(@alarm_id(alarm.number), step, call) catch e {
+    if tasks.is_canceled() { return }
+    Log.line("{name}: the call to {call.to} failed: {e}")
+    return State.record(alarm.number, :call_failed, Clock.monotonic())
+  }
+
+  Log.line("{name}: called {call.to}")
+  State.record(alarm.number, :call_placed, Clock.monotonic())
+}
+
+// Waits for one poll interval, or up to `until`, and then asks whether anyone has acknowledged.
+fn Watcher.listen(self, alarm: Alarm, until: MonotonicTime) {
+  if tasks.sleep(min(@poll_interval, until - Clock.monotonic())) is not :woke { return }
+
+  asked_at = Clock.monotonic()
+  answer = @clients.pager.acknowledged_by(@alarm_id(alarm.number)) catch e {
+    if tasks.is_canceled() { return }
+    Log.line("{@settings.name}: can't check for an acknowledgment: {e}")
+    none  // It's better to call one person too many than to stop escalating.
+  }
+
+  by = answer else return State.record(alarm.number, :unanswered(asked_at), Clock.monotonic())
+  Log.line("{@settings.name}: acknowledged by {by}")
+  State.record(alarm.number, :acknowledged(by), Clock.monotonic())
 }

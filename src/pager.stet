@@ -1,0 +1,35 @@
+// The paging service's client. README.md describes the service.
+import error
+import json { Json }
+import settings
+import web
+
+pub type Pager { api: web.Client }
+
+// The client mustn't retry by itself, since each retry has to be decided from the room's state.
+pub fn Pager.new(url: Url, timeout: Duration) -> Pager {
+  auth = if settings.has("PAGER_TOKEN") { web.bearer_from_env("PAGER_TOKEN", url) } else { none }
+  Pager { api: web.Client { site: web.site(url), auth, timeout } }
+}
+
+pub data Call is Json { to: Text, room: Text, percent: F64, low: F64, high: F64 }
+
+// The service rings once for each alarm and step, so this is safe to repeat after a lost reply.
+pub fn Pager.place_call(self, alarm_id: Str, step: Int, call: Call) {
+  body = json.encode(call)
+  request = web.Request { method: "PUT", body: :json(body), status_only: true }
+  _ = @api.request("/alarms/{alarm_id}/calls/{step}", request)
+}
+
+data AlarmStatus is Json { acknowledged_by: Text? }
+
+// Returns who has acknowledged any of the alarm's calls. It's a 404 if no call has arrived.
+pub fn Pager.acknowledged_by(self, alarm_id: Str) -> Text? {
+  status = @api.get_json<AlarmStatus>(
+    "/alarms/{alarm_id}"
+  ) catch error.Error { cause: :missing, .. } {
+    return none
+  }
+
+  status.acknowledged_by
+}
