@@ -1,7 +1,7 @@
 // These tests run the real main against fake services, on a simulated network and clock.
 import server/scenarios {
-  Behavior, FakeResponse, HostProcess, Peers, checkpoint, peer_address, run_command, set_peer,
-  set_peer_behavior, start_command, wait, write_file,
+  Behavior, FakeResponse, HostProcess, PeerResponse, Peers, checkpoint, peer_address, run_command,
+  set_peer, set_peer_behavior, start_command, wait, write_file,
 }
 import ./services { Services, reading }
 
@@ -111,7 +111,93 @@ test "a call whose reply is lost is retried without ringing twice" {
   })
 }
 
+// ## Recovery and relapse
+
+test "a recovery cancels that room's calls, and no other's" {
+  _ = report_after(_ => {
+    set_humidity("paper", 70.0)
+    set_humidity("oil & wood", 70.0)
+    wait(70s)
+    set_humidity("paper", 50.0)
+    wait(6s)
+    expect Peers.ringing() == "di ed"
+    wait(2m)
+    expect Peers.called("paper") == "ann bo"
+  })
+}
+
+test "a recovery ends the retries, during an attempt or between two" {
+  _ = report_after(_ => {
+    set_peer("pager", each(:stall, :status(503)))
+    set_humidity("paper", 70.0)
+    wait(17s)
+    set_humidity("paper", 50.0)
+    wait(3s)
+    since = checkpoint()
+    set_peer("pager", :ok)
+    wait(2m)
+    expect since.outgoing_calls("PUT").is_empty() and Peers.rings.is_empty()
+  })
+}
+
+test "a call that reaches the service after the recovery doesn't ring" {
+  _ = report_after(_ => {
+    set_peer("pager", :slow(8s))
+    set_humidity("paper", 70.0)
+    wait(6s)
+    set_peer("pager", :ok)
+    set_humidity("paper", 50.0)
+    wait(30s)
+    expect Peers.attempts == 1 and Peers.rings.is_empty()
+  })
+}
+
+test "a cancellation is retried until it gets through" {
+  _ = report_after(_ => {
+    set_humidity("paper", 70.0)
+    wait(10s)
+    set_peer("pager", each(:down, :stall))
+    set_humidity("paper", 50.0)
+    wait(1m)
+    expect Peers.ringing() == "ann"
+    set_peer("pager", :ok)
+    wait(16s)
+    expect Peers.ringing() == ""
+  })
+}
+
+test "a quick relapse resumes at the step reached, and a later one starts from the top" {
+  (safe_for, called) = each((110s, "ann bo bo cy"), (130s, "ann bo ann"))
+  _ = report_after(_ => {
+    set_humidity("paper", 70.0)
+    wait(90s)
+    set_humidity("paper", 50.0)
+    wait(safe_for)
+    set_humidity("paper", 70.0)
+    wait(45s)
+    expect Peers.called("paper") == called
+  })
+}
+
 // ## Starting and stopping
+
+test "a shutdown makes a last try at canceling, and reports it if that fails" {
+  warning = "Warning: paper recovered, but its calls couldn't be canceled\n"
+  (pager_at_end, ringing, ending) =
+    each((PeerResponse.ok, "", ""), (PeerResponse.stall, "ann", warning))
+  printed = report_after(worker => {
+    set_humidity("paper", 70.0)
+    wait(10s)
+    set_peer("pager", :stall)
+    set_humidity("paper", 50.0)
+    wait(6s)
+    set_peer("pager", pager_at_end)
+    _ = stop(worker)
+    expect Peers.ringing() == ringing
+  })
+
+  expect printed == "Open alarms: 0\n{ending}"
+}
 
 test "the report has the alarms that are still open, and not those that closed" {
   printed = report_after(_ => {

@@ -21,6 +21,11 @@ pub fn Pager.place_call(self, alarm_id: Str, step: Int, call: Call) {
   _ = @api.request("/alarms/{alarm_id}/calls/{step}", request)
 }
 
+// Stops the alarm's calls. The service also refuses any that are still on their way to it.
+pub fn Pager.cancel_calls(self, alarm_id: Str) {
+  _ = @api.request("/alarms/{alarm_id}", web.Request { method: "DELETE", status_only: true })
+}
+
 data AlarmStatus is Json { acknowledged_by: Text? }
 
 // Returns who has acknowledged any of the alarm's calls. It's a 404 if no call has arrived.

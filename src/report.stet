@@ -8,6 +8,12 @@ pub fn render(outcomes: [Outcome], now: MonotonicTime) -> Text {
     if outcome.state.alarm is some(alarm) { text.add(alarm_line(outcome, alarm, now)) }
   }
 
+  for outcome in outcomes {
+    if not outcome.state.to_cancel.is_empty() {
+      text.add("Warning: {outcome.settings.name} recovered, but its calls couldn't be canceled\n")
+    }
+  }
+
   text
 }
 

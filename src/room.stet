@@ -28,7 +28,13 @@ pub type Room {
   pub readonly alarm: Alarm? = none,
   pub readonly last_recovery: Recovery? = none,
   pub readonly alarms_opened: Int = 0,
+  pub readonly to_cancel: List<Int> = [],  // closed alarms whose calls may still be ringing
 }
+  // The calls of an open alarm are never waiting to be canceled.
+  claim every number in @to_cancel { number <= @alarms_opened }
+  claim if @alarm is some(open) {
+    open.number == @alarms_opened and not @to_cancel.has(open.number)
+  }
   claim if @last_recovery is some(kept) { kept.escalation.stage is :due }
 
 pub fn Room.new(rules: Rules) -> Room { Room { rules } }
@@ -63,6 +69,13 @@ pub fn Room.observe(edit self, polled: Reading?) -> Change? {
       and kept.escalation.step == was.escalation.step
   } else {
     @last_recovery == old @last_recovery
+  }
+
+  // Each alarm that closes is put down to have its calls canceled.
+  claim if old @alarm is some(was) and @alarm is none {
+    @to_cancel == old @to_cancel + [was.number]
+  } else {
+    @to_cancel == old @to_cancel
   }
 
   // A new alarm calls someone at once: at that step after a quick relapse, or else at the top.
@@ -127,6 +140,7 @@ fn Room.observe_safe(edit self, reading: Reading) -> Change? {
 
   now = reading.received_at
   @last_recovery = Recovery { at: now, escalation: open.escalation.paused(now) }
+  @to_cancel.push(open.number)
   @alarm = none
   :recovered
 }
@@ -139,3 +153,5 @@ pub fn Room.record(edit self, number: Int, take event: Event, now: MonotonicTime
 
   if edit @alarm is some(open) and open.number == number { open.escalation.record(event, now) }
 }
+
+pub fn Room.mark_canceled(edit self, number: Int) { @to_cancel.retain(other => other != number) }

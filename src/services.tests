@@ -10,6 +10,7 @@ pub shared type Services {
   sensor_replies: Map<Text, FakeResponse> = Map(),
   acknowledgments: Map<Text, Text> = Map(),
   stalled_rooms: Set<Text> = Set(),
+  canceled: Set<Text> = Set(),
   pub readonly rings: List<Ring> = [],
   pub readonly attempts: Int = 0,  // requests to place a call, whether or not they rang
 }
@@ -33,6 +34,11 @@ pub fn Services.called(self, room: Str) -> Text {
   @rings.filter(ring => ring.room == room).map(ring => ring.to).join(" ")
 }
 
+// The calls that haven't been canceled.
+pub fn Services.ringing(self) -> Text {
+  @rings.filter(ring => not @canceled.has(ring.alarm)).map(ring => ring.to).join(" ")
+}
+
 pub fn reading(percent: F64, age_seconds: Int = 0) -> FakeResponse {
   FakeResponse { body: "\{\"percent\": {percent}, \"age_seconds\": {age_seconds}\}" }
 }
@@ -49,6 +55,10 @@ pub Services is Peers {
     match request.route {
       ["PUT", "alarms", alarm, "calls", step] => @place_call(alarm, step, request)
       ["GET", "alarms", alarm] => @status(alarm)
+      ["DELETE", "alarms", alarm] => {
+        @canceled.add(alarm)
+        FakeResponse { status: 204 }
+      }
       else => panic("the paging service has no such route")
     }
   }
@@ -57,6 +67,7 @@ pub Services is Peers {
 fn Services.place_call(edit self, alarm: Str, step: Str, request: PeerRequest) -> FakeResponse {
   @attempts += 1
   room = request.text_at("room")
+  if @canceled.has(alarm) { return FakeResponse { status: 410 } }
   if @stalled_rooms.has(room) { return FakeResponse { status: 504, delay_ms: 60_000 } }
 
   if not @rings.any(ring => ring.alarm == alarm and ring.step == step) {

@@ -7,7 +7,12 @@ import ./pager { Call, Pager }
 import ./room { Alarm, Change, Room }
 import ./sensors { Sensors }
 
-shared port State = Room { observe, record, snapshot }
+shared port State = Room { observe, record, mark_canceled, snapshot }
+
+const cancel_retry_delay = 5s
+
+// How long a shutdown waits to cancel the calls about rooms that have recovered.
+const last_cancel_limit = 2s
 
 pub data Clients { sensors: Sensors, pager: Pager }
 
@@ -35,7 +40,12 @@ pub fn watch_all(setup: Config, clients: Clients) -> List<Outcome> {
     }
 
     with State = Room(setup.rules_for(settings)) {
-      _ = tasks.all(() => watcher.poll_sensor(), () => watcher.escalate())
+      _ = tasks.all(
+        () => watcher.poll_sensor(),
+        () => watcher.escalate(),
+        () => watcher.keep_canceling(),
+      )
+      _ = tasks.uncanceled(last_cancel_limit, () => watcher.cancel_closed_alarms())
       Outcome { settings, state: State.snapshot() }
     }
   })
@@ -116,4 +126,30 @@ fn Watcher.listen(self, alarm: Alarm, until: MonotonicTime) {
   by = answer else return State.record(alarm.number, :unanswered(asked_at), Clock.monotonic())
   Log.line("{@settings.name}: acknowledged by {by}")
   State.record(alarm.number, :acknowledged(by), Clock.monotonic())
+}
+
+// ## Canceling calls
+
+// This has a task of its own, so that a cancellation that stalls doesn't delay a relapse's calls.
+fn Watcher.keep_canceling(self) {
+  while @changed.wait_until(forever, () => not State.snapshot().to_cancel.is_empty()) {
+    if not @cancel_closed_alarms() and tasks.sleep(cancel_retry_delay) is not :woke { return }
+  }
+}
+
+// Returns false if any is left to try again. The newest goes first, as the likeliest to be ringing.
+fn Watcher.cancel_closed_alarms(self) -> Bool {
+  while State.snapshot().to_cancel.last() is some(number) {
+    @clients.pager.cancel_calls(@alarm_id(number)) catch e {
+      if not tasks.is_canceled() {
+        Log.line("{@settings.name}: can't cancel the calls yet: {e}")
+      }
+
+      return false
+    }
+
+    State.mark_canceled(number)
+  }
+
+  true
 }
