@@ -179,6 +179,53 @@ test "a quick relapse resumes at the step reached, and a later one starts from t
   })
 }
 
+// ## Silent sensors
+
+test "the calls go on while a sensor is silent, however it fails" {
+  silence = each(
+    FakeResponse { status: 404 },
+    FakeResponse { ..reading(50.0), status: 500 },
+    FakeResponse { ..reading(50.0), delay_ms: 11_000 },
+    FakeResponse { status: 0 },
+    FakeResponse { body: `{"percent": null, "age_seconds": 0}` },
+    FakeResponse { body: `{"percent": 50}` },
+    reading(50.0, age_seconds: 121),
+    reading(50.0, age_seconds: -5),
+  )
+  printed = report_after(_ => {
+    set_humidity("paper", 70.0)
+    wait(10s)
+    Peers.set_sensor("paper", silence)
+    wait(130s)
+    expect Peers.ringing() == "ann bo cy"
+  })
+
+  expect printed == """
+    Open alarms: 1
+    - paper: 70% (safe is 45% to 55%), open for 2 min, waiting for cy
+    Warning: the sensor in paper is silent
+
+    """
+}
+
+test "a silence is logged once, calls nobody and doesn't hold up another room" {
+  printed = report_after(worker => {
+    Peers.set_sensor("paper", FakeResponse { delay_ms: 60_000 })
+    set_humidity("oil & wood", 70.0)
+    wait(5s)
+    expect Peers.ringing() == "di"
+
+    wait(40s)
+    set_humidity("paper", 50.0)
+    wait(16s)
+    expect worker.stderr().count(`"paper": the sensor is silent`) == 1
+    expect worker.stderr().count(`"paper": the sensor is back`) == 1
+    expect Peers.called("paper") == ""
+  })
+
+  expect not printed.contains("Warning")
+}
+
 // ## Starting and stopping
 
 test "a shutdown makes a last try at canceling, and reports it if that fails" {
@@ -208,7 +255,35 @@ test "the report has the alarms that are still open, and not those that closed" 
     wait(50s)
   })
 
-  expect printed == "Open alarms: 1\n- oil & wood: 39.5% (safe is 40% to 60%), open for 1 min\n"
+  expect printed == """
+    Open alarms: 1
+    - oil & wood: 39.5% (safe is 40% to 60%), open for 1 min, waiting for ed
+
+    """
+}
+
+test "a shutdown in mid-call places no more, and leaves an open alarm's calls alone" {
+  printed = report_after(worker => {
+    Peers.stall_calls("paper")
+    set_humidity("paper", 70.0)
+    set_humidity("oil & wood", 70.0)
+    wait(6s)
+    Peers.acknowledge("di")
+    wait(5s)
+
+    since = checkpoint()
+    worker.signal(:term)
+    expect worker.wait_for_exit(100ms) == 0
+    wait(2m)
+    expect since.outgoing_calls("PUT").is_empty() and Peers.ringing() == "di"
+  })
+
+  expect printed == """
+    Open alarms: 2
+    - paper: 70% (safe is 45% to 55%), open for 0 min, the call to ann isn't confirmed
+    - oil & wood: 70% (safe is 40% to 60%), open for 0 min, acknowledged by "di"
+
+    """
 }
 
 test "each stop signal gets a report" {

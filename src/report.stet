@@ -1,4 +1,6 @@
 // The report that's printed at shutdown.
+import json
+import ./escalation { Escalation, conservator_at }
 import ./room { Alarm }
 import ./watcher { Outcome }
 
@@ -9,6 +11,10 @@ pub fn render(outcomes: [Outcome], now: MonotonicTime) -> Text {
   }
 
   for outcome in outcomes {
+    if outcome.is_silent {
+      text.add("Warning: the sensor in {outcome.settings.name} is silent\n")
+    }
+
     if not outcome.state.to_cancel.is_empty() {
       text.add("Warning: {outcome.settings.name} recovered, but its calls couldn't be canceled\n")
     }
@@ -21,5 +27,17 @@ fn alarm_line(outcome: Outcome, alarm: Alarm, now: MonotonicTime) -> Text {
   settings = outcome.settings
   minutes = (now - alarm.opened_at) / 1m
   range = "{settings.low}% to {settings.high}%"
-  "- {settings.name}: {alarm.percent}% (safe is {range}), open for {minutes} min\n"
+  status = progress(alarm.escalation, settings.call)
+  "- {settings.name}: {alarm.percent}% (safe is {range}), open for {minutes} min, {status}\n"
+}
+
+fn progress(escalation: Escalation, call_list: [Text]) -> Text {
+  conservator = conservator_at(escalation.step, call_list)
+  match escalation.stage {
+    :due | :retrying(_) => "the call to {conservator} isn't confirmed"
+    :ringing(_) => "waiting for {conservator}"
+
+    // The paging service chose this text, so it's quoted to keep it on one line.
+    :acknowledged(by) => "acknowledged by {json.quote(by)}"
+  }
 }

@@ -43,18 +43,14 @@ pub fn Room.snapshot(self) -> Room { self }
 
 pub fn Room.has_open(self, number: Int) -> Bool { @alarm is some(open) and open.number == number }
 
-// Takes in the result of one poll, which is none if the sensor service gave no reading.
-pub fn Room.observe(edit self, polled: Reading?) -> Change? {
+// Only a reading can close an alarm, so a poll that fails has nothing to tell a room.
+pub fn Room.observe(edit self, reading: Reading) -> Change? {
   // A room that's out of range always has an alarm, and one that isn't never gets a new one.
-  claim if polled is some(reading) and not is_in(@rules.range, reading) { @alarm is not none }
-  claim if old @alarm is none and @alarm is not none {
-    polled is some(reading) and not is_in(@rules.range, reading)
-  }
+  claim if not is_in(@rules.range, reading) { @alarm is not none }
+  claim if old @alarm is none and @alarm is not none { not is_in(@rules.range, reading) }
 
-  // Silence never closes an alarm. A fresh, safe reading from after the last bad one always does.
-  claim if old @alarm is some(was) {
-    (@alarm is none) == (polled is some(reading) and shows_recovery(@rules, was, reading))
-  }
+  // An alarm closes on a fresh, safe reading from after the last bad one, and on no other.
+  claim if old @alarm is some(was) { (@alarm is none) == shows_recovery(@rules, was, reading) }
 
   // While an alarm stays open, readings don't disturb its calls.
   claim if old @alarm is some(was) and @alarm is some(open) {
@@ -64,7 +60,6 @@ pub fn Room.observe(edit self, polled: Reading?) -> Change? {
   // A recovery keeps the step that was reached, and nothing else changes what's kept.
   claim if old @alarm is some(was) and @alarm is none {
     @last_recovery is some(kept)
-      and polled is some(reading)
       and kept.at == reading.received_at
       and kept.escalation.step == was.escalation.step
   } else {
@@ -79,12 +74,11 @@ pub fn Room.observe(edit self, polled: Reading?) -> Change? {
   }
 
   // A new alarm calls someone at once: at that step after a quick relapse, or else at the top.
-  claim if old @alarm is none and @alarm is some(open) and polled is some(reading) {
+  claim if old @alarm is none and @alarm is some(open) {
     open.escalation.stage is :due
       and open.escalation.step == first_step(old self, reading.received_at)
   }
 
-  reading = try polled
   match @rules.range.judge(reading, @rules.max_reading_age) {
     :out_of_range => @observe_bad(reading)
     :safe => @observe_safe(reading)

@@ -19,10 +19,9 @@ test "an alarm opens when the air is too damp or too dry, and closes when it's s
   expect room.read(50.0, 30s) == :recovered and room.alarm is none
 }
 
-test "silence, a stale reading and one from before the alarm aren't recovery" {
+test "a stale reading and one from before the alarm aren't recovery" {
   var room = new_room()
   _ = room.read(70.0, 0s)
-  expect room.observe(none) is none
   expect room.read(50.0, 10s, age: 10s) is none
   expect room.read(50.0, 10m, age: 3m) is none
   expect room.has_open(1)

@@ -26,7 +26,7 @@ type Watcher {
 }
 
 // How a room stood when the watching stopped.
-pub data Outcome { settings: RoomConfig, state: Room }
+pub data Outcome { settings: RoomConfig, state: Room, is_silent: Bool }
 
 // Watches every room until the task is canceled.
 pub fn watch_all(setup: Config, clients: Clients) -> List<Outcome> {
@@ -40,13 +40,13 @@ pub fn watch_all(setup: Config, clients: Clients) -> List<Outcome> {
     }
 
     with State = Room(setup.rules_for(settings)) {
-      _ = tasks.all(
+      (is_silent, _, _) = tasks.all(
         () => watcher.poll_sensor(),
         () => watcher.escalate(),
         () => watcher.keep_canceling(),
       )
       _ = tasks.uncanceled(last_cancel_limit, () => watcher.cancel_closed_alarms())
-      Outcome { settings, state: State.snapshot() }
+      Outcome { settings, state: State.snapshot(), is_silent }
     }
   })
 }
@@ -55,16 +55,34 @@ fn Watcher.alarm_id(self, number: Int) -> Text { "{@id}-{number}" }
 
 // ## The sensor
 
-fn Watcher.poll_sensor(self) {
+// Polls until the task is canceled, and returns whether the sensor was silent by then.
+fn Watcher.poll_sensor(self) -> Bool {
+  var is_silent = false
   loop {
-    reading = @clients.sensors.read(@settings.name) catch _ { none }
-    if State.observe(reading) is some(change) and reading is some(known) {
-      @changed.wake_all()
-      Log.line("{@settings.name}: {known.percent}%, {describe(change)}")
+    problem = @poll_once()
+    if tasks.is_canceled() { return is_silent }
+
+    if problem is some(reason) {
+      if not is_silent { Log.line("{@settings.name}: the sensor is silent: {reason}") }
+    } else if is_silent {
+      Log.line("{@settings.name}: the sensor is back")
     }
 
-    if tasks.sleep(@poll_interval) is not :woke { return }
+    is_silent = problem is not none
+    if tasks.sleep(@poll_interval) is not :woke { return is_silent }
   }
+}
+
+// Returns why there's no fresh reading, if there isn't one.
+fn Watcher.poll_once(self) -> LogLine? {
+  reading = @clients.sensors.read(@settings.name) catch e { return "{e}" }
+  if State.observe(reading) is some(change) {
+    @changed.wake_all()
+    Log.line("{@settings.name}: {reading.percent}%, {describe(change)}")
+  }
+
+  if reading.is_fresh(State.snapshot().rules.max_reading_age) { return none }
+  "its last reading is {reading.age} old"
 }
 
 table describe(change: Change) -> LogLine {
