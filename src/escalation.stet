@@ -20,7 +20,7 @@ pub type Event =
 pub type Escalation {
   pub readonly time_to_acknowledge: Duration,
   pub readonly time_left: Duration,  // what this step's conservator gets once the call is placed
-  pub readonly step: Int = 0,
+  pub readonly step: Size = 0,
   pub readonly stage: Stage = :due,
   pub readonly failures: Int = 0,
 }
@@ -32,8 +32,8 @@ pub fn Escalation.new(time_to_acknowledge: Duration) -> Escalation {
 }
 
 // When the list runs out, it starts again from the top.
-pub fn conservator_at(step: Int, call_list: [Text]) -> Str {
-  require step >= 0, not call_list.is_empty()
+pub fn conservator_at(step: Size, call_list: [Text]) -> Str {
+  require not call_list.is_empty()
 
   call_list[step % call_list.size]
 }
@@ -97,7 +97,8 @@ spec fn turn_is_over(escalation: Escalation, event: Event) -> Bool {
 }
 
 fn Escalation.start_next_turn(edit self) {
-  self = Escalation { ..Escalation(@time_to_acknowledge), step: @step + 1 }
+  step = Size.of(@step + 1) else panic("no alarm lasts for 2^56 turns")
+  self = Escalation { ..Escalation(@time_to_acknowledge), step }
 }
 
 // Returns where a relapse picks up, if the room recovers at `now`. Recovery cancels the call, so

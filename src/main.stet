@@ -18,6 +18,9 @@ import ./watcher { Clients }
 
 must only panic explicitly
 
+// Every call goes through the one function whose claim says when it may.
+claim never uses Pager.place_call except [watcher.Watcher.act_on_alarm]
+
 // Watches the humidity of treatment rooms, and calls conservators when it leaves the safe range.
 data Options { config: cli.File }
 

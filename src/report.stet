@@ -32,6 +32,8 @@ fn alarm_line(outcome: Outcome, alarm: Alarm, now: MonotonicTime) -> Text {
 }
 
 fn progress(escalation: Escalation, call_list: [Text]) -> Text {
+  require not call_list.is_empty()
+
   conservator = conservator_at(escalation.step, call_list)
   match escalation.stage {
     :due | :retrying(_) => "the call to {conservator} isn't confirmed"

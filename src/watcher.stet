@@ -95,15 +95,24 @@ table describe(change: Change) -> LogLine {
 
 // Each round looks at the alarm afresh, and a recovery cancels whatever the round is waiting for.
 fn Watcher.escalate(self) {
-  while not tasks.is_canceled() {
-    tasks.cancel_on_wake(@changed, () => {
-      alarm = State.snapshot().alarm else return idle()
-      match alarm.escalation.stage {
-        :due => @place_call(alarm)
-        :ringing(until) | :retrying(until) => @listen(alarm, until)
-        :acknowledged(_) => idle()
-      }
-    })
+  while not tasks.is_canceled() { tasks.cancel_on_wake(@changed, () => @act_on_alarm()) }
+}
+
+fn Watcher.act_on_alarm(self) {
+  // A call is placed only if the room has an open alarm whose call is due, and is for that step.
+  claim before Pager.place_call(_, _, step, call) {
+    last State.snapshot() returned state
+      and state.alarm is some(open)
+      and open.escalation.stage is :due
+      and step == open.escalation.step
+      and call.to == @settings.call[step % @settings.call.size]
+  }
+
+  alarm = State.snapshot().alarm else return idle()
+  match alarm.escalation.stage {
+    :due => @place_call(alarm)
+    :ringing(until) | :retrying(until) => @listen(alarm, until)
+    :acknowledged(_) => idle()
   }
 }
 
