@@ -314,3 +314,44 @@ test "a missing or misspelled config stops the worker from starting" {
     expect result.exit_code == 2 and result.stderr.contains("grace_second")
   })
 }
+
+// ## Faults
+
+test "whatever fails, recovered rooms go quiet and the rest are called in order" {
+  set_time_limit(120s)
+  with_services(() => {
+    var worker = start_command("rooms")
+    wait(1s)
+    set_humidity("paper", 70.0)
+    set_humidity("oil & wood", 70.0)
+
+    simulate(() => {
+      wait(12s)
+      set_humidity("paper", 50.0)
+      wait(12s)
+    })
+
+    // The faults include SIGKILL and SIGTERM. Nothing is saved, so the next run starts from the
+    // top.
+    if worker.exit_code() is some(code) {
+      match code {
+        137 => {}
+        3 => expect worker.stderr().contains("the report was lost")
+        else => expect code == 0 and worker.stdout().starts_with("Open alarms: ")
+      }
+
+      wait(1m)
+      (paper_calls, oil_calls) = (Peers.called("paper"), Peers.called("oil & wood"))
+      worker = start_command("rooms")
+      wait(100s)
+      expect Peers.called("paper") == paper_calls
+      expect Peers.called("oil & wood") == "{oil_calls} di ed".trim()
+    } else {
+      wait(90s)
+      expect Peers.called("paper") is "" | "ann"
+      expect Peers.called("oil & wood") == "di ed" and Peers.ringing() == "di ed"
+    }
+
+    expect stop(worker).starts_with("Open alarms: 1\n- oil & wood")
+  })
+}

@@ -91,3 +91,60 @@ test "a room that hovers at its limit still gets past someone who can't be reach
   _ = room.read(55.1, 20m)
   expect room.escalation().step == 1
 }
+
+// ## A model
+
+type Air = safe | damp | dry | stale
+type Minute = poll(Air) | silence | acknowledge
+
+// The brief's rules, counted in whole minutes, with a paging service that always works.
+type Model {
+  is_open: Bool = false,
+  is_acknowledged: Bool = false,
+  minutes_calling: Int = 0,
+  minutes_safe: Int = 0,
+}
+
+fn Model.pass(edit self, minute: Minute) {
+  if not @is_open { @minutes_safe += 1 }
+  if @is_open and not @is_acknowledged { @minutes_calling += 1 }
+
+  match minute {
+    :poll(:damp | :dry) if not @is_open => {
+      if @minutes_safe > 2 { @minutes_calling = 0 }
+      @is_open = true
+    }
+    :poll(:safe) if @is_open => self = Model { minutes_calling: @minutes_calling }
+    :acknowledge if @is_open => {
+      @is_acknowledged = true
+      @minutes_calling -= @minutes_calling % 3
+    }
+    else => {}
+  }
+}
+
+test "a room agrees with a simple model" (minutes: List<Minute>) {
+  var room = Room(Rules { ..new_room().rules, time_to_acknowledge: 3m, grace_period: 2m })
+  var model = Model {}
+  for index, minute in minutes {
+    elapsed = 1m * index
+    now = at(elapsed)
+    room.record(room.alarms_opened, :unanswered(now), now)
+    match minute {
+      :poll(:safe) => _ = room.read(50.0, elapsed)
+      :poll(:damp) => _ = room.read(70.0, elapsed)
+      :poll(:dry) => _ = room.read(30.0, elapsed)
+      :poll(:stale) => _ = room.read(50.0, elapsed, age: 3m)
+      :silence => {}
+      :acknowledge => room.record(room.alarms_opened, :acknowledged("ann"), now)
+    }
+
+    room.record(room.alarms_opened, :call_placed, now)
+    model.pass(minute)
+    expect (room.alarm is not none) == model.is_open
+    if model.is_open {
+      expect room.escalation().step == model.minutes_calling / 3
+      expect (room.escalation().stage is :acknowledged(_)) == model.is_acknowledged
+    }
+  }
+}
