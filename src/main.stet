@@ -38,7 +38,7 @@ fn set_up(options: Options) -> (Config, Clients) {
 }
 
 fn run(setup: Config, clients: Clients) -> u8 {
-  Log.line("watching {setup.rooms.size.with_noun("room", "rooms")}")
+  Log.line("rooms to watch: {setup.rooms.size}")
   outcomes = watcher.watch_all(setup, clients)
 
   text = report.render(outcomes, Clock.monotonic())
