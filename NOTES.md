@@ -5,6 +5,7 @@
   logged and listed at shutdown, but a room that was safe when its sensor died raises no alarm.
 - **Does an acknowledgment outlast a quick relapse?** Today it doesn't. Whoever answered may have
   seen the room recover and left, so the step that was reached is called again.
+- **Should alarms outlast a restart?** SPEC.md asks only for a report, so today they don't.
 - **Does a resumed step get its whole time again?** Today it gets what was left of it. Otherwise a
   room that hovers at its limit would call the same absent person forever.
 
@@ -18,3 +19,21 @@
 5. A silent sensor never closes an alarm.
 6. A stalled call is retried, doesn't ring me twice, and doesn't hold up another room.
 7. After a shutdown no call is placed, and the report lists every alarm that's still open.
+
+## Other rules
+- Both ends of a room's range are safe. One reading is enough to open or close an alarm.
+- A reading that's out of range counts however old it is, and even if it's below 0 or over 100. A
+  safe one counts only if it's fresh, its age isn't negative, and it was measured after the last bad
+  one.
+- Swinging from too damp to too dry with no safe reading between is the same alarm.
+- The grace period runs from the reading that showed the recovery.
+- An acknowledgment from someone whose turn has passed still counts. The alarm then stays open, with
+  no more calls, until the room recovers.
+- If acknowledgments can't be read, the calls go on as if there were none.
+- A call that the pager refuses is retried like one that stalls. Failed attempts carry over a quick
+  relapse.
+- A cancellation that fails is retried 5 seconds later, until it gets through. A shutdown gives it 2
+  more seconds, and the report warns if that wasn't enough.
+- A shutdown leaves an open alarm's calls ringing.
+- Nothing is saved. After a restart, a room that's still out of range is called from the top, and
+  calls that the earlier run placed are neither followed nor canceled.
