@@ -67,8 +67,8 @@ Each spell out of range has a new ID. src/services.tests has fakes of both servi
 It's also proved that a call is only sent when the latest look at the room found an open alarm with
 a call due, and that it names that step's conservator.
 
-**Only tested** is the rest of the loop around those rules: that polls, calls, retries and
-cancellations do go out on time, that answers are read correctly, that a failed poll changes
-nothing, that rooms don't hold each other up, and the shutdown and its report. The tests run the
-real `main` against the fakes, with injected faults, and compare a room with a simple model. A script
-runs the built program with 300 rooms.
+**Only tested** is the rest: that polls, calls, retries and cancellations do go out on time, that
+answers are read correctly and reach the alarm's escalation, that the right time is kept for the last
+bad reading, that a failed poll changes nothing, that rooms don't hold each other up, and the
+shutdown and its report. The tests run the real `main` against the fakes, with injected faults, and
+compare a room with a simple model. A script runs the built program with 300 rooms.
