@@ -8,10 +8,13 @@
 - **Should alarms outlast a restart?** SPEC.md asks only for a report, so today they don't.
 - **Does a resumed step get its whole time again?** Today it gets what was left of it. Otherwise a
   room that hovers at its limit would call the same absent person forever.
+- **Which step has been reached, if a room recovers when a turn has no time or attempts left?** Today
+  it's the next one, for the same reason.
 
 ## What must always hold
 1. When a room is too damp or too dry, we're called in the listed order, and the calls go on until
-   one of us acknowledges or the room recovers.
+   one of us acknowledges or the room recovers. A room that keeps relapsing still gets past someone
+   who can't be reached.
 2. Once my call is placed, I get my time to acknowledge before the next person is called.
 3. Once a room has recovered, nobody is called about it, not even by a retry.
 4. A relapse within the grace period resumes at the step that was reached. A later one starts from
@@ -31,7 +34,8 @@
   no more calls, until the room recovers.
 - If acknowledgments can't be read, the calls go on as if there were none.
 - A call that the pager refuses is retried like one that stalls. Failed attempts carry over a quick
-  relapse.
+  relapse, and one that a recovery cuts short counts as failed.
+- A quick relapse after an acknowledgment gives that step all of its time and attempts again.
 - A cancellation that fails is retried 5 seconds later, until it gets through. A shutdown gives it 2
   more seconds, and the report warns if that wasn't enough.
 - A shutdown leaves an open alarm's calls ringing.

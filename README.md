@@ -30,8 +30,8 @@ If the paging service needs a bearer token, set PAGER_TOKEN. PAGER_URL then has 
 | `timeout_seconds` | 10 | The limit on each request |
 
 A call that fails or stalls is retried after 2, 4, 8, 16, 32, 60 and 60 seconds. A minute after the
-eighth failure, it's the next person's turn. When the list runs out, it starts again from the top.
-NOTES.md has the finer rules.
+eighth failure, or as soon as the room recovers in that minute, it's the next person's turn. When the
+list runs out, it starts again from the top. NOTES.md has the finer rules.
 
 Events are logged to standard error. On SIGTERM, SIGINT or SIGHUP it stops calling, and prints a
 report to standard output:

@@ -24,6 +24,11 @@ pub type Escalation {
   pub readonly stage: Stage = :due,
   pub readonly failures: Int = 0,
 }
+  // However the room comes and goes, nobody's turn gets a ninth attempt, and nobody is called with
+  // no time left to answer.
+  claim 0 <= @failures <= 8
+  claim if @stage is :due | :ringing(_) { @failures < 8 }
+  claim if @time_to_acknowledge > 0s { @time_left > 0s }
 
 pub fn Escalation.new(time_to_acknowledge: Duration) -> Escalation {
   claim result.step == 0 and result.stage is :due and result.time_left == time_to_acknowledge
@@ -79,9 +84,9 @@ pub fn Escalation.record(edit self, take event: Event, now: MonotonicTime) {
       @failures += 1
       @stage = :retrying(now + retry_delay(@failures))
     }
-    (:ringing(until), :unanswered(as_of)) if as_of >= until => @start_next_turn()
+    (:ringing(until), :unanswered(as_of)) if as_of >= until => self = @next_turn()
     (:retrying(until), :unanswered(as_of)) if as_of >= until => {
-      if @failures >= max_attempts { @start_next_turn() } else { @stage = :due }
+      if @failures >= max_attempts { self = @next_turn() } else { @stage = :due }
     }
     else => {}
   }
@@ -96,23 +101,46 @@ spec fn turn_is_over(escalation: Escalation, event: Event) -> Bool {
   }
 }
 
-fn Escalation.start_next_turn(edit self) {
+fn Escalation.next_turn(self) -> Escalation {
   step = Size.of(@step + 1) else panic("no alarm lasts for 2^56 turns")
-  self = Escalation { ..Escalation(@time_to_acknowledge), step }
+  Escalation { ..Escalation(@time_to_acknowledge), step }
 }
 
 // Returns where a relapse picks up, if the room recovers at `now`. Recovery cancels the call, so
-// it's due again. The time and the attempts that this step has used stay used, or a room that
-// hovers at its limit would never get past someone who is away.
+// it's due again. The time and the attempts that this step has used stay used, and a turn that has
+// none left ends here. Otherwise a room that hovers at its limit could keep cutting short the wait
+// that ends a turn, and never get past someone who is away.
 pub fn Escalation.paused(self, now: MonotonicTime) -> Escalation {
-  claim result.step == @step and result.stage is :due and result.failures == @failures
-  claim if @stage is :ringing(until) { result.time_left == max(until - now, 0s) }
-
-  time_left = match @stage {
-    :due | :retrying(_) => @time_left
-    :ringing(until) => max(until - now, 0s)
-    :acknowledged(_) => @time_to_acknowledge
+  claim result.stage is :due and result.time_to_acknowledge == @time_to_acknowledge
+  claim result.step == @step + if is_used_up(self, now) { 1 } else { 0 }
+  claim if is_used_up(self, now) or @stage is :acknowledged(_) {
+    result.failures == 0 and result.time_left == @time_to_acknowledge
+  } else {
+    result.failures == @failures + (if @stage is :due { 1 } else { 0 })
+      and result.time_left == if @stage is :ringing(until) { until - now } else { @time_left }
   }
 
-  Escalation { ..self, stage: :due, time_left }
+  match @stage {
+    // The recovery cuts this attempt short. If that didn't count, a pager that stalls for longer
+    // than each spell would never fail.
+    :due => @due_after(@failures + 1)
+    :retrying(_) => @due_after(@failures)
+    :ringing(until) if now >= until => @next_turn()
+    :ringing(until) => Escalation { ..self, stage: :due, time_left: until - now }
+    :acknowledged(_) => Escalation { ..Escalation(@time_to_acknowledge), step: @step }
+  }
+}
+
+// Whether a recovery at `now` leaves the turn with no time or no attempts.
+pub spec fn is_used_up(escalation: Escalation, now: MonotonicTime) -> Bool {
+  match escalation.stage {
+    :due => escalation.failures == 7
+    :retrying(_) => escalation.failures == 8
+    :ringing(until) => now >= until
+    :acknowledged(_) => false
+  }
+}
+
+fn Escalation.due_after(self, failures: Size) -> Escalation {
+  if failures >= max_attempts { @next_turn() } else { Escalation { ..self, stage: :due, failures } }
 }

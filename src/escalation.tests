@@ -35,3 +35,33 @@ test "an acknowledgment ends the calls, even between retries" {
   escalation.record(:unanswered(at(1h)), at(1h))
   expect escalation.step == 0 and escalation.stage == :acknowledged("ann")
 }
+
+fn after_failures(count: Int) -> Escalation {
+  var escalation = Escalation(5m)
+  for _ in 0..count {
+    escalation.record(:unanswered(at(1m)), at(0s))
+    escalation.record(:call_failed, at(0s))
+  }
+
+  escalation
+}
+
+test "a recovery ends a turn only if it has no attempts left" {
+  (failures, step, carried_over) = each((1, 0, 1), (7, 0, 7), (8, 1, 0))
+  resumed = after_failures(failures).paused(at(1s))
+  expect resumed.step == step and resumed.failures == carried_over and resumed.time_left == 5m
+}
+
+test "a recovery ends a turn only if it has no time left" {
+  (elapsed, step, time_left) = each((5m - 1ms, 0, 1ms), (5m, 1, 5m), (1h, 1, 5m))
+  var escalation = Escalation(5m)
+  escalation.record(:call_placed, at(0s))
+  resumed = escalation.paused(at(elapsed))
+  expect resumed.step == step and resumed.time_left == time_left
+}
+
+test "someone who acknowledged after their last attempt gets a whole turn at a relapse" {
+  var escalation = after_failures(8)
+  escalation.record(:acknowledged("ann"), at(1s))
+  expect escalation.paused(at(2s)) == Escalation(5m)
+}

@@ -17,13 +17,17 @@ const two_rooms = """
   \}
   """
 
+const default_timings =
+  `{"rooms": [{"name": "paper", "low": 45, "high": 55, "call": ["ann", "bo"]}]}`
+
 fn with_services(scene: fn()) {
   variables: [Str] = [
     "SENSOR_URL={peer_address("sensors")}",
     "PAGER_URL={peer_address("pager")}",
     "PAGER_TOKEN=placeholder-token",
   ]
-  scenarios.run(main, autostart: false, settings: variables, files: [("rooms", two_rooms)], scene)
+  files: [(Str, [u8])] = [("rooms", two_rooms.bytes), ("defaults", default_timings.bytes)]
+  scenarios.run(main, autostart: false, settings: variables, files: files, scene)
 }
 
 // Runs the worker for the length of a story, stops it, and returns its report.
@@ -176,6 +180,52 @@ test "a quick relapse resumes at the step reached, and a later one starts from t
     set_humidity("paper", 70.0)
     wait(45s)
     expect Peers.called("paper") == called
+  })
+}
+
+fn hover(damp_for: Duration, safe_for: Duration, spells: Int) {
+  for _ in 0..spells {
+    set_humidity("paper", 70.0)
+    wait(damp_for)
+    set_humidity("paper", 50.0)
+    wait(safe_for)
+  }
+}
+
+test "a room that's damp for 45 seconds of each minute gets past a number that's refused" {
+  with_services(() => {
+    Peers.refuse_calls_to("ann")
+    worker = start_command("defaults")
+    wait(1s)
+    hover(damp_for: 45s, safe_for: 15s, spells: 4)
+    expect Peers.called("paper") == "" and Peers.attempts == 8
+
+    hover(damp_for: 45s, safe_for: 15s, spells: 1)
+    expect Peers.called("paper") == "bo" and Peers.attempts == 9
+    _ = stop(worker)
+  })
+}
+
+test "a hovering room moves on when its turn's last check is still unanswered at each recovery" {
+  _ = report_after(_ => {
+    Peers.delay_checks(1m)
+    set_humidity("paper", 70.0)
+    wait(65s)
+    set_humidity("paper", 50.0)
+    wait(5s)
+    hover(damp_for: 5s, safe_for: 5s, spells: 2)
+    expect Peers.called("paper") == "ann bo bo"
+  })
+}
+
+test "a hovering room moves on when each spell ends before its stalled call times out" {
+  _ = report_after(_ => {
+    Peers.stall_calls("paper")
+    since = checkpoint()
+    hover(damp_for: 5s, safe_for: 5s, spells: 9)
+    calls = since.outgoing_calls("PUT")
+    expect calls.size == 9 and calls.count(call => call.contains(`"to":"ann"`)) == 8
+    expect calls[8].contains(`"to":"bo"`)
   })
 }
 

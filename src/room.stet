@@ -1,5 +1,5 @@
 // One room's alarm: when it opens, closes and resumes. Nothing here waits or calls a service.
-import ./escalation { Escalation, Event }
+import ./escalation { Escalation, Event, is_used_up }
 import ./humidity { Range, Reading }
 
 pub data Rules {
@@ -57,11 +57,13 @@ pub fn Room.observe(edit self, reading: Reading) -> Change? {
     open.number == was.number and open.escalation == was.escalation
   }
 
-  // A recovery keeps the step that was reached, and nothing else changes what's kept.
+  // A recovery keeps the step that was reached, which is the next one if this turn has nothing
+  // left. Nothing else changes what's kept.
   claim if old @alarm is some(was) and @alarm is none {
     @last_recovery is some(kept)
       and kept.at == reading.received_at
-      and kept.escalation.step == was.escalation.step
+      and kept.escalation.step
+        == was.escalation.step + if is_used_up(was.escalation, kept.at) { 1 } else { 0 }
   } else {
     @last_recovery == old @last_recovery
   }

@@ -79,7 +79,9 @@ test "a relapse after an acknowledgment calls the same step again, with all of i
 
 test "a room that hovers at its limit still gets past someone who can't be reached" {
   var room = new_room()
-  outcome = each(Event.call_placed, Event.call_failed)
+
+  // A spell uses one minute of a turn, or else two attempts, since the recovery cuts a retry short.
+  (outcome, step) = each((Event.call_placed, 1), (Event.call_failed, 2))
   for spell in 1..=8 {
     start = 2m * spell
     _ = room.read(55.1, start)
@@ -89,7 +91,7 @@ test "a room that hovers at its limit still gets past someone who can't be reach
   }
 
   _ = room.read(55.1, 20m)
-  expect room.escalation().step == 1
+  expect room.escalation().step == step
 }
 
 // ## A model

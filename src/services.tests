@@ -10,6 +10,8 @@ pub shared type Services {
   sensor_replies: Map<Text, FakeResponse> = Map(),
   acknowledgments: Map<Text, Text> = Map(),
   stalled_rooms: Set<Text> = Set(),
+  refused_names: Set<Text> = Set(),
+  check_delay: Duration = 0s,
   canceled: Set<Text> = Set(),
   pub readonly rings: List<Ring> = [],
   pub readonly attempts: Int = 0,  // requests to place a call, whether or not they rang
@@ -23,6 +25,11 @@ pub fn Services.set_sensor(edit self, room: Str, take reply: FakeResponse) {
 
 // Calls about this room hang, and never ring.
 pub fn Services.stall_calls(edit self, room: Str) { @stalled_rooms.add(room) }
+
+pub fn Services.refuse_calls_to(edit self, name: Str) { @refused_names.add(name) }
+
+// A check for an acknowledgment says how things stood when it arrived, but takes this long to.
+pub fn Services.delay_checks(edit self, delay: Duration) { @check_delay = delay }
 
 // Acknowledges the last call that this conservator got.
 pub fn Services.acknowledge(edit self, name: Str) {
@@ -54,7 +61,7 @@ pub Services is Peers {
     expect request.header("authorization") == "Bearer placeholder-token"
     match request.route {
       ["PUT", "alarms", alarm, "calls", step] => @place_call(alarm, step, request)
-      ["GET", "alarms", alarm] => @status(alarm)
+      ["GET", "alarms", alarm] => FakeResponse { ..@status(alarm), delay_ms: @check_delay.ms() }
       ["DELETE", "alarms", alarm] => {
         @canceled.add(alarm)
         FakeResponse { status: 204 }
@@ -69,6 +76,7 @@ fn Services.place_call(edit self, alarm: Str, step: Str, request: PeerRequest) -
   room = request.text_at("room")
   if @canceled.has(alarm) { return FakeResponse { status: 410 } }
   if @stalled_rooms.has(room) { return FakeResponse { status: 504, delay_ms: 60_000 } }
+  if @refused_names.has(request.text_at("to")) { return FakeResponse { status: 503 } }
 
   if not @rings.any(ring => ring.alarm == alarm and ring.step == step) {
     @rings.push(Ring { alarm, step, room, to: request.text_at("to"), at: request.at })
