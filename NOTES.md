@@ -32,6 +32,8 @@
 - The grace period runs from the reading that showed the recovery.
 - An acknowledgment from someone whose turn has passed still counts. The alarm then stays open, with
   no more calls, until the room recovers.
+- An acknowledgment with an empty or blank name is no acknowledgment. Any other name counts, even one
+  that isn't on the call list.
 - If acknowledgments can't be read, the calls go on as if there were none.
 - A call that the pager refuses is retried like one that stalls. Failed attempts carry over a quick
   relapse, and one that a recovery cuts short counts as failed.

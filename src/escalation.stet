@@ -3,18 +3,21 @@
 // A call that keeps failing may have a bad number, so the next person gets a turn after this many.
 pub const max_attempts = 8
 
+// An acknowledgment stops the calls for good, so it has to say who has taken the alarm on.
+pub type Responder = Text where not it.is_blank()
+
 pub type Stage =
   | due                             // this step's call is to be placed now
   | retrying(until: MonotonicTime)  // the last attempt failed
   | ringing(until: MonotonicTime)   // the paging service has confirmed the call
-  | acknowledged(by: Text)
+  | acknowledged(by: Responder)
 
 // What came of a request to the paging service.
 pub type Event =
   | call_placed
   | call_failed
   | unanswered(as_of: MonotonicTime)
-  | acknowledged(by: Text)
+  | acknowledged(by: Responder)
 
 // `step` counts on past the end of the call list, so that every turn has a number of its own.
 pub type Escalation {

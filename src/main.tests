@@ -81,6 +81,23 @@ test "an acknowledgment stops the calls, even at the last moment or after one's 
   })
 }
 
+test "an acknowledgment that names nobody doesn't stop the calls, or hide a real one" {
+  nobody = each("", " ", "\t\n", "\u{a0}\u{200b}")
+  printed = report_after(_ => {
+    set_humidity("paper", 70.0)
+    wait(10s)
+    Peers.acknowledge_as("ann", nobody)
+    wait(60s)
+    expect Peers.called("paper") == "ann bo"
+
+    Peers.acknowledge("bo")
+    wait(2m)
+    expect Peers.called("paper") == "ann bo"
+  })
+
+  expect printed.contains(`acknowledged by "bo"`)
+}
+
 test "the calls go on if acknowledgments can't be read" {
   _ = report_after(_ => {
     set_peer_behavior("pager", Behavior { body: "<html>" })

@@ -3,6 +3,7 @@ import error
 import json { Json }
 import settings
 import web
+import ./escalation { Responder }
 
 pub type Pager { api: web.Client }
 
@@ -29,12 +30,12 @@ pub fn Pager.cancel_calls(self, alarm_id: Str) {
 data AlarmStatus is Json { acknowledged_by: Text? }
 
 // Returns who has acknowledged any of the alarm's calls. It's a 404 if no call has arrived.
-pub fn Pager.acknowledged_by(self, alarm_id: Str) -> Text? {
+pub fn Pager.acknowledged_by(self, alarm_id: Str) -> Responder? {
   status = @api.get_json<AlarmStatus>(
     "/alarms/{alarm_id}"
   ) catch error.Error { cause: :missing, .. } {
     return none
   }
 
-  status.acknowledged_by
+  Responder.of(try status.acknowledged_by)  // A blank name means nobody, as null does.
 }

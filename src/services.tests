@@ -32,9 +32,11 @@ pub fn Services.refuse_calls_to(edit self, name: Str) { @refused_names.add(name)
 pub fn Services.delay_checks(edit self, delay: Duration) { @check_delay = delay }
 
 // Acknowledges the last call that this conservator got.
-pub fn Services.acknowledge(edit self, name: Str) {
+pub fn Services.acknowledge(edit self, name: Str) { @acknowledge_as(name, name) }
+
+pub fn Services.acknowledge_as(edit self, name: Str, reported_name: Str) {
   ring = @rings.last_where(each_ring => each_ring.to == name) else panic("they weren't called")
-  @acknowledgments[ring.alarm] = name
+  @acknowledgments[ring.alarm] = reported_name
 }
 
 pub fn Services.called(self, room: Str) -> Text {
