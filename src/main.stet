@@ -21,6 +21,10 @@ must only panic explicitly
 // Every call goes through the one function whose claim says when it may.
 claim never uses Pager.place_call except [watcher.Watcher.act_on_alarm]
 
+// The same goes for every cancellation.
+claim never uses Pager.cancel_calls except [watcher.Watcher.cancel_closed_alarms]
+claim never uses watcher.State.mark_canceled except [watcher.Watcher.cancel_closed_alarms]
+
 // Watches the humidity of treatment rooms, and calls conservators when it leaves the safe range.
 data Options { config: cli.File }
 

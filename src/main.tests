@@ -187,6 +187,22 @@ test "a cancellation is retried until it gets through" {
   })
 }
 
+test "all the alarms that closed during an outage are canceled, and the open one isn't" {
+  printed = report_after(_ => {
+    Peers.refuse_to_cancel([0, 1, 2])
+    hover(damp_for: 5s, safe_for: 5s, spells: 3)
+    set_humidity("paper", 70.0)
+    wait(10s)
+    expect Peers.ringing() == "ann ann ann ann"
+
+    Peers.refuse_to_cancel([])
+    wait(6s)
+    expect Peers.ringing() == "ann" and not Peers.is_canceled(Peers.rings[3])
+  })
+
+  expect not printed.contains("Warning")
+}
+
 test "a quick relapse resumes at the step reached, and a later one starts from the top" {
   (safe_for, called) = each((110s, "ann bo bo cy"), (130s, "ann bo ann"))
   _ = report_after(_ => {

@@ -150,4 +150,13 @@ pub fn Room.record(edit self, number: Int, take event: Event, now: MonotonicTime
   if edit @alarm is some(open) and open.number == number { open.escalation.record(event, now) }
 }
 
-pub fn Room.mark_canceled(edit self, number: Int) { @to_cancel.retain(other => other != number) }
+pub fn Room.mark_canceled(edit self, number: Int) {
+  // No other alarm is forgotten, since its calls may still be ringing.
+  claim every other: Int {
+    @to_cancel.has(other) == ((old @to_cancel).has(other) and other != number)
+  }
+
+  claim identical(self, Room { ..old self, to_cancel: @to_cancel })
+
+  @to_cancel.retain(other => other != number)
+}

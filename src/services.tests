@@ -11,6 +11,7 @@ pub shared type Services {
   acknowledgments: Map<Text, Text> = Map(),
   stalled_rooms: Set<Text> = Set(),
   refused_names: Set<Text> = Set(),
+  uncancelable_rings: List<Int> = [],
   check_delay: Duration = 0s,
   canceled: Set<Text> = Set(),
   pub readonly rings: List<Ring> = [],
@@ -28,6 +29,11 @@ pub fn Services.stall_calls(edit self, room: Str) { @stalled_rooms.add(room) }
 
 pub fn Services.refuse_calls_to(edit self, name: Str) { @refused_names.add(name) }
 
+// Refuses to cancel the alarms of the rings at these positions in `rings`, and no others.
+pub fn Services.refuse_to_cancel(edit self, take positions: List<Int>) {
+  @uncancelable_rings = positions
+}
+
 // A check for an acknowledgment says how things stood when it arrived, but takes this long to.
 pub fn Services.delay_checks(edit self, delay: Duration) { @check_delay = delay }
 
@@ -43,9 +49,11 @@ pub fn Services.called(self, room: Str) -> Text {
   @rings.filter(ring => ring.room == room).map(ring => ring.to).join(" ")
 }
 
+pub fn Services.is_canceled(self, ring: Ring) -> Bool { @canceled.has(ring.alarm) }
+
 // The calls that haven't been canceled.
 pub fn Services.ringing(self) -> Text {
-  @rings.filter(ring => not @canceled.has(ring.alarm)).map(ring => ring.to).join(" ")
+  @rings.filter(ring => not @is_canceled(ring)).map(ring => ring.to).join(" ")
 }
 
 pub fn reading(percent: F64, age_seconds: Int = 0) -> FakeResponse {
@@ -64,10 +72,7 @@ pub Services is Peers {
     match request.route {
       ["PUT", "alarms", alarm, "calls", step] => @place_call(alarm, step, request)
       ["GET", "alarms", alarm] => FakeResponse { ..@status(alarm), delay_ms: @check_delay.ms() }
-      ["DELETE", "alarms", alarm] => {
-        @canceled.add(alarm)
-        FakeResponse { status: 204 }
-      }
+      ["DELETE", "alarms", alarm] => @cancel(alarm)
       else => panic("the paging service has no such route")
     }
   }
@@ -84,6 +89,15 @@ fn Services.place_call(edit self, alarm: Str, step: Str, request: PeerRequest) -
     @rings.push(Ring { alarm, step, room, to: request.text_at("to"), at: request.at })
   }
 
+  FakeResponse { status: 204 }
+}
+
+fn Services.cancel(edit self, alarm: Str) -> FakeResponse {
+  if @uncancelable_rings.any(at => @rings.get(at) is some(ring) and ring.alarm == alarm) {
+    return FakeResponse { status: 503 }
+  }
+
+  @canceled.add(alarm)
   FakeResponse { status: 204 }
 }
 

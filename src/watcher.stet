@@ -166,6 +166,22 @@ fn Watcher.keep_canceling(self) {
 
 // Returns false if any is left to try again. The newest goes first, as the likeliest to be ringing.
 fn Watcher.cancel_closed_alarms(self) -> Bool {
+  // Only an alarm that has closed is canceled, and it stays on the list until the pager confirms.
+  claim before Pager.cancel_calls(_, id) {
+    last State.snapshot() returned state
+      and state.to_cancel.last() is some(number)
+      and id == @alarm_id(number)
+      and not state.has_open(number)
+  }
+
+  claim before State.mark_canceled(number) {
+    last Pager.cancel_calls(_, id) returned _ and id == @alarm_id(number)
+  }
+
+  claim if result {
+    last State.snapshot() returned state and state.to_cancel.is_empty()
+  }
+
   while State.snapshot().to_cancel.last() is some(number) {
     @clients.pager.cancel_calls(@alarm_id(number)) catch e {
       if not tasks.is_canceled() {
