@@ -38,7 +38,8 @@
 - A call that the pager refuses is retried like one that stalls. Failed attempts carry over a quick
   relapse, and one that a recovery cuts short counts as failed.
 - A quick relapse after an acknowledgment gives that step all of its time and attempts again.
-- A cancellation that fails is retried 5 seconds later, until it gets through. A shutdown gives it 2
+- A cancellation that fails is retried 5 seconds later, until it gets through. If a room has several
+  waiting, the newest goes first, and one that fails goes behind the others. A shutdown gives them 2
   more seconds, and the report warns if that wasn't enough.
 - A shutdown leaves an open alarm's calls ringing.
 - Nothing is saved. After a restart, a room that's still out of range is called from the top, and

@@ -203,6 +203,21 @@ test "all the alarms that closed during an outage are canceled, and the open one
   expect not printed.contains("Warning")
 }
 
+test "a cancellation that keeps failing doesn't leave the room's other calls ringing" {
+  stuck = each(0..3)
+  _ = report_after(_ => {
+    Peers.refuse_to_cancel([0, 1, 2])
+    hover(damp_for: 5s, safe_for: 5s, spells: 3)
+    Peers.refuse_to_cancel([stuck])
+    wait(16s)
+    expect Peers.ringing() == "ann" and not Peers.is_canceled(Peers.rings[stuck])
+
+    Peers.refuse_to_cancel([])
+    wait(6s)
+    expect Peers.ringing() == ""
+  })
+}
+
 test "a quick relapse resumes at the step reached, and a later one starts from the top" {
   (safe_for, called) = each((110s, "ann bo bo cy"), (130s, "ann bo ann"))
   _ = report_after(_ => {

@@ -160,3 +160,15 @@ pub fn Room.mark_canceled(edit self, number: Int) {
 
   @to_cancel.retain(other => other != number)
 }
+
+// Sends an alarm to the back of the line, which is the front of `to_cancel`. Otherwise one that the
+// pager won't cancel would leave all the others ringing.
+pub fn Room.postpone_cancel(edit self, number: Int) {
+  claim every other: Int { @to_cancel.has(other) == (old @to_cancel).has(other) }
+  claim if @to_cancel.has(number) { @to_cancel[0] == number }
+  claim identical(self, Room { ..old self, to_cancel: @to_cancel })
+
+  at = @to_cancel.find(number) else return
+  _ = @to_cancel.remove(at)
+  @to_cancel.insert(0, number)
+}

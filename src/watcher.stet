@@ -7,7 +7,7 @@ import ./pager { Call, Pager }
 import ./room { Alarm, Change, Room }
 import ./sensors { Sensors }
 
-shared port State = Room { observe, record, mark_canceled, snapshot }
+shared port State = Room { observe, record, mark_canceled, postpone_cancel, snapshot }
 
 const cancel_retry_delay = 5s
 
@@ -188,6 +188,7 @@ fn Watcher.cancel_closed_alarms(self) -> Bool {
         Log.line("{@settings.name}: can't cancel the calls yet: {e}")
       }
 
+      State.postpone_cancel(number)
       return false
     }
 
