@@ -306,6 +306,30 @@ test "the calls go on while a sensor is silent, however it fails" {
     """
 }
 
+test "the time that a safe reading takes to arrive counts toward its age" {
+  (age_seconds, ringing) = each((111, ""), (113, "ann bo cy"))
+  _ = report_after(_ => {
+    set_humidity("paper", 70.0)
+    wait(10s)
+    Peers.set_sensor("paper", FakeResponse { status: 404 })
+    wait(130s)
+    Peers.set_sensor("paper", FakeResponse { ..reading(50.0, age_seconds), delay_ms: 8000 })
+    wait(30s)
+    expect Peers.ringing() == ringing
+  })
+}
+
+test "a slow safe reading from before the last bad one isn't recovery" {
+  (age_seconds, ringing) = each((4, ""), (6, "ann"))
+  _ = report_after(_ => {
+    set_humidity("paper", 70.0)  // This is read in 4 s, and the next poll is 5 s after that.
+    wait(6s)
+    Peers.set_sensor("paper", FakeResponse { ..reading(50.0, age_seconds), delay_ms: 8000 })
+    wait(12s)
+    expect Peers.ringing() == ringing
+  })
+}
+
 test "a silence is logged once, calls nobody and doesn't hold up another room" {
   printed = report_after(worker => {
     Peers.set_sensor("paper", FakeResponse { delay_ms: 60_000 })

@@ -3,6 +3,7 @@ import json { Json }
 import time
 import web
 import ./humidity { Reading }
+import ./timing
 
 pub type Sensors { api: web.Client }
 
@@ -15,7 +16,22 @@ pub fn Sensors.new(url: Url, timeout: Duration) -> Sensors {
 data Measurement is Json { percent: F64, age_seconds: time.Seconds }
 
 pub fn Sensors.read(self, room_name: Str) -> Reading {
-  asked_at = Clock.monotonic()
+  // The clock is read before the request and after the reply, so a slow reply never looks fresher
+  // than it is.
+  claim before web.Client.get_json(_, _) { timing.now called }
+  claim after web.Client.get_json(_, _) returned _ { timing.now called }
+  claim if succeeds {
+    timing.now.calls.map(call => call.result) == [result.asked_at, result.received_at]
+  }
+
+  // The reading is what the service said.
+  claim if succeeds {
+    last web.Client.get_json<Measurement>(_, _) returned measured
+      and identical(result.percent, measured.percent)
+      and result.age == measured.age_seconds
+  }
+
+  asked_at = timing.now()
   Measurement { percent, age_seconds } = @api.get_json<Measurement>("/humidity?room={room_name}")
-  Reading { percent, age: age_seconds, asked_at, received_at: Clock.monotonic() }
+  Reading { percent, age: age_seconds, asked_at, received_at: timing.now() }
 }

@@ -75,6 +75,15 @@ fn Watcher.poll_sensor(self) -> Bool {
 
 // Returns why there's no fresh reading, if there isn't one.
 fn Watcher.poll_once(self) -> LogLine? {
+  // The room only hears what its own sensor has just said, and hears all of it.
+  claim before State.observe(reading) {
+    last Sensors.read(_, name) returned answer
+      and name == @settings.name
+      and identical(reading, answer)
+  }
+
+  claim after Sensors.read(_, _) returned _ { State.observe called }
+
   reading = @clients.sensors.read(@settings.name) catch e { return "{e}" }
   if State.observe(reading) is some(change) {
     @changed.wake_all()
