@@ -81,6 +81,21 @@ test "an acknowledgment stops the calls, even at the last moment or after one's 
   })
 }
 
+test "a last-moment acknowledgment isn't missed while a slow check is on its way back" {
+  (acknowledges, called) = each((true, "ann"), (false, "ann bo"))
+  _ = report_after(_ => {
+    Peers.delay_checks(8s)
+    set_humidity("paper", 70.0)
+
+    // Ann is called in 4 s. Checks go out 5, 18, 31, 44 and 57 s into her minute, so the last of
+    // those has found nothing when she answers, and comes back after her time is up.
+    wait(4s + 59s)
+    if acknowledges { Peers.acknowledge("ann") }
+    wait(30s)
+    expect Peers.called("paper") == called
+  })
+}
+
 test "an acknowledgment that names nobody doesn't stop the calls, or hide a real one" {
   nobody = each("", " ", "\t\n", "\u{a0}\u{200b}")
   printed = report_after(_ => {

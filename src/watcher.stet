@@ -6,6 +6,7 @@ import ./escalation { conservator_at }
 import ./pager { Call, Pager }
 import ./room { Alarm, Change, Room }
 import ./sensors { Sensors }
+import ./timing
 
 shared port State = Room { observe, record, mark_canceled, postpone_cancel, snapshot }
 
@@ -141,27 +142,49 @@ fn Watcher.place_call(self, alarm: Alarm) {
   @clients.pager.place_call(@alarm_id(alarm.number), step, call) catch e {
     if tasks.is_canceled() { return }
     Log.line("{name}: the call to {call.to} failed: {e}")
-    return State.record(alarm.number, :call_failed, Clock.monotonic())
+    return State.record(alarm.number, :call_failed, timing.now())
   }
 
   Log.line("{name}: called {call.to}")
-  State.record(alarm.number, :call_placed, Clock.monotonic())
+  State.record(alarm.number, :call_placed, timing.now())
 }
 
 // Waits for one poll interval, or up to `until`, and then asks whether anyone has acknowledged.
 fn Watcher.listen(self, alarm: Alarm, until: MonotonicTime) {
-  if tasks.sleep(min(@poll_interval, until - Clock.monotonic())) is not :woke { return }
+  // "Nobody has answered" is dated from before the pager was asked, since someone may answer while
+  // a slow reply is on its way. The clock's first reading is for the wait.
+  claim before Pager.acknowledged_by(_, id) {
+    id == @alarm_id(alarm.number) and timing.now.calls.size == 2
+  }
 
-  asked_at = Clock.monotonic()
+  claim before State.record(number, event, _) {
+    number == alarm.number and match event {
+      :unanswered(as_of) => {
+        Pager.acknowledged_by called
+          and Pager.acknowledged_by never returned some(_)
+          and timing.now.calls.size >= 2
+          and as_of == timing.now.calls[1].result
+      }
+      :acknowledged(by) => last Pager.acknowledged_by(_, _) returned some(name) and by == name
+      :call_placed | :call_failed => false
+    }
+  }
+
+  // Every answer reaches the alarm.
+  claim after Pager.acknowledged_by(_, _) returned _ { State.record called }
+
+  if tasks.sleep(min(@poll_interval, until - timing.now())) is not :woke { return }
+
+  asked_at = timing.now()
   answer = @clients.pager.acknowledged_by(@alarm_id(alarm.number)) catch e {
     if tasks.is_canceled() { return }
     Log.line("{@settings.name}: can't check for an acknowledgment: {e}")
     none  // It's better to call one person too many than to stop escalating.
   }
 
-  by = answer else return State.record(alarm.number, :unanswered(asked_at), Clock.monotonic())
+  by = answer else return State.record(alarm.number, :unanswered(asked_at), timing.now())
   Log.line("{@settings.name}: acknowledged by {by}")
-  State.record(alarm.number, :acknowledged(by), Clock.monotonic())
+  State.record(alarm.number, :acknowledged(by), timing.now())
 }
 
 // ## Canceling calls
