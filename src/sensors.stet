@@ -15,6 +15,8 @@ pub fn Sensors.new(url: Url, timeout: Duration) -> Sensors {
 // The percentage has no bounds, since a sensor that's wet can read over 100, and that's an alarm.
 data Measurement is Json { percent: F64, age_seconds: time.Seconds }
 
+fn reading_path(room_name: Str) -> Url { "/humidity?room={room_name}" }
+
 pub fn Sensors.read(self, room_name: Str) -> Reading {
   // The clock is read before the request and after the reply, so a slow reply never looks fresher
   // than it is.
@@ -24,7 +26,8 @@ pub fn Sensors.read(self, room_name: Str) -> Reading {
     timing.now.calls.map(call => call.result) == [result.asked_at, result.received_at]
   }
 
-  // The reading is what the service said.
+  // The reading is what the service said about this room.
+  claim before web.Client.get_json(_, path) { path == reading_path(room_name) }
   claim if succeeds {
     last web.Client.get_json<Measurement>(_, _) returned measured
       and identical(result.percent, measured.percent)
@@ -32,6 +35,6 @@ pub fn Sensors.read(self, room_name: Str) -> Reading {
   }
 
   asked_at = timing.now()
-  Measurement { percent, age_seconds } = @api.get_json<Measurement>("/humidity?room={room_name}")
+  Measurement { percent, age_seconds } = @api.get_json<Measurement>(reading_path(room_name))
   Reading { percent, age: age_seconds, asked_at, received_at: timing.now() }
 }

@@ -54,6 +54,13 @@ pub fn watch_all(setup: Config, clients: Clients) -> List<Outcome> {
 
 fn Watcher.alarm_id(self, number: Int) -> Text { "{@id}-{number}" }
 
+// If two alarms shared an id, canceling one would silence the other.
+pub proof fn alarm_ids_differ(a: Watcher, first: Int, b: Watcher, second: Int) {
+  require a.id.size == b.id.size
+
+  claim if a.alarm_id(first) == b.alarm_id(second) { a.id == b.id and first == second }
+}
+
 // ## The sensor
 
 // Polls until the task is canceled, and returns whether the sensor was silent by then.
@@ -109,13 +116,31 @@ fn Watcher.escalate(self) {
 }
 
 fn Watcher.act_on_alarm(self) {
-  // A call is placed only if the room has an open alarm whose call is due, and is for that step.
-  claim before Pager.place_call(_, _, step, call) {
+  // A call is placed only if the room has an open alarm whose call is due. It's for that alarm
+  // and step, and tells that step's conservator about this room.
+  claim before Pager.place_call(_, id, step, call) {
     last State.snapshot() returned state
       and state.alarm is some(open)
       and open.escalation.stage is :due
+      and id == @alarm_id(open.number)
       and step == open.escalation.step
       and call.to == @settings.call[step % @settings.call.size]
+      and call.room == @settings.name
+      and identical(call.percent, open.percent)
+      and call.low == @settings.low
+      and call.high == @settings.high
+  }
+
+  // A call that's due is always tried, and only once before the room is looked at again.
+  claim after State.snapshot() returned state {
+    if state.alarm is some(open) and open.escalation.stage is :due { Pager.place_call called }
+  }
+
+  claim Pager.place_call.calls.size <= 1
+
+  // What comes of a request goes to the alarm that it was about.
+  claim before State.record(number, _, _) {
+    last State.snapshot() returned state and state.has_open(number)
   }
 
   alarm = State.snapshot().alarm else return idle()
@@ -129,6 +154,18 @@ fn Watcher.act_on_alarm(self) {
 fn idle() { _ = tasks.sleep(forever) }
 
 fn Watcher.place_call(self, alarm: Alarm) {
+  // A conservator's time only starts once the pager has confirmed their call.
+  claim before State.record(_, event, now) {
+    last timing.now() returned now and match event {
+      :call_placed => Pager.place_call returned _
+      :call_failed => Pager.place_call failed _
+      :unanswered(_) | :acknowledged(_) => false
+    }
+  }
+
+  claim before Pager.place_call(_, _, _, _) { timing.now never called }
+  claim after Pager.place_call(_, _, _, _) returned _ { State.record called }
+
   RoomConfig { name, low, high, .. } = @settings
   step = alarm.escalation.step
   call = Call {
