@@ -70,13 +70,21 @@ pub fn Escalation.record(edit self, take event: Event, now: MonotonicTime) {
   // A failed call is tried again within a minute.
   claim if old @stage is :due and old event is :call_failed {
     @stage is :retrying(until) and until <= now + 60s and @failures == old @failures + 1
+  } else if @step == old @step {
+    @failures == old @failures
   }
 
   claim if old @stage is :retrying(until) and old event is :unanswered(as_of) and as_of >= until {
     @stage is :due
   }
 
+  // A check that was made before a wait's end neither shortens nor extends it.
+  claim if old @stage is :ringing(until) | :retrying(until) and old event is :unanswered(as_of) {
+    as_of >= until or self == old self
+  }
+
   // An acknowledgment stops the calls for good, and nothing else stops them.
+  claim if old event is :acknowledged(name) { @stage is :acknowledged(by) and by == name }
   claim (@stage is :acknowledged(_))
     == (old @stage is :acknowledged(_) or old event is :acknowledged(_))
 

@@ -37,9 +37,21 @@ pub type Room {
   }
   claim if @last_recovery is some(kept) { kept.escalation.stage is :due }
 
+  // Every turn is given the configured time, however many relapses there have been.
+  claim if @alarm is some(open) {
+    open.escalation.time_to_acknowledge == @rules.time_to_acknowledge
+  }
+  claim if @last_recovery is some(kept) {
+    kept.escalation.time_to_acknowledge == @rules.time_to_acknowledge
+  }
+
 pub fn Room.new(rules: Rules) -> Room { Room { rules } }
 
-pub fn Room.snapshot(self) -> Room { self }
+pub fn Room.snapshot(self) -> Room {
+  claim identical(result, self)
+
+  self
+}
 
 pub fn Room.has_open(self, number: Int) -> Bool { @alarm is some(open) and open.number == number }
 
@@ -54,14 +66,27 @@ pub fn Room.observe(edit self, reading: Reading) -> Change? {
 
   // While an alarm stays open, readings don't disturb its calls.
   claim if old @alarm is some(was) and @alarm is some(open) {
-    open.number == was.number and open.escalation == was.escalation
+    open.number == was.number
+      and open.opened_at == was.opened_at
+      and open.escalation == was.escalation
   }
 
+  // An alarm keeps the last bad percentage, and the latest time that a bad one could be from.
+  claim if @alarm is some(open) and not is_in(@rules.range, reading) {
+    latest = reading.received_at - max(reading.age, 0s)
+    identical(open.percent, reading.percent)
+      and open.last_bad_at
+        == if old @alarm is some(was) { max(was.last_bad_at, latest) } else { latest }
+  }
+
+  claim if @alarm is not none and is_in(@rules.range, reading) { identical(self, old self) }
+
   // A recovery keeps the step that was reached, which is the next one if this turn has nothing
-  // left. Nothing else changes what's kept.
+  // left, along with the time and attempts that `paused` claims. Nothing else changes what's kept.
   claim if old @alarm is some(was) and @alarm is none {
     @last_recovery is some(kept)
       and kept.at == reading.received_at
+      and kept.escalation == was.escalation.paused(kept.at)
       and kept.escalation.step
         == was.escalation.step + if is_used_up(was.escalation, kept.at) { 1 } else { 0 }
   } else {
@@ -80,6 +105,28 @@ pub fn Room.observe(edit self, reading: Reading) -> Change? {
     open.escalation.stage is :due
       and open.escalation.step == first_step(old self, reading.received_at)
   }
+
+  // A quick relapse gets the time and the attempts that were left, and any other alarm gets all.
+  claim if old @alarm is none and @alarm is some(open) {
+    if old @last_recovery is some(kept) and reading.received_at - kept.at <= @rules.grace_period {
+      result is some(:resumed) and open.escalation == kept.escalation
+    } else {
+      result is some(:opened)
+        and open.escalation.time_left == @rules.time_to_acknowledge
+        and open.escalation.failures == 0
+    }
+  }
+
+  // It has a number that no earlier alarm had, since the pager refuses calls for a canceled one.
+  claim if old @alarm is none and @alarm is some(open) {
+    open.number == old @alarms_opened + 1 and open.opened_at == reading.received_at
+  } else {
+    @alarms_opened == old @alarms_opened
+  }
+
+  // The result tells of every opening and closing, which is what wakes the room's other tasks.
+  claim (result is none) == ((@alarm is none) == (old @alarm is none))
+  claim identical(@rules, old @rules)
 
   match @rules.range.judge(reading, @rules.max_reading_age) {
     :out_of_range => @observe_bad(reading)
@@ -147,7 +194,20 @@ pub fn Room.record(edit self, number: Int, take event: Event, now: MonotonicTime
   claim if not (old self).has_open(number) { identical(self, old self) }
   claim (@alarm is none) == (old @alarm is none) and @last_recovery == old @last_recovery
 
+  // One about the open alarm goes to its escalation, and changes nothing else.
+  claim identical(self, Room { ..old self, alarm: @alarm })
+  claim if old @alarm is some(was) and was.number == number {
+    @alarm is some(open)
+      and identical(open, Alarm { ..was, escalation: recorded(was.escalation, old event, now) })
+  }
+
   if edit @alarm is some(open) and open.number == number { open.escalation.record(event, now) }
+}
+
+// Lets a claim name what `Escalation.record` does, since it can't call a function that edits.
+fn recorded(take escalation: Escalation, take event: Event, now: MonotonicTime) -> Escalation {
+  escalation.record(event, now)
+  escalation
 }
 
 pub fn Room.mark_canceled(edit self, number: Int) {
