@@ -45,6 +45,10 @@ fn has_distinct_names(rooms: [RoomConfig]) -> Bool {
 }
 
 pub fn Config.rules_for(self, watched: RoomConfig) -> Rules {
+  claim result.range.low == watched.low and result.range.high == watched.high
+  claim result.max_reading_age == @max_reading_age and result.grace_period == @grace_period
+  claim result.time_to_acknowledge == @time_to_acknowledge and result.time_to_acknowledge > 0s
+
   Rules {
     range: Range { low: watched.low, high: watched.high },
     max_reading_age: @max_reading_age,

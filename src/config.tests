@@ -25,6 +25,9 @@ test "a config that couldn't protect a room is refused" {
   expect problem(paper.replace("55.5", "101")).contains("must be from 0 to 100")
   expect problem(paper.replace(`"ann"`, "")).contains("needs at least one conservator")
   expect problem(paper.replace("ann", "")).contains("can't have a blank name")
-  expect problem(paper, `, "poll_seconds": 0`).contains("must be more than 0")
+  for setting in ["poll", "max_reading_age", "acknowledge", "timeout"] {
+    expect problem(paper, ", \"{setting}_seconds\": 0").contains("must be more than 0")
+  }
+
   expect problem(paper, `, "grace_seconds": -1`).contains("can't be negative")
 }

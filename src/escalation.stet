@@ -155,3 +155,40 @@ pub spec fn is_used_up(escalation: Escalation, now: MonotonicTime) -> Bool {
 fn Escalation.due_after(self, failures: Size) -> Escalation {
   if failures >= max_attempts { @next_turn() } else { Escalation { ..self, stage: :due, failures } }
 }
+
+// The harm that relapses mustn't do is to keep the next person from ever being called. So whatever
+// the pager answers during a spell out of range, or if it never answers, a spell that nobody
+// acknowledges brings their turn closer. Nothing calls this. It's here to be proved.
+pub fn spell_makes_headway(
+  start: Escalation,
+  answers: [(Event, MonotonicTime)],
+  recovered_at: MonotonicTime,
+) -> Bool {
+  require start.stage is :due
+  require start.time_to_acknowledge > 0s  // The config refuses any other.
+  claim result
+
+  var escalation = start
+  for (event, at) in answers {
+    invariant escalation.step >= start.step
+    invariant if escalation.step == start.step {
+      escalation.time_left == start.time_left and match escalation.stage {
+        :due => escalation.failures >= start.failures
+        :retrying(_) => escalation.failures > start.failures
+        :ringing(until) =>
+          escalation.failures >= start.failures and until - recovered_at < start.time_left
+        :acknowledged(_) => false
+      }
+    }
+
+    if event is :acknowledged(_) { return true }
+    if at < recovered_at { escalation.record(event, at) }
+  }
+
+  next = escalation.paused(recovered_at)
+  next.step > start.step
+    or (next.step == start.step
+      and next.failures >= start.failures
+      and next.time_left <= start.time_left
+      and (next.failures > start.failures or next.time_left < start.time_left))
+}
