@@ -452,6 +452,100 @@ test "a missing or misspelled config stops the worker from starting" {
   })
 }
 
+// ## Generated stories
+
+type Happening =
+  | damp
+  | dry
+  | safe
+  | silent
+  | acknowledgment
+  | pager_up
+  | pager_stalls
+  | pager_refuses
+
+data Chapter { happening: Happening, is_long: Bool }
+type Story = List<Chapter> where it.size <= 12
+
+// What anyone could know about the paper room, without seeing the worker's state.
+type Facts {
+  is_open: Bool = false,
+  is_acknowledged: Bool = false,
+  is_pager_up: Bool = true,
+  earlier_rings: Size = 0,  // how many rings there were before this spell
+}
+
+fn Facts.make_happen(edit self, happening: Happening) {
+  match happening {
+    :damp | :dry => {
+      set_humidity("paper", if happening is :damp { 70.0 } else { 30.0 })
+      if not @is_open { @earlier_rings = Peers.rings.size }
+      @is_open = true
+    }
+    :safe => {
+      set_humidity("paper", 50.0)
+      self = Facts { is_pager_up: @is_pager_up }
+    }
+    :silent => Peers.set_sensor("paper", reading(50.0, age_seconds: 121))
+    :acknowledgment => if @is_open and Peers.rings[@earlier_rings..].last() is some(ring) {
+      Peers.acknowledge(ring.to)
+      @is_acknowledged = true
+    }
+    :pager_up => @set_pager(:ok)
+    :pager_stalls => @set_pager(:stall)
+    :pager_refuses => @set_pager(:status(503))
+  }
+}
+
+fn Facts.set_pager(edit self, response: PeerResponse) {
+  set_peer("pager", response)
+  @is_pager_up = response is :ok
+}
+
+fn Facts.check_after(self, is_long: Bool) {
+  wait(6s)  // The worker has polled by now.
+  if not is_long { return }
+
+  since_poll = checkpoint()
+  wait(5s)  // Any request that had stalled has timed out by now.
+  rings_before = Peers.rings.size
+  wait(125s)
+  if not @is_open { expect since_poll.outgoing_calls("PUT").is_empty() }
+  if not @is_pager_up { return }
+
+  expect (Peers.rings.size > rings_before) == (@is_open and not @is_acknowledged)
+  for at, ring in Peers.rings {
+    expect Peers.is_canceled(ring) == (not @is_open or at < @earlier_rings)
+  }
+}
+
+test "whatever the air and the pager do, the calls and the report keep the rules" (story: Story) {
+  set_time_limit(120s)
+  var facts = Facts {}
+  printed = report_after(_ => {
+    for chapter in story + [Chapter { happening: :pager_up, is_long: true }] {
+      facts.make_happen(chapter.happening)
+      facts.check_after(chapter.is_long)
+    }
+
+    rings = Peers.rings
+    for at, ring in rings {
+      expect ring.room == "paper" and ring.to == ["ann", "bo", "cy"][ring.step % 3]
+      if at == 0 or rings[at - 1].alarm != ring.alarm { continue }
+      expect ring.step > rings[at - 1].step
+
+      // Only an alarm's first call can be a resumed one, with less than the whole minute.
+      if at >= 2 and rings[at - 2].alarm == ring.alarm { expect ring.at - rings[at - 1].at >= 60s }
+    }
+  })
+
+  expect printed.starts_with(
+    if facts.is_open { "Open alarms: 1\n- paper" } else { "Open alarms: 0\n" }
+  )
+  expect printed.contains("acknowledged by") == facts.is_acknowledged
+  expect not printed.contains("couldn't be canceled")
+}
+
 // ## Faults
 
 test "whatever fails, recovered rooms go quiet and the rest are called in order" {

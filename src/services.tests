@@ -3,7 +3,7 @@ import json
 import server/scenarios { FakeResponse, PeerRequest, Peers }
 
 // One ring of a conservator's phone.
-pub data Ring { alarm: Text, step: Text, room: Text, to: Text, at: Moment }
+pub data Ring { alarm: Text, step: Int, room: Text, to: Text, at: Moment }
 
 // A room reads 50% until a test says otherwise.
 pub shared type Services {
@@ -70,7 +70,9 @@ pub Services is Peers {
 
     expect request.header("authorization") == "Bearer placeholder-token"
     match request.route {
-      ["PUT", "alarms", alarm, "calls", step] => @place_call(alarm, step, request)
+      ["PUT", "alarms", alarm, "calls", step] => {
+        @place_call(alarm, step.to_int() else panic("the step isn't a number"), request)
+      }
       ["GET", "alarms", alarm] => FakeResponse { ..@status(alarm), delay_ms: @check_delay.ms() }
       ["DELETE", "alarms", alarm] => @cancel(alarm)
       else => panic("the paging service has no such route")
@@ -78,7 +80,7 @@ pub Services is Peers {
   }
 }
 
-fn Services.place_call(edit self, alarm: Str, step: Str, request: PeerRequest) -> FakeResponse {
+fn Services.place_call(edit self, alarm: Str, step: Int, request: PeerRequest) -> FakeResponse {
   @attempts += 1
   room = request.text_at("room")
   if @canceled.has(alarm) { return FakeResponse { status: 410 } }
