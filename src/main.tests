@@ -70,6 +70,35 @@ test "conservators are called in order, a minute apart, and then from the top ag
   })
 }
 
+test "a reading that's out of range calls someone, however odd its value or its age" {
+  percent = each("100.4", "-999", "1e308")
+  age = each("0.0000001", "-5", "1700000000", "1e15", "-1e15", "18446744073709551615", "1e308")
+  _ = report_after(_ => {
+    Peers.set_sensor("paper", FakeResponse {
+      body: "\{\"percent\": {percent}, \"age_seconds\": {age}\}",
+    })
+
+    wait(10s)
+    expect Peers.ringing() == "ann"
+
+    set_humidity("paper", 50.0)
+    wait(10s)
+    expect Peers.ringing() == ""
+  })
+}
+
+test "a room's name reaches both services as it's written" {
+  name = each("..", "a/b?c=d#e", "50%20+", "dépôt 2", " padded ")
+  with_services(() => {
+    write_file("odd", default_timings.replace("paper", name))
+    set_humidity(name, 70.0)
+    worker = start_command("odd")
+    wait(1s)
+    expect Peers.called(name) == "ann"
+    _ = stop(worker)
+  })
+}
+
 test "an acknowledgment stops the calls, even at the last moment or after one's turn" {
   (delay, called) = each((10s, "ann"), (63s, "ann"), (90s, "ann bo"))
   _ = report_after(_ => {
@@ -136,6 +165,20 @@ test "a stalled call is retried, and doesn't hold up another room" {
   })
 }
 
+test "a stalled call is given up at the configured timeout, and retried 2 seconds later" {
+  with_services(() => {
+    write_file("brief", default_timings.replace(`{"rooms"`, `{"timeout_seconds": 3, "rooms"`))
+    Peers.stall_calls("paper")
+    set_humidity("paper", 70.0)
+    worker = start_command("brief")
+    wait(4900ms)
+    expect Peers.attempts == 1
+    wait(200ms)
+    expect Peers.attempts == 2
+    _ = stop(worker)
+  })
+}
+
 test "a call whose reply is lost is retried without ringing twice" {
   _ = report_after(_ => {
     set_peer("pager", :late(1s))
@@ -199,6 +242,18 @@ test "a cancellation is retried until it gets through" {
     set_peer("pager", :ok)
     wait(16s)
     expect Peers.ringing() == ""
+  })
+}
+
+test "a cancellation that's refused is tried every 5 seconds" {
+  _ = report_after(_ => {
+    Peers.refuse_to_cancel([0])
+    set_humidity("paper", 70.0)
+    wait(10s)
+    since = checkpoint()
+    set_humidity("paper", 50.0)
+    wait(30s)
+    expect since.outgoing_calls("DELETE").size == 6
   })
 }
 
@@ -304,6 +359,8 @@ test "the calls go on while a sensor is silent, however it fails" {
     FakeResponse { body: `{"percent": 50}` },
     reading(50.0, age_seconds: 121),
     reading(50.0, age_seconds: -5),
+    reading(50.0, age_seconds: Int.max_value()),
+    reading(50.0, age_seconds: Int.min_value()),
   )
   printed = report_after(_ => {
     set_humidity("paper", 70.0)
@@ -364,6 +421,56 @@ test "a silence is logged once, calls nobody and doesn't hold up another room" {
 }
 
 // ## Starting and stopping
+
+test "a shutdown that waits for a cancellation places no call meanwhile, and reports both" {
+  printed = report_after(worker => {
+    set_humidity("paper", 70.0)
+    wait(10s)
+    set_peer("pager", :stall)
+    set_humidity("paper", 50.0)
+    wait(5s)
+    set_humidity("paper", 70.0)
+    wait(each(5s, 15s, 25s))  // The relapse's call is in flight, or waiting to be retried.
+
+    since = checkpoint()
+    worker.signal(:term)
+    expect worker.wait_for_exit(2100ms) == 0
+    expect since.outgoing_calls("PUT").is_empty() and since.outgoing_calls("DELETE").size == 1
+  })
+
+  expect printed == """
+    Open alarms: 1
+    - paper: 70% (safe is 45% to 55%), open for 0 min, the call to ann isn't confirmed
+    Warning: paper recovered, but its calls couldn't be canceled
+
+    """
+}
+
+test "the report names who is up after the list has wrapped, and a safe room's silent sensor" {
+  printed = report_after(_ => {
+    Peers.set_sensor("paper", FakeResponse { status: 404 })
+    set_humidity("oil & wood", 70.0)
+    wait(130s)
+  })
+
+  expect printed == """
+    Open alarms: 1
+    - oil & wood: 70% (safe is 40% to 60%), open for 2 min, waiting for di
+    Warning: the sensor in paper is silent
+
+    """
+}
+
+test "the pager can't add a line to the report" {
+  printed = report_after(_ => {
+    set_humidity("paper", 70.0)
+    wait(10s)
+    Peers.acknowledge_as("ann", "ann\nOpen alarms: 0")
+    wait(10s)
+  })
+
+  expect printed.lines().size == 2 and printed.contains(`acknowledged by "ann\nOpen alarms: 0"`)
+}
 
 test "a shutdown makes a last try at canceling, and reports it if that fails" {
   warning = "Warning: paper recovered, but its calls couldn't be canceled\n"

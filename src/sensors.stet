@@ -1,6 +1,5 @@
 // The sensor service's client. README.md describes the service.
 import json { Json }
-import time
 import web
 import ./humidity { Reading }
 import ./timing
@@ -13,7 +12,18 @@ pub fn Sensors.new(url: Url, timeout: Duration) -> Sensors {
 }
 
 // The percentage has no bounds, since a sensor that's wet can read over 100, and that's an alarm.
-data Measurement is Json { percent: F64, age_seconds: time.Seconds }
+data Measurement is Json { percent: F64, age_seconds: F64 }
+
+// An age that's too large for a Duration mustn't cost us the reading, which may be out of range.
+fn age_of(seconds: F64) -> Duration {
+  claim if Duration.from_float_seconds(seconds) is some(age) {
+    result == age
+  } else {
+    result.abs() == forever
+  }
+
+  Duration.from_float_seconds(seconds) else if seconds < 0.0 { -forever } else { forever }
+}
 
 fn reading_path(room_name: Str) -> Url { "/humidity?room={room_name}" }
 
@@ -31,10 +41,10 @@ pub fn Sensors.read(self, room_name: Str) -> Reading {
   claim if succeeds {
     last web.Client.get_json<Measurement>(_, _) returned measured
       and identical(result.percent, measured.percent)
-      and result.age == measured.age_seconds
+      and result.age == age_of(measured.age_seconds)
   }
 
   asked_at = timing.now()
   Measurement { percent, age_seconds } = @api.get_json<Measurement>(reading_path(room_name))
-  Reading { percent, age: age_seconds, asked_at, received_at: timing.now() }
+  Reading { percent, age: age_of(age_seconds), asked_at, received_at: timing.now() }
 }
