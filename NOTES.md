@@ -35,7 +35,8 @@
   no more calls, until the room recovers.
 - An acknowledgment with an empty or blank name is no acknowledgment. Any other name counts, even one
   that isn't on the call list.
-- If acknowledgments can't be read, the calls go on as if there were none.
+- If acknowledgments can't be read, the calls go on as if there were none. Each retry and each next
+  call waits for a check first, so a slow one delays it.
 - A call that the pager refuses is retried like one that stalls. Failed attempts carry over a quick
   relapse, and one that a recovery cuts short counts as failed.
 - A quick relapse after an acknowledgment gives that step all of its time and attempts again.

@@ -48,7 +48,7 @@ couldn't be written.
 |-|-|
 | Sensors: `GET /humidity?room=NAME` | `{"percent": 52.4, "age_seconds": 3}`, the room's latest measurement. It gives an age and not a date, so that clocks needn't agree |
 | Pager: `PUT /alarms/ID/calls/STEP`, with `{"to": "ann", "room": "paper", "percent": 70, "low": 45, "high": 55}` | 2xx once the call is accepted. A repeat of the same ID and STEP mustn't ring again |
-| Pager: `GET /alarms/ID` | `{"acknowledged_by": "ann"}` once any of the alarm's calls is acknowledged, and null there until then. 404 if it has had no calls |
+| Pager: `GET /alarms/ID` | `{"acknowledged_by": "ann"}` once any of the alarm's calls is acknowledged, and null or a blank name there until then. 404 if it has had no calls |
 | Pager: `DELETE /alarms/ID` | 2xx, even for an unknown ID. It stops the alarm's calls, and the service must refuse any later PUT for that ID, since one may still be on its way |
 
 Each spell out of range has a new ID. src/services.tests has fakes of both services.
@@ -56,19 +56,43 @@ Each spell out of range has a new ID. src/services.tests has fakes of both servi
 ## What's proved, and what's tested
 **Proved,** of the rules that take in each reading and each answer from the pager:
 - A reading that's out of range always leaves an alarm open, and no other reading opens one.
-- A reading closes an alarm exactly when it's in range, fresh, and newer than the time kept for the
-  last bad one. No answer from the pager closes one.
-- An alarm that closes is put on the list to cancel, and an open one is never on it.
-- A relapse within the grace period starts at the step reached, and any other alarm at the top.
-- Steps advance one at a time, exactly when a check finds no acknowledgment after the turn's time or
-  its eight attempts have run out. A failed call is given a retry time at most a minute away.
+- A reading closes an alarm exactly when it's in range, fresh, and measured after all of that alarm's
+  bad ones. No answer from the pager closes one.
+- An alarm that closes is put on the list to cancel, and an open one is never on it. Canceling or
+  postponing one drops no other.
+- A relapse within the grace period starts at the step reached, with the time and attempts that were
+  left, or with all of them after an acknowledgment. Any other alarm starts at the top, with all.
+- Steps advance one at a time, and only once a turn's time or its eight attempts have run out. The
+  turn then ends at the next check that finds no acknowledgment, or at a recovery.
+- A turn never gets a ninth failed attempt. A failed call is given a retry time at most a minute away.
+- Every spell out of range that nobody acknowledges ends a turn, or uses up some of its time or
+  attempts, whatever the pager does. This doesn't say how many spells it takes to reach the next
+  person.
 - Only an acknowledgment marks an alarm as acknowledged, and it then stays so while it's open.
 
-It's also proved that a call is only sent when the latest look at the room found an open alarm with
-a call due, and that it names that step's conservator.
+**Proved,** of each round of the tasks that talk to the services:
+- A room only takes in readings that the service gave for its name, so a failed poll changes nothing.
+  A reading's age is counted from before its request was sent.
+- A call is sent exactly when the latest look at the room found an open alarm with a call due. It has
+  that alarm's ID and step, that step's conservator, and the room's name, range and last bad reading.
+- A conservator's time starts only after the pager has confirmed their call.
+- An answer goes to the alarm that it was asked about. An acknowledgment is the name that the pager
+  gave, unless that's blank, and "nobody has answered" is dated from before the pager was asked.
+- Only a closed alarm is canceled, and it stays on the list until the pager has confirmed that.
+- A room's alarms have different IDs. So do those of two rooms or runs, if their random prefixes differ.
 
-**Only tested** is the rest: that polls, calls, retries and cancellations do go out on time, that
-answers are read correctly and reach the alarm's escalation, that the right time is kept for the last
-bad reading, that a failed poll changes nothing, that rooms don't hold each other up, and the
-shutdown and its report. The tests run the real `main` against the fakes, with injected faults, and
-compare a room with a simple model. A script runs the built program with 300 rooms.
+Those proofs stop at the HTTP client and the clock, and say nothing of when a round runs. A room can
+recover after the latest look, so keeping that call from ringing is up to the pager.
+
+**Checked at run time:** the config, as it's read.
+
+**Only tested** is the rest:
+- that polls, calls, retries and cancellations do go out, and on time, and that a failed call or check
+  is counted as one
+- how paths and JSON are spelled, and that every valid reply is read
+- that each room is started with its own settings and a random prefix
+- that a retry doesn't ring twice, and that rooms don't hold each other up
+- the shutdown and its report
+
+The tests run the real `main` against the fakes, on examples, on generated stories and with injected
+faults, and compare a room with a simple model. A script runs the built program with 300 rooms.
