@@ -66,8 +66,8 @@ Each spell out of range has a new ID. src/services.tests has fakes of both servi
   turn then ends at the next check that finds no acknowledgment, or at a recovery.
 - A turn never gets a ninth failed attempt. A failed call is given a retry time at most a minute away.
 - Every spell out of range that nobody acknowledges ends a turn, or uses up some of its time or
-  attempts, whatever the pager does. This doesn't say how many spells it takes to reach the next
-  person.
+  attempts, whatever the pager does before the instant of recovery. This doesn't say how many spells
+  it takes to reach the next person.
 - Only an acknowledgment marks an alarm as acknowledged, and it then stays so while it's open.
 
 **Proved,** of each round of the tasks that talk to the services:
