@@ -490,6 +490,17 @@ test "a shutdown makes a last try at canceling, and reports it if that fails" {
   expect printed == "Open alarms: 0\n{ending}"
 }
 
+test "a cancellation that's refused at shutdown doesn't leave the room's other calls ringing" {
+  stuck = each(0..3)
+  _ = report_after(worker => {
+    Peers.refuse_to_cancel([0, 1, 2])
+    hover(damp_for: 5s, safe_for: 5s, spells: 3)
+    Peers.refuse_to_cancel([stuck])
+    _ = stop(worker)
+    expect Peers.ringing() == "ann" and not Peers.is_canceled(Peers.rings[stuck])
+  })
+}
+
 test "the report has the alarms that are still open, and not those that closed" {
   printed = report_after(_ => {
     set_humidity("paper", 57.0)
