@@ -664,6 +664,39 @@ test "whatever the air and the pager do, the calls and the report keep the rules
   expect not printed.contains("couldn't be canceled")
 }
 
+table CancelReply | status: Int | delay_ms: Int {
+  confirms        | 204         | 0
+  confirms_slowly | 204         | 1500
+  refuses         | 503         | 0
+  hangs_up        | 0           | 0
+  stalls          | 504         | 60_000
+}
+
+type CancelReplies = List<CancelReply> where it.size <= 6
+type Pause = Int where 0 <= it <= 12
+
+test "a shutdown cancels all that the pager will, whatever it does about the rest" (
+  replies: CancelReplies,
+  seconds_to_shutdown: Pause,
+) {
+  set_time_limit(120s)
+  printed = report_after(worker => {
+    Peers.refuse_to_cancel(List.filled_by(replies.size, at => at))
+    hover(damp_for: 5s, safe_for: 5s, spells: replies.size)
+    for at, reply in replies {
+      Peers.set_cancel_reply(at, FakeResponse { status: reply.status, delay_ms: reply.delay_ms })
+    }
+
+    wait(1s * seconds_to_shutdown)
+    worker.signal(:term)
+    expect worker.wait_for_exit(2100ms) == 0
+    expect Peers.rings.map(ring => Peers.is_canceled(ring))
+      == replies.map(reply => reply.status == 204)
+  })
+
+  expect printed.contains("couldn't be canceled") == replies.any(reply => reply.status != 204)
+}
+
 // ## Faults
 
 test "whatever fails, recovered rooms go quiet and the rest are called in order" {

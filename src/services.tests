@@ -11,7 +11,7 @@ pub shared type Services {
   acknowledgments: Map<Text, Text> = Map(),
   stalled_rooms: Set<Text> = Set(),
   refused_names: Set<Text> = Set(),
-  uncancelable_rings: List<Int> = [],
+  cancel_replies: Map<Int, FakeResponse> = Map(),  // by the position of the alarm's ring
   check_delay: Duration = 0s,
   canceled: Set<Text> = Set(),
   pub readonly rings: List<Ring> = [],
@@ -30,8 +30,13 @@ pub fn Services.stall_calls(edit self, room: Str) { @stalled_rooms.add(room) }
 pub fn Services.refuse_calls_to(edit self, name: Str) { @refused_names.add(name) }
 
 // Refuses to cancel the alarms of the rings at these positions in `rings`, and no others.
-pub fn Services.refuse_to_cancel(edit self, take positions: List<Int>) {
-  @uncancelable_rings = positions
+pub fn Services.refuse_to_cancel(edit self, positions: [Int]) {
+  @cancel_replies = Map.of(positions, at => (at, FakeResponse { status: 503 }))
+}
+
+// The alarm of the ring at this position is only canceled if the reply is a 204.
+pub fn Services.set_cancel_reply(edit self, position: Int, take reply: FakeResponse) {
+  @cancel_replies[position] = reply
 }
 
 // A check for an acknowledgment says how things stood when it arrived, but takes this long to.
@@ -95,12 +100,13 @@ fn Services.place_call(edit self, alarm: Str, step: Int, request: PeerRequest) -
 }
 
 fn Services.cancel(edit self, alarm: Str) -> FakeResponse {
-  if @uncancelable_rings.any(at => @rings.get(at) is some(ring) and ring.alarm == alarm) {
-    return FakeResponse { status: 503 }
+  var reply = FakeResponse { status: 204 }
+  if @rings.find_where(ring => ring.alarm == alarm) is some(at) {
+    reply = @cancel_replies.get(at) else reply
   }
 
-  @canceled.add(alarm)
-  FakeResponse { status: 204 }
+  if reply.status == 204 { @canceled.add(alarm) }
+  reply
 }
 
 fn Services.status(self, alarm: Str) -> FakeResponse {
