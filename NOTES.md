@@ -40,9 +40,11 @@
 - A call that the pager refuses is retried like one that stalls. Failed attempts carry over a quick
   relapse, and one that a recovery cuts short counts as failed.
 - A quick relapse after an acknowledgment gives that step all of its time and attempts again.
-- A cancellation that fails is retried 5 seconds later, until it gets through. If a room has several
-  waiting, the newest goes first, and one that fails goes behind the others. A shutdown gives them 2
-  more seconds, and the report warns if that wasn't enough.
+- A room's cancellations go one at a time, newest first, until each gets through. One that fails goes
+  behind the others, and the room waits 5 seconds before its next. So while the pager stalls on an
+  earlier alarm, a recovery's calls can ring on for the timeout and 5 seconds more.
+- A shutdown sends all the waiting cancellations at once and gives them 2 seconds. The report warns
+  if any wasn't confirmed.
 - A shutdown leaves an open alarm's calls ringing.
 - Nothing is saved. After a restart, a room that's still out of range is called from the top, and
   calls that the earlier run placed are neither followed nor canceled.

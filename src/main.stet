@@ -24,8 +24,13 @@ claim never uses Pager.place_call except [watcher.Watcher.act_on_alarm]
 // The same goes for every reading, answer and cancellation.
 claim never uses watcher.State.observe except [watcher.Watcher.poll_once]
 claim never uses watcher.State.record except [watcher.Watcher.act_on_alarm]
-claim never uses Pager.cancel_calls except [watcher.Watcher.cancel_closed_alarms]
-claim never uses watcher.State.mark_canceled except [watcher.Watcher.cancel_closed_alarms]
+claim never uses Pager.cancel_calls except [watcher.Watcher.cancel_alarm]
+claim never uses watcher.State.mark_canceled except [watcher.Watcher.cancel_alarm]
+
+claim never uses watcher.Watcher.cancel_alarm except [
+  watcher.Watcher.cancel_closed_alarms,
+  watcher.Watcher.cancel_all_at_once,
+]
 
 // Watches the humidity of treatment rooms, and calls conservators when it leaves the safe range.
 data Options { config: cli.File }

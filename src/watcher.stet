@@ -46,7 +46,7 @@ pub fn watch_all(setup: Config, clients: Clients) -> List<Outcome> {
         () => watcher.escalate(),
         () => watcher.keep_canceling(),
       )
-      _ = tasks.uncanceled(last_cancel_limit, () => watcher.cancel_closed_alarms())
+      tasks.uncanceled(last_cancel_limit, () => watcher.cancel_all_at_once())
       Outcome { settings, state: State.snapshot(), is_silent }
     }
   })
@@ -235,16 +235,11 @@ fn Watcher.keep_canceling(self) {
 
 // Returns false if any is left to try again. The newest goes first, as the likeliest to be ringing.
 fn Watcher.cancel_closed_alarms(self) -> Bool {
-  // Only an alarm that has closed is canceled, and it stays on the list until the pager confirms.
-  claim before Pager.cancel_calls(_, id) {
+  // Only an alarm that has closed is canceled.
+  claim before Watcher.cancel_alarm(_, number) {
     last State.snapshot() returned state
-      and state.to_cancel.last() is some(number)
-      and id == @alarm_id(number)
+      and state.to_cancel.last() == number
       and not state.has_open(number)
-  }
-
-  claim before State.mark_canceled(number) {
-    last Pager.cancel_calls(_, id) returned _ and id == @alarm_id(number)
   }
 
   claim if result {
@@ -252,17 +247,41 @@ fn Watcher.cancel_closed_alarms(self) -> Bool {
   }
 
   while State.snapshot().to_cancel.last() is some(number) {
-    @clients.pager.cancel_calls(@alarm_id(number)) catch e {
-      if not tasks.is_canceled() {
-        Log.line("{@settings.name}: can't cancel the calls yet: {e}")
-      }
-
+    if not @cancel_alarm(number) {
       State.postpone_cancel(number)
       return false
     }
-
-    State.mark_canceled(number)
   }
 
+  true
+}
+
+// A shutdown has no later try, so no cancellation can wait behind one that's slow or stuck.
+fn Watcher.cancel_all_at_once(self) {
+  claim before Watcher.cancel_alarm(_, number) {
+    last State.snapshot() returned state
+      and state.to_cancel.has(number)
+      and not state.has_open(number)
+  }
+
+  _ = tasks.map(State.snapshot().to_cancel, number => @cancel_alarm(number))
+}
+
+fn Watcher.cancel_alarm(self, number: Int) -> Bool {
+  // The alarm stays on the list until the pager confirms.
+  claim before Pager.cancel_calls(_, id) { id == @alarm_id(number) }
+  claim before State.mark_canceled(marked) {
+    marked == number and Pager.cancel_calls(_, @alarm_id(number)) returned _
+  }
+
+  @clients.pager.cancel_calls(@alarm_id(number)) catch e {
+    if not tasks.is_canceled() {
+      Log.line("{@settings.name}: can't cancel the calls yet: {e}")
+    }
+
+    return false
+  }
+
+  State.mark_canceled(number)
   true
 }
