@@ -378,6 +378,29 @@ test "the calls go on while a sensor is silent, however it fails" {
     """
 }
 
+test "a sensor that says NaN is silent, and doesn't replace the last reading in a call" {
+  printed = report_after(_ => {
+    set_humidity("paper", 70.0)
+    wait(10s)
+    since = checkpoint()
+    for room in ["paper", "oil & wood"] {
+      Peers.set_sensor(room, FakeResponse { body: `{"percent": "NaN", "age_seconds": 0}` })
+    }
+
+    wait(60s)
+    expect since.outgoing_calls("PUT")[0].contains(`"percent":70,`)
+    expect Peers.ringing() == "ann bo"
+  })
+
+  expect printed == """
+    Open alarms: 1
+    - paper: 70% (safe is 45% to 55%), open for 1 min, waiting for bo
+    Warning: the sensor in paper is silent
+    Warning: the sensor in oil & wood is silent
+
+    """
+}
+
 test "the time that a safe reading takes to arrive counts toward its age" {
   (age_seconds, ringing) = each((111, ""), (113, "ann bo cy"))
   _ = report_after(_ => {
