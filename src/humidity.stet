@@ -3,13 +3,17 @@
 // Doubt is settled in the artworks' favor: a reading that's out of range counts however old it is,
 // while a safe one has to be fresh.
 
+// A measured humidity, in percent. It has no bounds, since a sensor that's wet can read over 100,
+// and that's an alarm. But JSON's "NaN" and "Infinity" are read as floats, and measure nothing.
+pub type Measured = F64 where it.is_finite(), "must be a number"
+
 // The relative humidity that's safe for a room, in percent. Both ends are safe.
 pub data Range { low: F64, high: F64 }
 
 // `age` is how old the measurement was when the sensor service answered, which was at some point
 // between `asked_at` and `received_at`.
 pub data Reading {
-  percent: F64,
+  percent: Measured,
   age: Duration,
   asked_at: MonotonicTime,
   received_at: MonotonicTime,

@@ -4,6 +4,7 @@ import json { Json }
 import settings
 import web
 import ./escalation { Responder }
+import ./humidity { Measured }
 
 pub type Pager { api: web.Client }
 
@@ -13,7 +14,7 @@ pub fn Pager.new(url: Url, timeout: Duration) -> Pager {
   Pager { api: web.Client { site: web.site(url), auth, timeout } }
 }
 
-pub data Call is Json { to: Text, room: Text, percent: F64, low: F64, high: F64 }
+pub data Call is Json { to: Text, room: Text, percent: Measured, low: F64, high: F64 }
 
 fn alarm_path(alarm_id: Str) -> Url { "/alarms/{alarm_id}" }
 fn call_path(alarm_id: Str, step: Int) -> Url { "/alarms/{alarm_id}/calls/{step}" }

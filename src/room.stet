@@ -1,6 +1,6 @@
 // One room's alarm: when it opens, closes and resumes. Nothing here waits or calls a service.
 import ./escalation { Escalation, Event, is_used_up }
-import ./humidity { Range, Reading }
+import ./humidity { Measured, Range, Reading }
 
 pub data Rules {
   range: Range,
@@ -14,7 +14,7 @@ pub data Alarm {
   number: Int,
   opened_at: MonotonicTime,
   last_bad_at: MonotonicTime,  // No reading that was out of range was measured after this.
-  percent: F64,                // the last reading that was out of range
+  percent: Measured,           // the last reading that was out of range
   escalation: Escalation,
 }
 
