@@ -28,7 +28,8 @@
 - A reading that's out of range counts however old it is, and even if it's below 0 or over 100. A
   safe one counts only if it's fresh, its age isn't negative, and it was measured after the last bad
   one.
-- A sensor reply that lacks either number is silence, whatever the other one says.
+- A sensor reply that lacks either number is silence, whatever the other one says. So is one whose
+  percentage is "NaN" or "Infinity". An age like that only makes the reading stale.
 - Swinging from too damp to too dry with no safe reading between is the same alarm.
 - The grace period runs from the reading that showed the recovery.
 - An acknowledgment from someone whose turn has passed still counts. The alarm then stays open, with

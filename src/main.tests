@@ -356,6 +356,8 @@ test "the calls go on while a sensor is silent, however it fails" {
     FakeResponse { ..reading(50.0), delay_ms: 11_000 },
     FakeResponse { status: 0 },
     FakeResponse { body: `{"percent": null, "age_seconds": 0}` },
+    FakeResponse { body: `{"percent": "Infinity", "age_seconds": 0}` },
+    FakeResponse { body: `{"percent": 50, "age_seconds": "NaN"}` },
     FakeResponse { body: `{"percent": 50}` },
     reading(50.0, age_seconds: 121),
     reading(50.0, age_seconds: -5),

@@ -1,7 +1,7 @@
 // The sensor service's client. README.md describes the service.
 import json { Json }
 import web
-import ./humidity { Reading }
+import ./humidity { Measured, Reading }
 import ./timing
 
 pub type Sensors { api: web.Client }
@@ -11,8 +11,7 @@ pub fn Sensors.new(url: Url, timeout: Duration) -> Sensors {
   Sensors { api: web.Client { site: web.site(url), timeout } }
 }
 
-// The percentage has no bounds, since a sensor that's wet can read over 100, and that's an alarm.
-data Measurement is Json { percent: F64, age_seconds: F64 }
+data Measurement is Json { percent: Measured, age_seconds: F64 }
 
 // An age that's too large for a Duration mustn't cost us the reading, which may be out of range.
 fn age_of(seconds: F64) -> Duration {
