@@ -48,9 +48,16 @@ fn set_up(options: Options) -> (Config, Clients) {
   (setup, Clients { sensors: Sensors(sensor_url, timeout), pager: Pager(pager_url, timeout) })
 }
 
-fn run(setup: Config, clients: Clients) -> u8 {
+// The list leaves out Log, Stderr and the other ports whose writes block, since a reader that
+// stalled would stop every room.
+fn watch(setup: Config, clients: Clients) -> List<watcher.Outcome>
+  uses tasks, Clock, Random, Http, Http.send {
   Log.line("rooms to watch: {setup.rooms.size}")
-  outcomes = watcher.watch_all(setup, clients)
+  watcher.watch_all(setup, clients)
+}
+
+fn run(setup: Config, clients: Clients) -> u8 {
+  outcomes = watch(setup, clients)
 
   text = report.render(outcomes, Clock.monotonic())
   as_cleanup(() => io.write_stdout(text)) catch e {
