@@ -46,6 +46,8 @@
   earlier alarm, a recovery's calls can ring on for the timeout and 5 seconds more.
 - A shutdown sends all the waiting cancellations at once and gives them 2 seconds. The report warns
   if any wasn't confirmed.
+- If nobody reads the log, up to 1 MiB of it waits in memory, and later lines are dropped and counted.
+  A shutdown gives it 1 second before the report.
 - A shutdown leaves an open alarm's calls ringing.
 - Nothing is saved. After a restart, a room that's still out of range is called from the top, and
   calls that the earlier run placed are neither followed nor canceled.

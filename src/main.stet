@@ -11,6 +11,7 @@ import settings
 import sockets
 import tasks
 import ./config { Config }
+import ./event_log { Backlog }
 import ./pager { Pager }
 import ./report
 import ./sensors { Sensors }
@@ -40,6 +41,9 @@ Options is cli.Cli { config as "CONFIG" }
 // How long after a signal the process is ended, even if it hasn't finished.
 const shutdown_limit = 10s
 
+// How long the report waits for the log's last lines to be written.
+const last_log_limit = 1s
+
 fn set_up(options: Options) -> (Config, Clients) {
   setup = settings.json_file<Config>(options.config.path())
   sensor_url = settings.url("SENSOR_URL") else fail error.bad_request("SENSOR_URL isn't set")
@@ -48,16 +52,23 @@ fn set_up(options: Options) -> (Config, Clients) {
   (setup, Clients { sensors: Sensors(sensor_url, timeout), pager: Pager(pager_url, timeout) })
 }
 
-// The list leaves out Log, Stderr and the other ports whose writes block, since a reader that
-// stalled would stop every room.
+// The list leaves out the runtime's Log, Stderr and the other ports whose writes block, since a
+// reader that stalled would stop every room.
 fn watch(setup: Config, clients: Clients) -> List<watcher.Outcome>
-  uses tasks, Clock, Random, Http, Http.send {
-  Log.line("rooms to watch: {setup.rooms.size}")
-  watcher.watch_all(setup, clients)
+    uses tasks, Clock, Random, Http, Http.send, Backlog, Log.implement {
+  with Log = event_log.ToBacklog {} {
+    Log.line("rooms to watch: {setup.rooms.size}")
+    watcher.watch_all(setup, clients)
+  }
 }
 
 fn run(setup: Config, clients: Clients) -> u8 {
-  outcomes = watch(setup, clients)
+  outcomes = with Backlog = event_log.Lines() {
+    writer = event_log.Writer()
+    (watched, _) = tasks.all(() => watch(setup, clients), () => writer.keep_writing())
+    tasks.uncanceled(last_log_limit, () => writer.flush())
+    watched
+  }
 
   text = report.render(outcomes, Clock.monotonic())
   as_cleanup(() => io.write_stdout(text)) catch e {

@@ -575,6 +575,24 @@ test "each stop signal gets a report" {
   })
 }
 
+test "the log has every event in order, up to those of the shutdown itself" {
+  _ = report_after(worker => {
+    Peers.refuse_to_cancel([0])
+    hover(damp_for: 5s, safe_for: 5s, spells: 1)
+    _ = stop(worker)
+
+    lines = worker.stderr().lines().map(line => "{line.cut_text(" yet: ").0}")
+    expect lines == [
+      "rooms to watch: 2",
+      `"paper": 70%, out of range, so calls start from the top`,
+      `"paper": called ann`,
+      `"paper": 50%, back in range, so calls are canceled`,
+      `"paper": can't cancel the calls`,
+      `"paper": can't cancel the calls`,
+    ]
+  })
+}
+
 test "a report that can't be written is an error" {
   with_services(() => {
     worker = start_command("rooms")

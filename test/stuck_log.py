@@ -24,12 +24,11 @@ class Services(BaseHTTPRequestHandler):
 
     def do_GET(self):
         is_poll = self.path.startswith("/humidity")
+        answered = "bo" if "bo" in called else None
         self.reply({"percent": 70, "age_seconds": 0} if is_poll else {"acknowledged_by": answered})
 
     def do_PUT(self):
-        global answered
         called.append(json.loads(self.rfile.read(int(self.headers["Content-Length"])))["to"])
-        answered = "bo" if "bo" in called else None
         self.reply({})
 
     def log_message(self, *_):
@@ -60,7 +59,6 @@ with open("stuck.json", "w") as config:
 
 for make_stream in [os.pipe, socket_pair, pty.openpty]:
     called.clear()
-    answered = None
     reader, writer = make_stream()
     fill(writer)
     worker = subprocess.Popen(
