@@ -70,6 +70,17 @@ test "conservators are called in order, a minute apart, and then from the top ag
   })
 }
 
+test "each room is judged by its own range" {
+  (percent, called) = each((39.0, "ann di"), (42.0, "ann"), (58.0, "ann"), (61.0, "ann di"))
+  _ = report_after(_ => {
+    set_humidity("paper", percent)
+    wait(5s)
+    set_humidity("oil & wood", percent)
+    wait(5s)
+    expect Peers.ringing() == called
+  })
+}
+
 test "a reading that's out of range calls someone, however odd its value or its age" {
   percent = each("100.4", "-999", "1e308")
   age = each("0.0000001", "-5", "1700000000", "1e15", "-1e15", "18446744073709551615", "1e308")
@@ -425,6 +436,37 @@ test "a slow safe reading from before the last bad one isn't recovery" {
     wait(12s)
     expect Peers.ringing() == ringing
   })
+}
+
+test "a sensor is polled, waited for and trusted for as long as the config says" {
+  (age_seconds, delay_ms, is_silent) = each((30, 0, true), (25, 2900, false), (0, 3100, true))
+  with_services(() => {
+    timings = `{"poll_seconds": 40, "timeout_seconds": 3, "max_reading_age_seconds": 29, "rooms"`
+    write_file("timed", default_timings.replace(`{"rooms"`, timings))
+    Peers.set_sensor("paper", FakeResponse { ..reading(50.0, age_seconds), delay_ms })
+    since = checkpoint()
+    worker = start_command("timed")
+    wait(100s)
+    expect since.outgoing_calls("GET").size == 3
+    expect stop(worker).contains("the sensor in paper is silent") == is_silent
+  })
+}
+
+test "an acknowledged alarm stays open while its sensor is silent, and the report says both" {
+  printed = report_after(_ => {
+    set_humidity("paper", 70.0)
+    wait(10s)
+    Peers.acknowledge("ann")
+    Peers.set_sensor("paper", FakeResponse { status: 404 })
+    wait(3m)
+  })
+
+  expect printed == """
+    Open alarms: 1
+    - paper: 70% (safe is 45% to 55%), open for 3 min, acknowledged by "ann"
+    Warning: the sensor in paper is silent
+
+    """
 }
 
 test "a silence is logged once, calls nobody and doesn't hold up another room" {

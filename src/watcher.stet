@@ -32,6 +32,10 @@ pub data Outcome { settings: RoomConfig, state: Room, is_silent: Bool }
 // Watches every room until the task is canceled.
 pub fn watch_all(setup: Config, clients: Clients) -> List<Outcome> {
   tasks.map(setup.rooms, settings => {
+    // A room is judged by its own range, and has the configured timings.
+    claim before Room.new(rules) { identical(rules, setup.rules_for(settings)) }
+    claim Room.new called
+
     watcher = Watcher {
       settings,
       clients,
