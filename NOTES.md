@@ -7,20 +7,30 @@
   seen the room recover and left, so the step that was reached is called again.
 - **Should alarms outlast a restart?** SPEC.md asks only for a report, so today they don't.
 - **Does a resumed step get its whole time again?** Today it gets what was left of it. Otherwise a
-  room that hovers at its limit would call the same absent person forever.
+  room that hovers at its limit would call the same absent person forever. What's left may be under a
+  second, so two people can be rung almost together. And a room that hovers in short spells rings the
+  same person in each one until their time is used: 20 to 60 times with the default timings. A least
+  time for a resumed call, or a limit on rings, would change that.
 - **Which step has been reached, if a room recovers when a turn has no time or attempts left?** Today
   it's the next one, for the same reason.
+- **Should a bad reading from before a recovery reopen the alarm?** Today it does, and if the sensor
+  service stays stuck on that reading, the calls go on until someone acknowledges. README.md has the
+  service give its latest measurement, so only a faulty one does this. It could count as silence.
+- **Should a recovery check once more for an acknowledgment?** Today it doesn't, so one that's given
+  after the last check is never seen, and a quick relapse gives that person only what was left.
 
 ## What must always hold
 1. When a room is too damp or too dry, we're called in the listed order, and the calls go on until
    one of us acknowledges or the room recovers. A room that keeps relapsing still gets past someone
    who can't be reached.
-2. Once my call is placed, I get my time to acknowledge before the next person is called.
-3. Once a room has recovered, nobody is called about it, not even by a retry.
+2. Once my call is placed, I get my time to acknowledge before the next person is called. After a
+   quick relapse, that's the time that I had left.
+3. Once a room has recovered, nobody is called about it, not even by a retry, until it reads bad again.
 4. A relapse within the grace period resumes at the step that was reached. A later one starts from
    the top.
 5. A silent sensor never closes an alarm.
-6. A stalled call is retried, doesn't ring me twice, and doesn't hold up another room.
+6. A stalled call is retried, doesn't ring me twice, and doesn't hold up another room. Nor does a log
+   that nobody reads hold up any.
 7. After a shutdown no call is placed, and the report lists every alarm that's still open.
 
 ## Other rules
@@ -40,7 +50,8 @@
   call waits for a check first, so a slow one delays it.
 - A call that the pager refuses is retried like one that stalls. Failed attempts carry over a quick
   relapse, and one that a recovery cuts short counts as failed.
-- A quick relapse after an acknowledgment gives that step all of its time and attempts again.
+- A quick relapse after an acknowledgment that the worker has seen gives that step all of its time and
+  attempts again.
 - A room's cancellations go one at a time, newest first, until each gets through. One that fails goes
   behind the others, and the room waits 5 seconds before its next. So while the pager stalls on an
   earlier alarm, a recovery's calls can ring on for the timeout and 5 seconds more.

@@ -25,7 +25,7 @@ If the paging service needs a bearer token, set PAGER_TOKEN. PAGER_URL then has 
 |-|-|-|
 | `poll_seconds` | 15 | The pause between a room's readings, and between checks for an acknowledgment |
 | `max_reading_age_seconds` | 120 | A sensor whose last reading is older than this is silent |
-| `acknowledge_seconds` | 300 | How long each conservator has, from when their call is confirmed |
+| `acknowledge_seconds` | 300 | How long each conservator has, from when their call is confirmed. A quick relapse gives them what was left |
 | `grace_seconds` | 600 | A relapse up to this long after a recovery resumes at the step reached |
 | `timeout_seconds` | 10 | The limit on each request |
 
@@ -41,7 +41,9 @@ report to standard output:
     Warning: the sensor in paintings is silent
 
 It exits with 0 after the report, with 2 for a bad config or setting, and with 3 if the report
-couldn't be written.
+couldn't be written. If it's still stuck on its output 10 seconds after the signal, the signal ends it.
+
+A room can have three connections open at once, so the hard limit on open files has to allow for that.
 
 ## The services
 | Request | Response |
@@ -61,7 +63,8 @@ Each spell out of range has a new ID. src/services.tests has fakes of both servi
 - An alarm that closes is put on the list to cancel, and an open one is never on it. Canceling or
   postponing one drops no other.
 - A relapse within the grace period starts at the step reached, with the time and attempts that were
-  left, or with all of them after an acknowledgment. Any other alarm starts at the top, with all.
+  left, or with all of them if an acknowledgment had come in. Any other alarm starts at the top, with
+  all.
 - Steps advance one at a time, and only once a turn's time or its eight attempts have run out. The
   turn then ends at the next check that finds no acknowledgment, or at a recovery.
 - A turn never gets a ninth failed attempt. A failed call is given a retry time at most a minute away.
@@ -71,8 +74,9 @@ Each spell out of range has a new ID. src/services.tests has fakes of both servi
 - Only an acknowledgment marks an alarm as acknowledged, and it then stays so while it's open.
 
 **Proved,** of each round of the tasks that talk to the services:
+- Each room starts with its own range, and the configured reading age, time to acknowledge and grace.
 - A room only takes in readings that the service gave for its name, so a failed poll changes nothing.
-  A reading's age is counted from before its request was sent.
+  A reading's age is counted from before its request was sent. Its percentage is a finite number.
 - A call is sent exactly when the latest look at the room found an open alarm with a call due. It has
   that alarm's ID and step, that step's conservator, and the room's name, range and last bad reading.
 - A conservator's time starts only after the pager has confirmed their call.
@@ -84,15 +88,20 @@ Each spell out of range has a new ID. src/services.tests has fakes of both servi
 Those proofs stop at the HTTP client and the clock, and say nothing of when a round runs. A room can
 recover after the latest look, so keeping that call from ringing is up to the pager.
 
-**Checked at run time:** the config, as it's read.
+**Checked by the compiler:** the code that watches the rooms uses no output that can block. The log's
+writer is outside it, and does block if standard error can't be opened as a stream.
+
+**Checked at run time:** the config, and each sensor reply, as it's read.
 
 **Only tested** is the rest:
 - that polls, calls, retries and cancellations do go out, and on time, and that a failed call or check
   is counted as one
 - how paths and JSON are spelled, and that every valid reply is read
-- that each room is started with its own settings and a random prefix
+- that the configured poll interval and timeout are used, and that each room has a random prefix
 - that a retry doesn't ring twice, and that rooms don't hold each other up
-- the shutdown and its report
+- the shutdown, its last cancellations and its report
+- that the log gets written, and that a stalled reader holds up nothing else
 
 The tests run the real `main` against the fakes, on examples, on generated stories and with injected
-faults, and compare a room with a simple model. A script runs the built program with 300 rooms.
+faults, and compare a room with a simple model. Scripts run the built program with 300 rooms, and with
+a log that nobody reads.
