@@ -9,8 +9,8 @@
 - **Does a resumed step get its whole time again?** Today it gets what was left of it. Otherwise a
   room that hovers at its limit would call the same absent person forever. What's left may be under a
   second, so two people can be rung almost together. And a room that hovers in short spells rings the
-  same person in each one until their time is used: 20 to 60 times with the default timings. A least
-  time for a resumed call, or a limit on rings, would change that.
+  same person in each one until their time is used: about 20 times with the default timings, or 60 if
+  the pager is slow. A least time for a resumed call, or a limit on rings, would change that.
 - **Which step has been reached, if a room recovers when a turn has no time or attempts left?** Today
   it's the next one, for the same reason.
 - **Should a bad reading from before a recovery reopen the alarm?** Today it does, and if the sensor

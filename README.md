@@ -43,7 +43,8 @@ report to standard output:
 It exits with 0 after the report, with 2 for a bad config or setting, and with 3 if the report
 couldn't be written. If it's still stuck on its output 10 seconds after the signal, the signal ends it.
 
-A room can have three connections open at once, so the hard limit on open files has to allow for that.
+While it runs, each room can have three connections open, so the hard limit on open files has to allow
+for that.
 
 ## The services
 | Request | Response |

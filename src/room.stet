@@ -45,7 +45,11 @@ pub type Room {
     kept.escalation.time_to_acknowledge == @rules.time_to_acknowledge
   }
 
-pub fn Room.new(rules: Rules) -> Room { Room { rules } }
+pub fn Room.new(rules: Rules) -> Room {
+  claim identical(result.rules, rules) and result.alarm is none and result.last_recovery is none
+
+  Room { rules }
+}
 
 pub fn Room.snapshot(self) -> Room {
   claim identical(result, self)
