@@ -1,23 +1,7 @@
 # Notes
 
 ## Open questions
-- **Should a silent sensor call anyone?** SPEC.md only says that silence isn't recovery. Today it's
-  logged and listed at shutdown, but a room that was safe when its sensor died raises no alarm.
-- **Does an acknowledgment outlast a quick relapse?** Today it doesn't. Whoever answered may have
-  seen the room recover and left, so the step that was reached is called again.
-- **Should alarms outlast a restart?** SPEC.md asks only for a report, so today they don't.
-- **Does a resumed step get its whole time again?** Today it gets what was left of it. Otherwise a
-  room that hovers at its limit would call the same absent person forever. What's left may be under a
-  second, so two people can be rung almost together. And a room that hovers in short spells rings the
-  same person in each one until their time is used: about 20 times with the default timings, or 60 if
-  the pager is slow. A least time for a resumed call, or a limit on rings, would change that.
-- **Which step has been reached, if a room recovers when a turn has no time or attempts left?** Today
-  it's the next one, for the same reason.
-- **Should a bad reading from before a recovery reopen the alarm?** Today it does, and if the sensor
-  service stays stuck on that reading, the calls go on until someone acknowledges. README.md has the
-  service give its latest measurement, so only a faulty one does this. It could count as silence.
-- **Should a recovery check once more for an acknowledgment?** Today it doesn't, so one that's given
-  after the last check is never seen, and a quick relapse gives that person only what was left.
+None.
 
 ## What must always hold
 1. When a room is too damp or too dry, we're called in the listed order, and the calls go on until
@@ -38,10 +22,14 @@
 - A reading that's out of range counts however old it is, and even if it's below 0 or over 100. A
   safe one counts only if it's fresh, its age isn't negative, and it was measured after the last bad
   one.
+- A bad reading from before a recovery reopens the alarm. Doubt favors the artworks.
 - A sensor reply that lacks either number is silence, whatever the other one says. So is one whose
   percentage is "NaN" or "Infinity". An age like that only makes the reading stale.
 - Swinging from too damp to too dry with no safe reading between is the same alarm.
 - The grace period runs from the reading that showed the recovery.
+- A room that recovers with a turn's time or attempts used up resumes at the next step.
+- There's no limit on how often relapses ring one person.
+- A recovery makes no last check for an acknowledgment, so one given since the last check isn't seen.
 - An acknowledgment from someone whose turn has passed still counts. The alarm then stays open, with
   no more calls, until the room recovers.
 - An acknowledgment with an empty or blank name is no acknowledgment. Any other name counts, even one
@@ -60,5 +48,3 @@
 - If nobody reads the log, up to 1 MiB of it waits in memory, and later lines are dropped and counted.
   A shutdown gives it 1 second before the report.
 - A shutdown leaves an open alarm's calls ringing.
-- Nothing is saved. After a restart, a room that's still out of range is called from the top, and
-  calls that the earlier run placed are neither followed nor canceled.

@@ -46,6 +46,12 @@ couldn't be written. If it's still stuck on its output 10 seconds after the sign
 While it runs, each room can have three connections open, so the hard limit on open files has to allow
 for that.
 
+## Limits
+- A silent sensor in a safe room calls nobody. It's only logged, and listed in the report.
+- An acknowledgment doesn't outlast a relapse. Even after a quick one, the calls start again.
+- Alarms don't outlast a restart. A room that's still out of range is called from the top, and calls
+  that the earlier run placed are neither followed nor canceled.
+
 ## The services
 | Request | Response |
 |-|-|
