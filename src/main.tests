@@ -358,6 +358,67 @@ test "a hovering room moves on when each spell ends before its stalled call time
   })
 }
 
+// ## Quick relapses, to the second
+
+const brisk_timings = """
+  \{
+    "poll_seconds": 0.1, "acknowledge_seconds": 10,
+    "rooms": [\{"name": "paper", "low": 45, "high": 55, "call": ["ann", "bo", "cy"]\}]
+  \}
+  """
+
+const a_few_polls = 300ms
+
+// Tells a story in times since the worker started.
+type Timeline { start: Moment }
+
+fn brisk_report_after(story: fn(Timeline)) -> Text {
+  var printed = ""
+  with_services(() => {
+    write_file("brisk", brisk_timings)
+    worker = start_command("brisk")
+    story(Timeline { start: Clock.now() })
+    printed = stop(worker)
+  })
+
+  printed
+}
+
+fn Timeline.wait_until(self, time: Duration) { wait(max(@start + time - Clock.now(), 0s)) }
+
+fn Timeline.damp_from(self, time: Duration) {
+  @wait_until(time)
+  set_humidity("paper", 70.0)
+}
+
+fn Timeline.damp(self, from: Duration, to: Duration) {
+  @damp_from(from)
+  @wait_until(to)
+  set_humidity("paper", 50.0)
+}
+
+fn Timeline.is_near(self, moment: Moment, time: Duration) -> Bool {
+  (moment - @start - time).abs() <= a_few_polls
+}
+
+test "a recovery is canceled at once, while the pager stalls on an earlier one or refuses it" {
+  Peers.set_cancel_reply(0, FakeResponse { status: 500, delay_ms: each(60_000, 0) })
+  printed = brisk_report_after(timeline => {
+    timeline.damp(0s, 1s)
+    timeline.damp(2s, 3s)
+    timeline.wait_until(10s)
+    expect Peers.rings.map(ring => Peers.is_canceled(ring)) == [false, true]
+    expect timeline.is_near(Peers.cancel_times(Peers.rings[1])[0], 3s)
+
+    Peers.refuse_to_cancel([])
+    timeline.wait_until(20s)
+    expect Peers.ringing() == ""
+    timeline.wait_until(21s)
+  })
+
+  expect printed == "Open alarms: 0\n"
+}
+
 // ## Silent sensors
 
 test "the calls go on while a sensor is silent, however it fails" {

@@ -5,6 +5,9 @@ import server/scenarios { FakeResponse, PeerRequest, Peers }
 // One ring of a conservator's phone.
 pub data Ring { alarm: Text, step: Int, room: Text, to: Text, at: Moment }
 
+// A request to cancel an alarm's calls, whatever came of it.
+data Cancellation { alarm: Text, at: Moment }
+
 // A room reads 50% until a test says otherwise.
 pub shared type Services {
   sensor_replies: Map<Text, FakeResponse> = Map(),
@@ -15,6 +18,7 @@ pub shared type Services {
   check_delay: Duration = 0s,
   canceled: Set<Text> = Set(),
   pub readonly rings: List<Ring> = [],
+  cancellations: List<Cancellation> = [],
   pub readonly attempts: Int = 0,  // requests to place a call, whether or not they rang
 }
 
@@ -56,6 +60,11 @@ pub fn Services.called(self, room: Str) -> Text {
 
 pub fn Services.is_canceled(self, ring: Ring) -> Bool { @canceled.has(ring.alarm) }
 
+// When the service was asked to cancel this ring's alarm.
+pub fn Services.cancel_times(self, ring: Ring) -> List<Moment> {
+  @cancellations.filter(request => request.alarm == ring.alarm).map(request => request.at)
+}
+
 // The calls that haven't been canceled.
 pub fn Services.ringing(self) -> Text {
   @rings.filter(ring => not @is_canceled(ring)).map(ring => ring.to).join(" ")
@@ -79,7 +88,7 @@ pub Services is Peers {
         @place_call(alarm, step.to_int() else panic("the step isn't a number"), request)
       }
       ["GET", "alarms", alarm] => FakeResponse { ..@status(alarm), delay_ms: @check_delay.ms() }
-      ["DELETE", "alarms", alarm] => @cancel(alarm)
+      ["DELETE", "alarms", alarm] => @cancel(alarm, request.at)
       else => panic("the paging service has no such route")
     }
   }
@@ -99,7 +108,8 @@ fn Services.place_call(edit self, alarm: Str, step: Int, request: PeerRequest) -
   FakeResponse { status: 204 }
 }
 
-fn Services.cancel(edit self, alarm: Str) -> FakeResponse {
+fn Services.cancel(edit self, alarm: Str, now: Moment) -> FakeResponse {
+  @cancellations.push(Cancellation { alarm, at: now })
   var reply = FakeResponse { status: 204 }
   if @rings.find_where(ring => ring.alarm == alarm) is some(at) {
     reply = @cancel_replies.get(at) else reply
