@@ -818,6 +818,45 @@ table CancelReply | status: Int | delay_ms: Int {
   stalls          | 504         | 60_000
 }
 
+fn CancelReply.response(self) -> FakeResponse {
+  FakeResponse { status: @status, delay_ms: @delay_ms }
+}
+
+type SafeSeconds = Int where 1 <= it <= 7
+data Spell { reply: CancelReply, safe_seconds: SafeSeconds }
+type Spells = List<Spell> where 1 <= it.size <= 5
+
+test "a recovery is canceled and retried on time, whatever becomes of earlier ones" (
+  spells: Spells,
+) {
+  set_time_limit(120s)
+  _ = brisk_report_after(timeline => {
+    var time = 0s
+    for at, spell in spells {
+      Peers.set_cancel_reply(at, spell.reply.response())
+      recovery = time + 1s
+      timeline.damp(time, recovery)
+      time = recovery + if at == spells.size - 1 { 16s } else { 1s * spell.safe_seconds }
+      timeline.wait_until(time)
+
+      tries = Peers.cancel_times(Peers.rings[at])
+      expect tries.size >= 1 and timeline.is_near(tries[0], recovery)
+
+      retry = recovery + min(1ms * spell.reply.delay_ms, 10s) + 5s
+      if spell.reply.status == 204 {
+        expect tries.size == 1
+      } else if retry < time {
+        expect tries.size >= 2 and timeline.is_near(tries[1], retry)
+      }
+    }
+
+    // None was dropped to make way for a later one.
+    Peers.refuse_to_cancel([])
+    wait(16s)
+    expect Peers.ringing() == ""
+  })
+}
+
 type CancelReplies = List<CancelReply> where it.size <= 6
 type Pause = Int where 0 <= it <= 12
 
@@ -829,9 +868,7 @@ test "a shutdown cancels all that the pager will, whatever it does about the res
   printed = report_after(worker => {
     Peers.refuse_to_cancel(List.filled_by(replies.size, at => at))
     hover(damp_for: 5s, safe_for: 5s, spells: replies.size)
-    for at, reply in replies {
-      Peers.set_cancel_reply(at, FakeResponse { status: reply.status, delay_ms: reply.delay_ms })
-    }
+    for at, reply in replies { Peers.set_cancel_reply(at, reply.response()) }
 
     wait(1s * seconds_to_shutdown)
     worker.signal(:term)
