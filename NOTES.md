@@ -10,6 +10,7 @@ None.
 2. Once my call is placed, I get my time to acknowledge before the next person is called. After a
    quick relapse, that's the time that I had left.
 3. Once a room has recovered, nobody is called about it, not even by a retry, until it reads bad again.
+   Canceling its calls never waits for an earlier alarm's.
 4. A relapse within the grace period resumes at the step that was reached. A later one starts from
    the top.
 5. A silent sensor never closes an alarm.
@@ -40,9 +41,11 @@ None.
   relapse, and one that a recovery cuts short counts as failed.
 - A quick relapse after an acknowledgment that the worker has seen gives that step all of its time and
   attempts again.
-- A room's cancellations go one at a time, newest first, until each gets through. One that fails goes
-  behind the others, and the room waits 5 seconds before its next. So while the pager stalls on an
-  earlier alarm, a recovery's calls can ring on for the timeout and 5 seconds more.
+- A recovery's cancellation goes at once, and again 5 seconds after each failure. If it's still
+  unconfirmed at the room's next recovery, its request or its wait is cut short, and it joins the
+  earlier ones.
+- Earlier cancellations go one at a time, until each is confirmed. One that fails goes behind the
+  others, and the next waits 5 seconds.
 - A shutdown sends all the waiting cancellations at once and gives them 2 seconds. The report warns
   if any wasn't confirmed.
 - If nobody reads the log, up to 1 MiB of it waits in memory, and later lines are dropped and counted.

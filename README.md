@@ -43,8 +43,10 @@ report to standard output:
 It exits with 0 after the report, with 2 for a bad config or setting, and with 3 if the report
 couldn't be written. If it's still stuck on its output 10 seconds after the signal, the signal ends it.
 
-While it runs, each room can have three connections open, so the hard limit on open files has to allow
-for that.
+While it runs, a room has at most **five** connections open, however many of its requests stall: one
+each for its sensor, its calls and its checks for an acknowledgment, and two for cancellations. The hard
+limit on open files has to allow for that. For up to 2 seconds at shutdown, a room instead has one for
+each cancellation that's still waiting.
 
 ## Limits
 - A silent sensor in a safe room calls nobody. It's only logged, and listed in the report.
@@ -69,6 +71,8 @@ Each spell out of range has a new ID. src/services.tests has fakes of both servi
   bad ones. No answer from the pager closes one.
 - An alarm that closes is put on the list to cancel, and an open one is never on it. Canceling or
   postponing one drops no other.
+- From the moment it closes, an alarm is the room's latest to cancel, whatever else is on the list. No
+  reading changes that but the next recovery.
 - A relapse within the grace period starts at the step reached, with the time and attempts that were
   left, or with all of them if an acknowledgment had come in. Any other alarm starts at the top, with
   all.
@@ -89,6 +93,7 @@ Each spell out of range has a new ID. src/services.tests has fakes of both servi
 - A conservator's time starts only after the pager has confirmed their call.
 - An answer goes to the alarm that it was asked about. An acknowledgment is the name that the pager
   gave, unless that's blank, and "nobody has answered" is dated from before the pager was asked.
+- The task that's kept for the latest alarm to cancel always tries it, if there is one.
 - Only a closed alarm is canceled, and it stays on the list until the pager has confirmed that.
 - A room's alarms have different IDs. So do those of two rooms or runs, if their random prefixes differ.
 
@@ -106,9 +111,10 @@ writer is outside it, and does block if standard error can't be opened as a stre
 - how paths and JSON are spelled, and that every valid reply is read
 - that the configured poll interval and timeout are used, and that each room has a random prefix
 - that a retry doesn't ring twice, and that rooms don't hold each other up
+- that earlier cancellations don't hold up the latest, and that a room keeps to five connections
 - the shutdown, its last cancellations and its report
 - that the log gets written, and that a stalled reader holds up nothing else
 
 The tests run the real `main` against the fakes, on examples, on generated stories and with injected
-faults, and compare a room with a simple model. Scripts run the built program with 300 rooms, and with
-a log that nobody reads.
+faults, and compare a room with a simple model. Scripts run the built program with 300 rooms, with 100
+stalled cancellations, and with a log that nobody reads.

@@ -29,7 +29,8 @@ claim never uses Pager.cancel_calls except [watcher.Watcher.cancel_alarm]
 claim never uses watcher.State.mark_canceled except [watcher.Watcher.cancel_alarm]
 
 claim never uses watcher.Watcher.cancel_alarm except [
-  watcher.Watcher.cancel_closed_alarms,
+  watcher.Watcher.cancel_latest,
+  watcher.Watcher.keep_canceling_earlier,
   watcher.Watcher.cancel_all_at_once,
 ]
 

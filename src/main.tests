@@ -419,6 +419,16 @@ test "a recovery is canceled at once, while the pager stalls on an earlier one o
   expect printed == "Open alarms: 0\n"
 }
 
+test "an earlier cancellation gets its retry while a room keeps adding ones that fail" {
+  Peers.refuse_to_cancel(List.filled_by(15, at => at))
+  _ = brisk_report_after(_ => {
+    hover(damp_for: 1s, safe_for: 1s, spells: 3)
+    Peers.set_cancel_reply(0, FakeResponse { status: 204 })
+    hover(damp_for: 1s, safe_for: 1s, spells: 12)
+    expect Peers.is_canceled(Peers.rings[0])
+  })
+}
+
 // ## Silent sensors
 
 test "the calls go on while a sensor is silent, however it fails" {

@@ -30,6 +30,8 @@ pub type Room {
   pub readonly alarms_opened: Int = 0,
   pub readonly to_cancel: List<Int> = [],  // closed alarms whose calls may still be ringing
 }
+  claim @alarms_opened >= 0
+
   // The calls of an open alarm are never waiting to be canceled.
   claim every number in @to_cancel { number <= @alarms_opened }
   claim if @alarm is some(open) {
@@ -97,11 +99,11 @@ pub fn Room.observe(edit self, reading: Reading) -> Change? {
     @last_recovery == old @last_recovery
   }
 
-  // Each alarm that closes is put down to have its calls canceled.
+  // Each alarm that closes is put down to have its calls canceled, and not behind any other.
   claim if old @alarm is some(was) and @alarm is none {
-    @to_cancel == old @to_cancel + [was.number]
+    @to_cancel == old @to_cancel + [was.number] and @latest_to_cancel() == was.number
   } else {
-    @to_cancel == old @to_cancel
+    @to_cancel == old @to_cancel and @latest_to_cancel() == (old self).latest_to_cancel()
   }
 
   // A new alarm calls someone at once: at that step after a quick relapse, or else at the top.
@@ -212,6 +214,26 @@ pub fn Room.record(edit self, number: Int, take event: Event, now: MonotonicTime
 fn recorded(take escalation: Escalation, take event: Event, now: MonotonicTime) -> Escalation {
   escalation.record(event, now)
   escalation
+}
+
+// The number of the alarm that closed last, or 0 if none has.
+fn Room.last_closed(self) -> Int {
+  if @alarm is none { @alarms_opened } else { @alarms_opened - 1 }
+}
+
+// The alarm of the latest recovery, until it's canceled.
+pub fn Room.latest_to_cancel(self) -> Int? {
+  if @to_cancel.has(@last_closed()) { @last_closed() } else { none }
+}
+
+// Which of the alarms before that one is next in line to be canceled.
+pub fn Room.earlier_to_cancel(self) -> Int? {
+  // Between them, the two leave no alarm out.
+  claim if result is none {
+    every number in @to_cancel { @latest_to_cancel() == number }
+  }
+
+  @to_cancel.last_where(number => number != @last_closed())
 }
 
 pub fn Room.mark_canceled(edit self, number: Int) {

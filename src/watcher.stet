@@ -22,8 +22,9 @@ type Watcher {
   settings: RoomConfig,
   clients: read Clients,
   poll_interval: Duration,
-  id: Text,               // It's random, so that alarm ids differ between rooms and between runs.
-  changed: tasks.Notify,  // woken when an alarm opens or closes
+  id: Text,                 // It's random, so that alarm ids differ between rooms and between runs.
+  changed: tasks.Notify,    // woken when an alarm opens or closes
+  recovered: tasks.Notify,  // woken when one closes
 }
 
 // How a room stood when the watching stopped.
@@ -42,13 +43,15 @@ pub fn watch_all(setup: Config, clients: Clients) -> List<Outcome> {
       poll_interval: setup.poll_interval,
       id: "{uuid.v4(Random.bytes(16))}",
       changed: tasks.Notify.new(),
+      recovered: tasks.Notify.new(),
     }
 
     with State = Room(setup.rules_for(settings)) {
-      (is_silent, _, _) = tasks.all(
+      (is_silent, _, _, _) = tasks.all(
         () => watcher.poll_sensor(),
         () => watcher.escalate(),
-        () => watcher.keep_canceling(),
+        () => watcher.keep_canceling_latest(),
+        () => watcher.keep_canceling_earlier(),
       )
       tasks.uncanceled(last_cancel_limit, () => watcher.cancel_all_at_once())
       Outcome { settings, state: State.snapshot(), is_silent }
@@ -99,6 +102,7 @@ fn Watcher.poll_once(self) -> LogLine? {
   reading = @clients.sensors.read(@settings.name) catch e { return "{e}" }
   if State.observe(reading) is some(change) {
     @changed.wake_all()
+    if change is :recovered { @recovered.wake_all() }
     Log.line("{@settings.name}: {reading.percent}%, {describe(change)}")
   }
 
@@ -230,34 +234,50 @@ fn Watcher.listen(self, alarm: Alarm, until: MonotonicTime) {
 
 // ## Canceling calls
 
-// This has a task of its own, so that a cancellation that stalls doesn't delay a relapse's calls.
-fn Watcher.keep_canceling(self) {
-  while @changed.wait_until(forever, () => not State.snapshot().to_cancel.is_empty()) {
-    if not @cancel_closed_alarms() and tasks.sleep(cancel_retry_delay) is not :woke { return }
-  }
+// The latest recovery has a task to itself, so that it waits for no earlier one and doesn't delay a
+// relapse's calls. The next recovery takes the task over, even in the middle of a request, which
+// keeps a room to two cancellations at a time however many of them stall.
+fn Watcher.keep_canceling_latest(self) {
+  while not tasks.is_canceled() { tasks.cancel_on_wake(@recovered, () => @cancel_latest()) }
 }
 
-// Returns false if any is left to try again. The newest goes first, as the likeliest to be ringing.
-fn Watcher.cancel_closed_alarms(self) -> Bool {
+fn Watcher.cancel_latest(self) {
   // Only an alarm that has closed is canceled.
   claim before Watcher.cancel_alarm(_, number) {
     last State.snapshot() returned state
-      and state.to_cancel.last() == number
+      and state.latest_to_cancel() == number
       and not state.has_open(number)
   }
 
-  claim if result {
-    last State.snapshot() returned state and state.to_cancel.is_empty()
+  // It's always tried, whatever else is on the list.
+  claim after State.snapshot() returned state {
+    if state.latest_to_cancel() is not none { Watcher.cancel_alarm called }
   }
 
-  while State.snapshot().to_cancel.last() is some(number) {
-    if not @cancel_alarm(number) {
-      State.postpone_cancel(number)
-      return false
+  number = State.snapshot().latest_to_cancel() else return idle()
+  @cancel_or_back_off(number)
+}
+
+// The alarms that a later recovery has overtaken share one task, and take turns.
+fn Watcher.keep_canceling_earlier(self) {
+  claim before Watcher.cancel_alarm(_, number) {
+    last State.snapshot() returned state
+      and state.earlier_to_cancel() == number
+      and not state.has_open(number)
+  }
+
+  while not tasks.is_canceled() {
+    match State.snapshot().earlier_to_cancel() {
+      some(number) => @cancel_or_back_off(number)
+      none => _ = @recovered.wait()
     }
   }
+}
 
-  true
+fn Watcher.cancel_or_back_off(self, number: Int) {
+  if @cancel_alarm(number) { return }
+  State.postpone_cancel(number)
+  _ = tasks.sleep(cancel_retry_delay)
 }
 
 // A shutdown has no later try, so no cancellation can wait behind one that's slow or stuck.
