@@ -429,6 +429,51 @@ test "an earlier cancellation gets its retry while a room keeps adding ones that
   })
 }
 
+fn Timeline.expect_calls(self, expected: [(Str, Duration)]) {
+  expect Peers.called("paper") == expected.map(((name, _)) => "{name}").join(" ")
+  for at, (_, time) in expected { expect @is_near(Peers.rings[at].at, time) }
+}
+
+test "a resumed call with little time left gets a fifth of the time to acknowledge" {
+  _ = brisk_report_after(timeline => {
+    timeline.damp(0s, 9.5s)
+    timeline.damp_from(11s)
+    timeline.wait_until(25s)
+    timeline.expect_calls([("ann", 0s), ("ann", 11s), ("bo", 13s), ("cy", 23s)])
+  })
+}
+
+test "an acknowledgment in a resumed call's extra wait stops the calls" {
+  _ = brisk_report_after(timeline => {
+    timeline.damp(0s, 9.5s)
+    timeline.damp_from(11s)
+    timeline.wait_until(12.5s)
+    Peers.acknowledge("ann")
+    timeline.wait_until(25s)
+    timeline.expect_calls([("ann", 0s), ("ann", 11s)])
+  })
+}
+
+test "a resumed call with over a fifth of its time left gets just that" {
+  _ = brisk_report_after(timeline => {
+    timeline.damp(0s, 4s)
+    timeline.damp_from(6s)
+    timeline.wait_until(15s)
+    timeline.expect_calls([("ann", 0s), ("ann", 6s), ("bo", 12s)])
+  })
+}
+
+test "a recovery doesn't carry over the extra wait" {
+  _ = brisk_report_after(timeline => {
+    timeline.damp(0s, 8.5s)
+    timeline.damp(10s, 11s)
+    timeline.damp(12s, 13s)
+    timeline.damp_from(14s)
+    timeline.wait_until(25s)
+    timeline.expect_calls([("ann", 0s), ("ann", 10s), ("ann", 12s), ("bo", 14s), ("cy", 24s)])
+  })
+}
+
 // ## Silent sensors
 
 test "the calls go on while a sensor is silent, however it fails" {
