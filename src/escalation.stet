@@ -156,7 +156,34 @@ fn Escalation.due_after(self, failures: Size) -> Escalation {
   if failures >= max_attempts { @next_turn() } else { Escalation { ..self, stage: :due, failures } }
 }
 
-// The harm that relapses mustn't do is to keep the next person from ever being called. So whatever
+// One harm that relapses mustn't do is to leave someone no time to answer. So however little of a
+// turn is left when its call is confirmed, and whatever the pager says next, the turn lasts for a
+// fifth of the time to acknowledge. Nothing calls this. It's here to be proved.
+pub fn call_can_be_answered(
+  start: Escalation,
+  confirmed_at: MonotonicTime,
+  answers: [(Event, MonotonicTime)],
+) -> Bool {
+  require start.stage is :due
+  require start.time_to_acknowledge > 0s  // The config refuses any other.
+  claim result
+
+  earliest_end = confirmed_at + start.time_to_acknowledge / 5
+  var escalation = start
+  escalation.record(:call_placed, confirmed_at)
+  spec ringing = escalation
+  for (event, at) in answers {
+    invariant escalation.step == start.step
+    invariant escalation == ringing or escalation.stage is :acknowledged(_)
+
+    if event is :unanswered(as_of) and as_of >= earliest_end { break }
+    escalation.record(event, at)
+  }
+
+  escalation.step == start.step
+}
+
+// The other harm is to keep the next person from ever being called. So whatever
 // the pager answers during a spell out of range, or if it never answers, a spell that nobody
 // acknowledges brings their turn closer. Nothing calls this. It's here to be proved.
 pub fn spell_makes_headway(
