@@ -8,7 +8,8 @@ None.
    one of us acknowledges or the room recovers. A room that keeps relapsing still gets past someone
    who can't be reached.
 2. Once my call is placed, I get my time to acknowledge before the next person is called. After a
-   quick relapse, that's the time that I had left.
+   quick relapse, that's the time that I had left. But while my call is ringing, the next person isn't
+   called until I've had a fifth of the time to acknowledge, at least.
 3. Once a room has recovered, nobody is called about it, not even by a retry, until it reads bad again.
    Canceling its calls never waits for an earlier alarm's.
 4. A relapse within the grace period resumes at the step that was reached. A later one starts from
@@ -28,7 +29,8 @@ None.
   percentage is "NaN" or "Infinity". An age like that only makes the reading stale.
 - Swinging from too damp to too dry with no safe reading between is the same alarm.
 - The grace period runs from the reading that showed the recovery.
-- A room that recovers with a turn's time or attempts used up resumes at the next step.
+- A recovery keeps only what's left of a person's own time, and none of a resumed call's extra wait.
+  A room that recovers with that time or the turn's attempts used up resumes at the next step.
 - There's no limit on how often relapses ring one person.
 - A recovery makes no last check for an acknowledgment, so one given since the last check isn't seen.
 - An acknowledgment from someone whose turn has passed still counts. The alarm then stays open, with

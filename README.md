@@ -25,7 +25,7 @@ If the paging service needs a bearer token, set PAGER_TOKEN. PAGER_URL then has 
 |-|-|-|
 | `poll_seconds` | 15 | The pause between a room's readings, and between checks for an acknowledgment |
 | `max_reading_age_seconds` | 120 | A sensor whose last reading is older than this is silent |
-| `acknowledge_seconds` | 300 | How long each conservator has, from when their call is confirmed. A quick relapse gives them what was left |
+| `acknowledge_seconds` | 300 | How long each conservator has, from when their call is confirmed. A quick relapse gives them what was left, or a fifth of this if that's longer |
 | `grace_seconds` | 600 | A relapse up to this long after a recovery resumes at the step reached |
 | `timeout_seconds` | 10 | The limit on each request |
 
@@ -77,7 +77,9 @@ Each spell out of range has a new ID. src/services.tests has fakes of both servi
   left, or with all of them if an acknowledgment had come in. Any other alarm starts at the top, with
   all.
 - Steps advance one at a time, and only once a turn's time or its eight attempts have run out. The
-  turn then ends at the next check that finds no acknowledgment, or at a recovery.
+  turn then ends at a recovery, or at the next check after any extra wait that finds no acknowledgment.
+- While an alarm stays open, a turn whose call is confirmed also lasts for a fifth of the time to
+  acknowledge from then, however little it had left. A recovery keeps none of that extra wait.
 - A turn never gets a ninth failed attempt. A failed call is given a retry time at most a minute away.
 - Every spell out of range that nobody acknowledges ends a turn, or uses up some of its time or
   attempts, whatever the pager does before the instant of recovery. This doesn't say how many spells

@@ -9,7 +9,7 @@ pub type Responder = Text where not it.is_blank()
 pub type Stage =
   | due                             // this step's call is to be placed now
   | retrying(until: MonotonicTime)  // the last attempt failed
-  | ringing(until: MonotonicTime)   // the paging service has confirmed the call
+  | ringing(since: MonotonicTime)   // the paging service has confirmed the call
   | acknowledged(by: Responder)
 
 // What came of a request to the paging service.
@@ -22,7 +22,7 @@ pub type Event =
 // `step` counts on past the end of the call list, so that every turn has a number of its own.
 pub type Escalation {
   pub readonly time_to_acknowledge: Duration,
-  pub readonly time_left: Duration,  // what this step's conservator gets once the call is placed
+  pub readonly time_left: Duration,  // of the conservator's own time, as of when the call is placed
   pub readonly step: Size = 0,
   pub readonly stage: Stage = :due,
   pub readonly failures: Int = 0,
@@ -55,6 +55,10 @@ table retry_delay(failures: Int) -> Duration {
   else => 60s
 }
 
+// How long a confirmed call rings before it's the next person's turn. One that's resumed with
+// little time left gets an extra wait, so that it can be answered.
+pub fn Escalation.ring_time(self) -> Duration { max(@time_left, @time_to_acknowledge / 5) }
+
 // Only `unanswered` ends a wait, so the pager is always asked for a last-moment acknowledgment
 // before another call goes out.
 pub fn Escalation.record(edit self, take event: Event, now: MonotonicTime) {
@@ -64,7 +68,7 @@ pub fn Escalation.record(edit self, take event: Event, now: MonotonicTime) {
   claim @time_left == if @step == old @step { old @time_left } else { old @time_to_acknowledge }
   claim @time_to_acknowledge == old @time_to_acknowledge
   claim if old @stage is :due and old event is :call_placed {
-    @stage is :ringing(until) and until == now + @time_left
+    @stage is :ringing(since) and since == now
   }
 
   // A failed call is tried again within a minute.
@@ -79,8 +83,12 @@ pub fn Escalation.record(edit self, take event: Event, now: MonotonicTime) {
   }
 
   // A check that was made before a wait's end neither shortens nor extends it.
-  claim if old @stage is :ringing(until) | :retrying(until) and old event is :unanswered(as_of) {
+  claim if old @stage is :retrying(until) and old event is :unanswered(as_of) {
     as_of >= until or self == old self
+  }
+
+  claim if old @stage is :ringing(_) and old event is :unanswered(_) {
+    turn_is_over(old self, old event) or self == old self
   }
 
   // An acknowledgment stops the calls for good, and nothing else stops them.
@@ -90,12 +98,12 @@ pub fn Escalation.record(edit self, take event: Event, now: MonotonicTime) {
 
   match (@stage, event) {
     (_, :acknowledged(by)) => @stage = :acknowledged(by)
-    (:due, :call_placed) => @stage = :ringing(now + @time_left)
+    (:due, :call_placed) => @stage = :ringing(now)
     (:due, :call_failed) => {
       @failures += 1
       @stage = :retrying(now + retry_delay(@failures))
     }
-    (:ringing(until), :unanswered(as_of)) if as_of >= until => self = @next_turn()
+    (:ringing(since), :unanswered(as_of)) if as_of >= since + @ring_time() => self = @next_turn()
     (:retrying(until), :unanswered(as_of)) if as_of >= until => {
       if @failures >= max_attempts { self = @next_turn() } else { @stage = :due }
     }
@@ -106,7 +114,8 @@ pub fn Escalation.record(edit self, take event: Event, now: MonotonicTime) {
 spec fn turn_is_over(escalation: Escalation, event: Event) -> Bool {
   :unanswered(as_of) = event else return false
   match escalation.stage {
-    :ringing(until) => as_of >= until
+    :ringing(since) =>
+      as_of >= since + escalation.time_left and as_of >= since + escalation.time_to_acknowledge / 5
     :retrying(until) => as_of >= until and escalation.failures >= 8
     :due | :acknowledged(_) => false
   }
@@ -120,7 +129,8 @@ fn Escalation.next_turn(self) -> Escalation {
 // Returns where a relapse picks up, if the room recovers at `now`. Recovery cancels the call, so
 // it's due again. The time and the attempts that this step has used stay used, and a turn that has
 // none left ends here. Otherwise a room that hovers at its limit could keep cutting short the wait
-// that ends a turn, and never get past someone who is away.
+// that ends a turn, and never get past someone who is away. For the same reason, only the
+// conservator's own time is kept, and none of an extra wait.
 pub fn Escalation.paused(self, now: MonotonicTime) -> Escalation {
   claim result.stage is :due and result.time_to_acknowledge == @time_to_acknowledge
   claim result.step == @step + if is_used_up(self, now) { 1 } else { 0 }
@@ -128,7 +138,8 @@ pub fn Escalation.paused(self, now: MonotonicTime) -> Escalation {
     result.failures == 0 and result.time_left == @time_to_acknowledge
   } else {
     result.failures == @failures + (if @stage is :due { 1 } else { 0 })
-      and result.time_left == if @stage is :ringing(until) { until - now } else { @time_left }
+      and result.time_left
+        == if @stage is :ringing(since) { since + @time_left - now } else { @time_left }
   }
 
   match @stage {
@@ -136,8 +147,8 @@ pub fn Escalation.paused(self, now: MonotonicTime) -> Escalation {
     // than each spell would never fail.
     :due => @due_after(@failures + 1)
     :retrying(_) => @due_after(@failures)
-    :ringing(until) if now >= until => @next_turn()
-    :ringing(until) => Escalation { ..self, stage: :due, time_left: until - now }
+    :ringing(since) if now >= since + @time_left => @next_turn()
+    :ringing(since) => Escalation { ..self, stage: :due, time_left: since + @time_left - now }
     :acknowledged(_) => Escalation { ..Escalation(@time_to_acknowledge), step: @step }
   }
 }
@@ -147,7 +158,7 @@ pub spec fn is_used_up(escalation: Escalation, now: MonotonicTime) -> Bool {
   match escalation.stage {
     :due => escalation.failures == 7
     :retrying(_) => escalation.failures == 8
-    :ringing(until) => now >= until
+    :ringing(since) => now >= since + escalation.time_left
     :acknowledged(_) => false
   }
 }
@@ -202,8 +213,7 @@ pub fn spell_makes_headway(
       escalation.time_left == start.time_left and match escalation.stage {
         :due => escalation.failures >= start.failures
         :retrying(_) => escalation.failures > start.failures
-        :ringing(until) =>
-          escalation.failures >= start.failures and until - recovered_at < start.time_left
+        :ringing(since) => escalation.failures >= start.failures and since < recovered_at
         :acknowledged(_) => false
       }
     }

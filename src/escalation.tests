@@ -65,3 +65,28 @@ test "someone who acknowledged after their last attempt gets a whole turn at a r
   escalation.record(:acknowledged("ann"), at(1s))
   expect escalation.paused(at(2s)) == Escalation(5m)
 }
+
+// Returns a turn of 5m whose call was resumed at 10m, with this much left.
+fn resumed_with(time_left: Duration) -> Escalation {
+  var escalation = Escalation(5m)
+  escalation.record(:call_placed, at(0s))
+  escalation = escalation.paused(at(5m - time_left))
+  escalation.record(:call_placed, at(10m))
+  escalation
+}
+
+test "a resumed call rings for the time that was left or a minute, whichever is longer" {
+  (time_left, rings_for) = each((1ms, 1m), (1m, 1m), (61s, 61s))
+  var escalation = resumed_with(time_left)
+  escalation.record(:unanswered(at(10m + rings_for - 1ms)), at(1h))
+  expect escalation.step == 0
+
+  escalation.record(:unanswered(at(10m + rings_for)), at(1h))
+  expect escalation.step == 1 and escalation.time_left == 5m
+}
+
+test "a recovery keeps only a conservator's own time, and ends a turn that's in its extra wait" {
+  (elapsed, step, time_left) = each((4s, 0, 6s), (10s, 1, 5m), (59s, 1, 5m))
+  resumed = resumed_with(10s).paused(at(10m + elapsed))
+  expect resumed.step == step and resumed.time_left == time_left
+}

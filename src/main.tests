@@ -854,7 +854,8 @@ test "whatever the air and the pager do, the calls and the report keep the rules
       expect ring.step > rings[at - 1].step
 
       // Only an alarm's first call can be a resumed one, with less than the whole minute.
-      if at >= 2 and rings[at - 2].alarm == ring.alarm { expect ring.at - rings[at - 1].at >= 60s }
+      was_first = at < 2 or rings[at - 2].alarm != ring.alarm
+      expect ring.at - rings[at - 1].at >= if was_first { 12s } else { 60s }
     }
   })
 

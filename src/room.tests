@@ -101,33 +101,60 @@ type Minute = poll(Air) | silence | acknowledge
 
 // The brief's rules, counted in whole minutes, with a paging service that always works.
 type Model {
+  turn_minutes: Int,
   is_open: Bool = false,
   is_acknowledged: Bool = false,
-  minutes_calling: Int = 0,
+  step: Int = 0,
+  minutes_used: Int = 0,     // by all of this step's calls
+  minutes_ringing: Int = 0,  // by the latest one
   minutes_safe: Int = 0,
 }
 
 fn Model.pass(edit self, minute: Minute) {
+  turn_minutes = @turn_minutes
   if not @is_open { @minutes_safe += 1 }
-  if @is_open and not @is_acknowledged { @minutes_calling += 1 }
+  if @is_open and not @is_acknowledged {
+    @minutes_used += 1
+    @minutes_ringing += 1
+    if @minutes_used >= turn_minutes and @minutes_ringing * 5 >= turn_minutes {
+      self = Model { turn_minutes, is_open: true, step: @step + 1 }
+    }
+  }
 
   match minute {
     :poll(:damp | :dry) if not @is_open => {
-      if @minutes_safe > 2 { @minutes_calling = 0 }
+      if @minutes_safe > 2 { self = Model { turn_minutes } }
       @is_open = true
     }
-    :poll(:safe) if @is_open => self = Model { minutes_calling: @minutes_calling }
+    :poll(:safe) if @minutes_used >= turn_minutes => self = Model { turn_minutes, step: @step + 1 }
+    :poll(:safe) if @is_open => self = Model {
+      turn_minutes,
+      step: @step,
+      minutes_used: @minutes_used,
+    }
     :acknowledge if @is_open => {
       @is_acknowledged = true
-      @minutes_calling -= @minutes_calling % 3
+      @minutes_used = 0
     }
     else => {}
   }
 }
 
 test "a room agrees with a simple model" (minutes: List<Minute>) {
-  var room = Room(Rules { ..new_room().rules, time_to_acknowledge: 3m, grace_period: 2m })
-  var model = Model {}
+  compare_with_model(turn_minutes: 3, minutes)
+}
+
+test "a room agrees with the model after a recovery near the end of a turn" (
+  minutes: List<Minute>,
+) {
+  first_spell = List.filled(each(11..15), Minute.poll(:damp)) + [Minute.poll(:safe)]
+  compare_with_model(turn_minutes: 15, first_spell + minutes)
+}
+
+fn compare_with_model(turn_minutes: Int, minutes: [Minute]) {
+  time_to_acknowledge = 1m * turn_minutes
+  var room = Room(Rules { ..new_room().rules, time_to_acknowledge, grace_period: 2m })
+  var model = Model { turn_minutes }
   for index, minute in minutes {
     elapsed = 1m * index
     now = at(elapsed)
@@ -145,7 +172,7 @@ test "a room agrees with a simple model" (minutes: List<Minute>) {
     model.pass(minute)
     expect (room.alarm is not none) == model.is_open
     if model.is_open {
-      expect room.escalation().step == model.minutes_calling / 3
+      expect room.escalation().step == model.step
       expect (room.escalation().stage is :acknowledged(_)) == model.is_acknowledged
     }
   }

@@ -154,7 +154,8 @@ fn Watcher.act_on_alarm(self) {
   alarm = State.snapshot().alarm else return idle()
   match alarm.escalation.stage {
     :due => @place_call(alarm)
-    :ringing(until) | :retrying(until) => @listen(alarm, until)
+    :ringing(since) => @listen(alarm, since + alarm.escalation.ring_time())
+    :retrying(until) => @listen(alarm, until)
     :acknowledged(_) => idle()
   }
 }
