@@ -1,7 +1,11 @@
 # Notes
 
 ## Open questions
-None.
+- **Does the fixed number of connections cover a shutdown too?** Today it doesn't. A shutdown sends all
+  the waiting cancellations at once, because with a limit, ones that stall could use up its 2 seconds
+  and leave others ringing.
+- **Is "oldest first" in the report meant across rooms?** Today it's within each room, and the rooms'
+  warnings come in the config's order.
 
 ## What must always hold
 1. When a room is too damp or too dry, we're called in the listed order, and the calls go on until
@@ -48,8 +52,7 @@ None.
   earlier ones.
 - Earlier cancellations go one at a time, until each is confirmed. One that fails goes behind the
   others, and the next waits 5 seconds.
-- A shutdown sends all the waiting cancellations at once and gives them 2 seconds. The report warns
-  if any wasn't confirmed.
+- A shutdown sends all the waiting cancellations at once and gives them 2 seconds.
 - If nobody reads the log, up to 1 MiB of it waits in memory, and later lines are dropped and counted.
   A shutdown gives it 1 second before the report.
 - A shutdown leaves an open alarm's calls ringing.

@@ -37,8 +37,12 @@ Events are logged to standard error. On SIGTERM, SIGINT or SIGHUP it stops calli
 report to standard output:
 
     Open alarms: 1
-    - paper: 70% (safe is 45% to 55%), open for 7 min, waiting for cy
+    - paper: 70% (safe is 45% to 55%), open for 7 min, waiting for cy (alarm ID)
+    Warning: paper recovered, but its calls couldn't be canceled (alarm ID)
     Warning: the sensor in paintings is silent
+
+Each ID is the one that the pager knows that alarm by. A room gets a warning for each alarm that
+couldn't be canceled, oldest first.
 
 It exits with 0 after the report, with 2 for a bad config or setting, and with 3 if the report
 couldn't be written. If it's still stuck on its output 10 seconds after the signal, the signal ends it.

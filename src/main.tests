@@ -1,7 +1,7 @@
 // These tests run the real main against fake services, on a simulated network and clock.
 import server/scenarios {
-  Behavior, FakeResponse, HostProcess, PeerResponse, Peers, checkpoint, peer_address, run_command,
-  set_peer, set_peer_behavior, start_command, wait, write_file,
+  Behavior, FakeResponse, HostProcess, OutgoingCall, PeerResponse, Peers, checkpoint, peer_address,
+  run_command, set_peer, set_peer_behavior, start_command, wait, write_file,
 }
 import ./services { Services, reading }
 
@@ -34,11 +34,28 @@ fn with_services(scene: fn()) {
 fn report_after(story: fn(HostProcess)) -> Text {
   var printed = ""
   with_services(() => {
+    since = checkpoint()
     worker = start_command("rooms")
     wait(1s)
     story(worker)
-    printed = stop(worker)
+    printed = name_alarms(stop(worker), since.outgoing_calls("PUT"))
   })
+
+  printed
+}
+
+// Ids are random, so this names them as the pager saw them: "paper#2" is that room's second alarm.
+fn name_alarms(take printed: Text, calls: [OutgoingCall]) -> Text {
+  for room in ["paper", "oil & wood"] {
+    var ids = List<Text>()
+    for call in calls.filter(call => call.contains("\"room\":\"{room}\"")) {
+      ids.push_unique(call.text.split('/').get(2) else panic("the path has no id"))
+    }
+
+    for at, id in ids {
+      printed = printed.replace("(alarm {id})", "(alarm {room}#{at + 1})")
+    }
+  }
 
   printed
 }
@@ -501,7 +518,7 @@ test "the calls go on while a sensor is silent, however it fails" {
 
   expect printed == """
     Open alarms: 1
-    - paper: 70% (safe is 45% to 55%), open for 2 min, waiting for cy
+    - paper: 70% (safe is 45% to 55%), open for 2 min, waiting for cy (alarm paper#1)
     Warning: the sensor in paper is silent
 
     """
@@ -523,7 +540,7 @@ test "a sensor that says NaN is silent, and doesn't replace the last reading in 
 
   expect printed == """
     Open alarms: 1
-    - paper: 70% (safe is 45% to 55%), open for 1 min, waiting for bo
+    - paper: 70% (safe is 45% to 55%), open for 1 min, waiting for bo (alarm paper#1)
     Warning: the sensor in paper is silent
     Warning: the sensor in oil & wood is silent
 
@@ -579,7 +596,7 @@ test "an acknowledged alarm stays open while its sensor is silent, and the repor
 
   expect printed == """
     Open alarms: 1
-    - paper: 70% (safe is 45% to 55%), open for 3 min, acknowledged by "ann"
+    - paper: 70% (safe is 45% to 55%), open for 3 min, acknowledged by "ann" (alarm paper#1)
     Warning: the sensor in paper is silent
 
     """
@@ -623,8 +640,8 @@ test "a shutdown that waits for a cancellation places no call meanwhile, and rep
 
   expect printed == """
     Open alarms: 1
-    - paper: 70% (safe is 45% to 55%), open for 0 min, the call to ann isn't confirmed
-    Warning: paper recovered, but its calls couldn't be canceled
+    - paper: 70% (safe is 45% to 55%), open for 0 min, the call to ann isn't confirmed (alarm paper#2)
+    Warning: paper recovered, but its calls couldn't be canceled (alarm paper#1)
 
     """
 }
@@ -638,7 +655,7 @@ test "the report names who is up after the list has wrapped, and a safe room's s
 
   expect printed == """
     Open alarms: 1
-    - oil & wood: 70% (safe is 40% to 60%), open for 2 min, waiting for di
+    - oil & wood: 70% (safe is 40% to 60%), open for 2 min, waiting for di (alarm oil & wood#1)
     Warning: the sensor in paper is silent
 
     """
@@ -656,7 +673,7 @@ test "the pager can't add a line to the report" {
 }
 
 test "a shutdown makes a last try at canceling, and reports it if that fails" {
-  warning = "Warning: paper recovered, but its calls couldn't be canceled\n"
+  warning = "Warning: paper recovered, but its calls couldn't be canceled (alarm paper#1)\n"
   (pager_at_end, ringing, ending) =
     each((PeerResponse.ok, "", ""), (PeerResponse.stall, "ann", warning))
   printed = report_after(worker => {
@@ -684,6 +701,26 @@ test "a cancellation that's refused at shutdown doesn't leave the room's other c
   })
 }
 
+test "the report gives the pager's id for each alarm that's left ringing" {
+  Peers.set_cancel_reply(0, FakeResponse { status: 500 })
+  Peers.set_cancel_reply(1, FakeResponse { status: 500 })
+  printed = brisk_report_after(timeline => {
+    timeline.damp(0s, 1s)
+    timeline.damp(2s, 3s)
+    timeline.damp_from(4s)
+    timeline.wait_until(5s)
+  })
+
+  [a, b, c] = Peers.rings else panic("there weren't three calls")
+  expect printed == """
+    Open alarms: 1
+    - paper: 70% (safe is 45% to 55%), open for 0 min, waiting for ann (alarm {c.alarm})
+    Warning: paper recovered, but its calls couldn't be canceled (alarm {a.alarm})
+    Warning: paper recovered, but its calls couldn't be canceled (alarm {b.alarm})
+
+    """
+}
+
 test "the report has the alarms that are still open, and not those that closed" {
   printed = report_after(_ => {
     set_humidity("paper", 57.0)
@@ -695,7 +732,7 @@ test "the report has the alarms that are still open, and not those that closed" 
 
   expect printed == """
     Open alarms: 1
-    - oil & wood: 39.5% (safe is 40% to 60%), open for 1 min, waiting for ed
+    - oil & wood: 39.5% (safe is 40% to 60%), open for 1 min, waiting for ed (alarm oil & wood#1)
 
     """
 }
@@ -718,8 +755,8 @@ test "a shutdown in mid-call places no more, and leaves an open alarm's calls al
 
   expect printed == """
     Open alarms: 2
-    - paper: 70% (safe is 45% to 55%), open for 0 min, the call to ann isn't confirmed
-    - oil & wood: 70% (safe is 40% to 60%), open for 0 min, acknowledged by "di"
+    - paper: 70% (safe is 45% to 55%), open for 0 min, the call to ann isn't confirmed (alarm paper#1)
+    - oil & wood: 70% (safe is 40% to 60%), open for 0 min, acknowledged by "di" (alarm oil & wood#1)
 
     """
 }
@@ -933,7 +970,15 @@ test "a shutdown cancels all that the pager will, whatever it does about the res
       == replies.map(reply => reply.status == 204)
   })
 
-  expect printed.contains("couldn't be canceled") == replies.any(reply => reply.status != 204)
+  var expected = "Open alarms: 0\n"
+  for at, reply in replies {
+    if reply.status == 204 { continue }
+    expected.add(
+      "Warning: paper recovered, but its calls couldn't be canceled (alarm paper#{at + 1})\n"
+    )
+  }
+
+  expect printed == expected
 }
 
 // ## Faults

@@ -15,9 +15,8 @@ pub fn render(outcomes: [Outcome], now: MonotonicTime) -> Text {
       text.add("Warning: the sensor in {outcome.settings.name} is silent\n")
     }
 
-    if not outcome.state.to_cancel.is_empty() {
-      text.add("Warning: {outcome.settings.name} recovered, but its calls couldn't be canceled\n")
-    }
+    // Retries reorder the list, and sorting it puts the oldest first.
+    for number in outcome.state.to_cancel.sorted() { text.add(uncanceled_line(outcome, number)) }
   }
 
   text
@@ -28,8 +27,16 @@ fn alarm_line(outcome: Outcome, alarm: Alarm, now: MonotonicTime) -> Text {
   minutes = (now - alarm.opened_at) / 1m
   range = "{settings.low}% to {settings.high}%"
   status = progress(alarm.escalation, settings.call)
-  "- {settings.name}: {alarm.percent}% (safe is {range}), open for {minutes} min, {status}\n"
+  ending = id_ending(outcome, alarm.number)
+  "- {settings.name}: {alarm.percent}% (safe is {range}), open for {minutes} min, {status}{ending}\n"
 }
+
+fn uncanceled_line(outcome: Outcome, number: Int) -> Text {
+  ending = id_ending(outcome, number)
+  "Warning: {outcome.settings.name} recovered, but its calls couldn't be canceled{ending}\n"
+}
+
+fn id_ending(outcome: Outcome, number: Int) -> Text { " (alarm {outcome.alarm_id(number)})" }
 
 fn progress(escalation: Escalation, call_list: [Text]) -> Text {
   require not call_list.is_empty()

@@ -28,7 +28,7 @@ type Watcher {
 }
 
 // How a room stood when the watching stopped.
-pub data Outcome { settings: RoomConfig, state: Room, is_silent: Bool }
+pub data Outcome { settings: RoomConfig, watcher_id: Text, state: Room, is_silent: Bool }
 
 // Watches every room until the task is canceled.
 pub fn watch_all(setup: Config, clients: Clients) -> List<Outcome> {
@@ -54,12 +54,16 @@ pub fn watch_all(setup: Config, clients: Clients) -> List<Outcome> {
         () => watcher.keep_canceling_earlier(),
       )
       tasks.uncanceled(last_cancel_limit, () => watcher.cancel_all_at_once())
-      Outcome { settings, state: State.snapshot(), is_silent }
+      Outcome { settings, watcher_id: watcher.id, state: State.snapshot(), is_silent }
     }
   })
 }
 
-fn Watcher.alarm_id(self, number: Int) -> Text { "{@id}-{number}" }
+// The id that the pager knows an alarm by.
+fn alarm_id(watcher_id: Str, number: Int) -> Text { "{watcher_id}-{number}" }
+
+fn Watcher.alarm_id(self, number: Int) -> Text { alarm_id(@id, number) }
+pub fn Outcome.alarm_id(self, number: Int) -> Text { alarm_id(@watcher_id, number) }
 
 // If two alarms shared an id, canceling one would silence the other.
 pub proof fn alarm_ids_differ(a: Watcher, first: Int, b: Watcher, second: Int) {

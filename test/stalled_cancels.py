@@ -111,4 +111,5 @@ finally:
 
 assert most_connections <= MAX_CONNECTIONS, most_connections
 assert worker.returncode == 0, worker.returncode
-assert report.startswith("Open alarms: 0\n"), report
+warning = "Warning: paper recovered, but its calls couldn't be canceled (alarm {})"
+assert report.splitlines() == ["Open alarms: 0", *map(warning.format, alarms)], report
