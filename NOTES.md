@@ -4,6 +4,9 @@
 - **Does the fixed number of connections cover a shutdown too?** Today it doesn't. A shutdown sends all
   the waiting cancellations at once, because with a limit, ones that stall could use up its 2 seconds
   and leave others ringing.
+- **Is a call owed its fifth if it rang, but the pager never confirmed it?** Today it counts as failed.
+  If it was a resumed turn's eighth attempt, the next person is called a minute later, which is under
+  a fifth if `acknowledge_seconds` is over 300.
 - **Is "oldest first" in the report meant across rooms?** Today it's within each room, and the rooms'
   warnings come in the config's order.
 

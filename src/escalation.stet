@@ -184,6 +184,7 @@ pub fn call_can_be_answered(
   escalation.record(:call_placed, confirmed_at)
   spec ringing = escalation
   for (event, at) in answers {
+    // Until then the turn stays theirs, and only an acknowledgment changes anything.
     invariant escalation.step == start.step
     invariant escalation == ringing or escalation.stage is :acknowledged(_)
 
