@@ -1,30 +1,29 @@
 # Notes
 
 ## Open questions
-- **Does the fixed number of connections cover a shutdown too?** Today it doesn't. A shutdown sends all
-  the waiting cancellations at once, because with a limit, ones that stall could use up its 2 seconds
-  and leave others ringing.
-- **Is a call owed its fifth if it rang, but the pager never confirmed it?** Today it counts as failed.
-  If it was a resumed turn's eighth attempt, the next person is called a minute later, which is under
-  a fifth if `acknowledge_seconds` is over 300.
-- **Is "oldest first" in the report meant across rooms?** Today it's within each room, and the rooms'
-  warnings come in the config's order.
+- **Should danger skip someone whose turn is all but over?** Today "the step reached" is the turn
+  that's under way, even in a resumed call's extra wait or the minute after an eighth failure, when a
+  recovery would move on. So the first urgent call can go to a number that has just failed eight times.
 
 ## What must always hold
 1. When a room is too damp or too dry, we're called in the listed order, and the calls go on until
-   one of us acknowledges or the room recovers. A room that keeps relapsing still gets past someone
-   who can't be reached.
-2. Once my call is placed, I get my time to acknowledge before the next person is called. After a
+   one of us acknowledges or the room recovers. Only a delay or a hold puts them off. A room that keeps
+   crossing any of its limits within one episode still gets past someone who doesn't answer.
+2. Once my call is confirmed, I get my time to acknowledge before the next person is called. After a
    quick relapse, that's the time that I had left. But while my call is ringing, the next person isn't
    called until I've had a fifth of the time to acknowledge, at least.
 3. Once a room has recovered, nobody is called about it, not even by a retry, until it reads bad again.
    Canceling its calls never waits for an earlier alarm's.
-4. A relapse within the grace period resumes at the step that was reached. A later one starts from
-   the top.
+4. A relapse within the grace period resumes at the step that was reached, once any delay or hold is
+   over. A later one starts from the top, and inherits nothing.
 5. A silent sensor never closes an alarm.
 6. A stalled call is retried, doesn't ring me twice, and doesn't hold up another room. Nor does a log
    that nobody reads hold up any.
 7. After a shutdown no call is placed, and the report lists every alarm that's still open.
+8. A dangerous reading is never kept quiet by a delay, or by the acknowledgment of a call that wasn't
+   urgent.
+9. No run of relapses or silence stretches a delay or a hold beyond its setting.
+10. The pager hears nothing of an alarm that spends its whole life delayed or held.
 
 ## Other rules
 - Both ends of a room's range are safe. One reading is enough to open or close an alarm.
@@ -38,24 +37,30 @@
 - The grace period runs from the reading that showed the recovery.
 - A recovery keeps only what's left of a person's own time, and none of a resumed call's extra wait.
   A room that recovers with that time or the turn's attempts used up resumes at the next step.
-- There's no limit on how often relapses ring one person.
+- Until someone acknowledges, there's no limit on how often relapses ring one person.
+- A call that rang but was never confirmed counts as failed, and isn't owed a fifth of the time.
+- A spell that's delayed or held uses none of a turn's time or attempts. Its recovery starts the grace
+  period afresh, like any other.
+- An alarm's last bad reading is the last to arrive, even if another was measured later.
+- A setting that's `null` is refused. To do without one, leave it out.
 - A recovery makes no last check for an acknowledgment, so one given since the last check isn't seen.
 - An acknowledgment from someone whose turn has passed still counts. The alarm then stays open, with
-  no more calls, until the room recovers.
+  no more calls until the acknowledgment lapses or danger drops it.
 - An acknowledgment with an empty or blank name is no acknowledgment. Any other name counts, even one
   that isn't on the call list.
 - If acknowledgments can't be read, the calls go on as if there were none. Each retry and each next
   call waits for a check first, so a slow one delays it.
 - A call that the pager refuses is retried like one that stalls. Failed attempts carry over a quick
   relapse, and one that a recovery cuts short counts as failed.
-- A quick relapse after an acknowledgment that the worker has seen gives that step all of its time and
-  attempts again.
-- A recovery's cancellation goes at once, and again 5 seconds after each failure. If it's still
-  unconfirmed at the room's next recovery, its request or its wait is cut short, and it joins the
-  earlier ones.
+- A quick relapse after an acknowledgment has lapsed gives that step all of its time and attempts again.
+- The cancellation of a recovered or replaced ID goes at once, and again 5 seconds after each failure.
+  If it's still unconfirmed when the room has another to cancel, its request or its wait is cut short,
+  and it joins the earlier ones. A recovery with nothing to cancel leaves it alone.
 - Earlier cancellations go one at a time, until each is confirmed. One that fails goes behind the
   others, and the next waits 5 seconds.
-- A shutdown sends all the waiting cancellations at once and gives them 2 seconds.
+- A shutdown sends all the waiting cancellations at once and gives them 2 seconds. The limit on
+  connections doesn't cover that.
+- The report's warnings come room by room, in the config's order. "Oldest first" is within each room.
 - If nobody reads the log, up to 1 MiB of it waits in memory, and later lines are dropped and counted.
   A shutdown gives it 1 second before the report.
 - A shutdown leaves an open alarm's calls ringing.
