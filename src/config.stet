@@ -7,21 +7,23 @@ import ./room { Rules }
 type Name = Text where not it.is_blank(), "can't be blank"
 type Percent = F64 where 0.0 <= it <= 100.0, "must be from 0 to 100"
 type Interval = time.Seconds where it > 0s, "must be more than 0"
-type GracePeriod = time.Seconds where it >= 0s, "can't be negative"
+type Period = time.Seconds where it >= 0s, "can't be negative"
 
 type CallList = List<Text>
   where not it.is_empty(), "needs at least one conservator",
     it.all(name => not name.is_blank()), "can't have a blank name"
 
-pub data RoomConfig { name: Name, low: Percent, high: Percent, call: CallList }
+pub data RoomConfig { name: Name, low: Percent, high: Percent, call: CallList, delay: Period = 0s }
   where low < high, "low has to be below high"
+
+pub RoomConfig is Json { delay as "delay_seconds" }
 
 pub data Config {
   rooms: List<RoomConfig>,
   poll_interval: Interval = 15s,
   max_reading_age: Interval = 2m,
   time_to_acknowledge: Interval = 5m,
-  grace_period: GracePeriod = 10m,
+  grace_period: Period = 10m,
   request_timeout: Interval = 10s,
 }
   where not rooms.is_empty(), "needs at least one room",
@@ -48,11 +50,13 @@ pub fn Config.rules_for(self, watched: RoomConfig) -> Rules {
   claim result.range.low == watched.low and result.range.high == watched.high
   claim result.max_reading_age == @max_reading_age and result.grace_period == @grace_period
   claim result.time_to_acknowledge == @time_to_acknowledge and result.time_to_acknowledge > 0s
+  claim result.delay == watched.delay
 
   Rules {
     range: Range { low: watched.low, high: watched.high },
     max_reading_age: @max_reading_age,
     time_to_acknowledge: @time_to_acknowledge,
     grace_period: @grace_period,
+    delay: watched.delay,
   }
 }

@@ -1,4 +1,4 @@
-// How far an alarm has got through the call list. Each step is one conservator's turn.
+// How far an episode has got through the call list. Each step is one conservator's turn.
 
 // A call that keeps failing may have a bad number, so the next person gets a turn after this many.
 pub const max_attempts = 8
@@ -7,6 +7,7 @@ pub const max_attempts = 8
 pub type Responder = Text where not it.is_blank()
 
 pub type Stage =
+  | delayed(until: MonotonicTime)   // the episode's first call has to wait
   | due                             // this step's call is to be placed now
   | retrying(until: MonotonicTime)  // the last attempt failed
   | ringing(since: MonotonicTime)   // the paging service has confirmed the call
@@ -37,6 +38,11 @@ pub fn Escalation.new(time_to_acknowledge: Duration) -> Escalation {
   claim result.step == 0 and result.stage is :due and result.time_left == time_to_acknowledge
 
   Escalation { time_to_acknowledge, time_left: time_to_acknowledge }
+}
+
+// Puts off the first call until `delay` from now.
+pub fn Escalation.delayed_by(self, delay: Duration, now: MonotonicTime) -> Escalation {
+  Escalation { ..self, stage: if delay > 0s { :delayed(now + delay) } else { :due } }
 }
 
 // When the list runs out, it starts again from the top.
@@ -117,7 +123,7 @@ spec fn turn_is_over(escalation: Escalation, event: Event) -> Bool {
     :ringing(since) =>
       as_of >= since + escalation.time_left and as_of >= since + escalation.time_to_acknowledge / 5
     :retrying(until) => as_of >= until and escalation.failures >= 8
-    :due | :acknowledged(_) => false
+    :delayed(_) | :due | :acknowledged(_) => false
   }
 }
 
@@ -143,6 +149,8 @@ pub fn Escalation.paused(self, now: MonotonicTime) -> Escalation {
   }
 
   match @stage {
+    :delayed(_) => self
+
     // The recovery cuts this attempt short. If that didn't count, a pager that stalls for longer
     // than each spell would never fail.
     :due => @due_after(@failures + 1)
@@ -153,13 +161,21 @@ pub fn Escalation.paused(self, now: MonotonicTime) -> Escalation {
   }
 }
 
+// Takes up at `now` what was paused at `paused_at`. A delay doesn't run while the room is safe.
+pub fn Escalation.resumed(self, paused_at: MonotonicTime, now: MonotonicTime) -> Escalation {
+  match @stage {
+    :delayed(until) => @delayed_by(until - paused_at, now)
+    else => self
+  }
+}
+
 // Whether a recovery at `now` leaves the turn with no time or no attempts.
 pub spec fn is_used_up(escalation: Escalation, now: MonotonicTime) -> Bool {
   match escalation.stage {
     :due => escalation.failures == 7
     :retrying(_) => escalation.failures == 8
     :ringing(since) => now >= since + escalation.time_left
-    :acknowledged(_) => false
+    :delayed(_) | :acknowledged(_) => false
   }
 }
 
@@ -215,7 +231,7 @@ pub fn spell_makes_headway(
         :due => escalation.failures >= start.failures
         :retrying(_) => escalation.failures > start.failures
         :ringing(since) => escalation.failures >= start.failures and since < recovered_at
-        :acknowledged(_) => false
+        :delayed(_) | :acknowledged(_) => false
       }
     }
 

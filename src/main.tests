@@ -389,17 +389,21 @@ const a_few_polls = 300ms
 // Tells a story in times since the worker started.
 type Timeline { start: Moment }
 
-fn brisk_report_after(story: fn(Timeline)) -> Text {
-  var printed = ""
+data Output { report: Text = "", log: Text = "" }
+
+fn output_after(config_text: Str, story: fn(Timeline)) -> Output {
+  var output = Output {}
   with_services(() => {
-    write_file("brisk", brisk_timings)
+    write_file("brisk", config_text)
     worker = start_command("brisk")
     story(Timeline { start: Clock.now() })
-    printed = stop(worker)
+    output = Output { report: stop(worker), log: worker.stderr() }
   })
 
-  printed
+  output
 }
+
+fn brisk_report_after(story: fn(Timeline)) -> Text { output_after(brisk_timings, story).report }
 
 fn Timeline.wait_until(self, time: Duration) { wait(max(@start + time - Clock.now(), 0s)) }
 
@@ -488,6 +492,80 @@ test "a recovery doesn't carry over the extra wait" {
     timeline.damp_from(14s)
     timeline.wait_until(25s)
     timeline.expect_calls([("ann", 0s), ("ann", 10s), ("ann", 12s), ("bo", 14s), ("cy", 24s)])
+  })
+}
+
+// ## Delays
+
+const all_settings = `"delay_seconds": 4`
+
+fn paper_with(room_settings: Str) -> Text {
+  brisk_timings
+    .replace(`"rooms"`, `"grace_seconds": 20, "rooms"`)
+    .replace(`"call"`, "{room_settings}, \"call\"")
+}
+
+fn Timeline.read_from(self, time: Duration, percent: F64) {
+  @wait_until(time)
+  set_humidity("paper", percent)
+}
+
+fn Timeline.spell(self, from: Duration, to: Duration, percent: F64 = 60.0) {
+  @read_from(from, percent)
+  @read_from(to, 50.0)
+}
+
+test "the pager hears nothing of a delayed alarm, and a new episode has a whole delay" {
+  output = output_after(paper_with(all_settings), timeline => {
+    timeline.spell(0s, 3s)
+    timeline.read_from(25s, 60.0)
+    timeline.wait_until(28s)
+  })
+
+  expect Peers.alarms_heard_of.is_empty()
+  (opening, some(ending)) = output.report.cut_text(" (alarm ") else panic("there's no id")
+  expect ending.lines().size == 1 and ending.ends_with("-2)\n")
+  expect opening == """
+    Open alarms: 1
+    - paper: 60% (safe is 45% to 55%), open for 0 min, nobody called yet
+    """
+  expect output.log == """
+    rooms to watch: 1
+    "paper": 60%, out of range, but calls are delayed
+    "paper": 50%, back in range, with no calls to cancel
+    "paper": 60%, out of range, but calls are delayed
+
+    """
+}
+
+test "an episode's spells add up to its delay, and later calls aren't delayed" {
+  _ = output_after(paper_with(all_settings), timeline => {
+    timeline.spell(0s, 3s)
+    timeline.spell(5s, 8s)
+    timeline.read_from(10s, 60.0)
+    timeline.wait_until(19s)
+    timeline.expect_calls([("ann", 6s), ("ann", 10s), ("bo", 18s)])
+  })
+
+  expect Peers.alarms_heard_of.size == 2
+}
+
+test "a delay ends on time between two polls" {
+  _ = output_after(paper_with(all_settings).replace("0.1", "15"), timeline => {
+    timeline.read_from(1s, 60.0)
+    timeline.wait_until(20s)
+    timeline.expect_calls([("ann", 19s)])
+  })
+}
+
+test "a bad setting for a room is refused by name, before any request" {
+  (setting, value) = each(("delay_seconds", "-1"), ("delay_seconds", "null"))
+  with_services(() => {
+    write_file("bad", paper_with("\"{setting}\": {value}"))
+    since = checkpoint()
+    result = run_command("bad")
+    expect result.exit_code == 2 and result.stderr.contains(setting)
+    expect since.outgoing_calls("GET").is_empty() and Peers.alarms_heard_of.is_empty()
   })
 }
 

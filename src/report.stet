@@ -43,6 +43,7 @@ fn progress(escalation: Escalation, call_list: [Text]) -> Text {
 
   conservator = conservator_at(escalation.step, call_list)
   match escalation.stage {
+    :delayed(_) => "nobody called yet"
     :due | :retrying(_) => "the call to {conservator} isn't confirmed"
     :ringing(_) => "waiting for {conservator}"
 

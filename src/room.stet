@@ -1,4 +1,7 @@
 // One room's alarm: when it opens, closes and resumes. Nothing here waits or calls a service.
+//
+// An episode is a run of alarms, each opening within the grace period of the last recovery. They
+// share one Escalation.
 import ./escalation { Escalation, Event, is_used_up }
 import ./humidity { Measured, Range, Reading }
 
@@ -7,6 +10,7 @@ pub data Rules {
   max_reading_age: Duration,
   time_to_acknowledge: Duration,
   grace_period: Duration,
+  delay: Duration = 0s,
 }
 
 // One unbroken spell out of range. Each of a room's alarms has a higher number than the last.
@@ -16,12 +20,13 @@ pub data Alarm {
   last_bad_at: MonotonicTime,  // No reading that was out of range was measured after this.
   percent: Measured,           // the last reading that was out of range
   escalation: Escalation,
+  is_paged: Bool,  // whether a call has come due, so that the pager may know this number
 }
 
 // What's kept of an alarm that has closed, in case of a relapse.
 pub data Recovery { at: MonotonicTime, escalation: Escalation }
 
-pub type Change = opened | resumed | recovered
+pub type Change = opened | resumed | delayed | delay_ended | recovered | recovered_unpaged
 
 pub type Room {
   pub readonly rules: Rules,
@@ -29,6 +34,7 @@ pub type Room {
   pub readonly last_recovery: Recovery? = none,
   pub readonly alarms_opened: Int = 0,
   pub readonly to_cancel: List<Int> = [],  // closed alarms whose calls may still be ringing
+  last_retired: Int? = none,               // the latest to be put on that list
 }
   claim @alarms_opened >= 0
 
@@ -158,7 +164,11 @@ spec fn first_step(room: Room, now: MonotonicTime) -> Int {
 
 fn Room.escalation_to_resume(self, now: MonotonicTime) -> Escalation? {
   recovery = try @last_recovery
-  if now - recovery.at <= @rules.grace_period { recovery.escalation } else { none }
+  if now - recovery.at <= @rules.grace_period {
+    recovery.escalation.resumed(recovery.at, now)
+  } else {
+    none
+  }
 }
 
 fn Room.observe_bad(edit self, reading: Reading) -> Change? {
@@ -168,16 +178,20 @@ fn Room.observe_bad(edit self, reading: Reading) -> Change? {
     return none
   }
 
-  resumed = @escalation_to_resume(reading.received_at)
+  now = reading.received_at
+  resumed = @escalation_to_resume(now)
+  escalation = resumed else Escalation(@rules.time_to_acknowledge).delayed_by(@rules.delay, now)
   @alarms_opened += 1
   @alarm = Alarm {
     number: @alarms_opened,
-    opened_at: reading.received_at,
+    opened_at: now,
     last_bad_at: reading.latest(),
     percent: reading.percent,
-    escalation: resumed else Escalation(@rules.time_to_acknowledge),
+    escalation,
+    is_paged: escalation.stage is :due,
   }
 
+  if escalation.stage is :delayed(_) { return :delayed }
   if resumed is none { :opened } else { :resumed }
 }
 
@@ -189,9 +203,28 @@ fn Room.observe_safe(edit self, reading: Reading) -> Change? {
 
   now = reading.received_at
   @last_recovery = Recovery { at: now, escalation: open.escalation.paused(now) }
-  @to_cancel.push(open.number)
   @alarm = none
+  if not open.is_paged { return :recovered_unpaged }
+
+  @retire(open.number)
   :recovered
+}
+
+fn Room.retire(edit self, number: Int) {
+  @to_cancel.push(number)
+  @last_retired = number
+}
+
+// Ends the open alarm's delay, if its time has come. This needs no reading, since the sensor may be
+// silent.
+pub fn Room.end_quiet(edit self, now: MonotonicTime) -> Change? {
+  edit open = @alarm else return none
+  :delayed(until) = open.escalation.stage else return none
+  if now < until { return none }
+
+  open.escalation = open.escalation.delayed_by(0s, now)
+  open.is_paged = true
+  :delay_ended
 }
 
 // Takes in what came of a request about the alarm with this number.
@@ -216,14 +249,10 @@ fn recorded(take escalation: Escalation, take event: Event, now: MonotonicTime) 
   escalation
 }
 
-// The number of the alarm that closed last, or 0 if none has.
-fn Room.last_closed(self) -> Int {
-  if @alarm is none { @alarms_opened } else { @alarms_opened - 1 }
-}
-
-// The alarm of the latest recovery, until it's canceled.
+// The latest alarm to be put on the list, until it's canceled.
 pub fn Room.latest_to_cancel(self) -> Int? {
-  if @to_cancel.has(@last_closed()) { @last_closed() } else { none }
+  latest = try @last_retired
+  if @to_cancel.has(latest) { latest } else { none }
 }
 
 // Which of the alarms before that one is next in line to be canceled.
@@ -233,7 +262,7 @@ pub fn Room.earlier_to_cancel(self) -> Int? {
     every number in @to_cancel { @latest_to_cancel() == number }
   }
 
-  @to_cancel.last_where(number => number != @last_closed())
+  @to_cancel.last_where(number => @last_retired != number)
 }
 
 pub fn Room.mark_canceled(edit self, number: Int) {

@@ -94,6 +94,20 @@ test "a room that hovers at its limit still gets past someone who can't be reach
   expect room.escalation().step == step
 }
 
+// ## Delays, holds and danger
+
+test "any number of delayed spells use up the delay, and none of the first turn" {
+  var room = Room(Rules { ..new_room().rules, delay: 20s })
+  for spell in 0..20 {
+    expect room.read(60.0, 1m * spell) == :delayed
+    expect room.end_quiet(at(1m * spell + 999ms)) is none
+    expect room.read(50.0, 1m * spell + 1s) == :recovered_unpaged
+  }
+
+  expect room.read(60.0, 20m) == :resumed
+  expect room.escalation() == Escalation(5m) and room.to_cancel.is_empty()
+}
+
 // ## A model
 
 type Air = safe | damp | dry | stale

@@ -20,6 +20,7 @@ pub shared type Services {
   pub readonly rings: List<Ring> = [],
   cancellations: List<Cancellation> = [],
   pub readonly attempts: Int = 0,  // requests to place a call, whether or not they rang
+  pub readonly alarms_heard_of: Set<Text> = Set(),  // by a request of any kind
 }
 
 pub fn Services.new() -> Services { Services {} }
@@ -83,6 +84,7 @@ pub Services is Peers {
     }
 
     expect request.header("authorization") == "Bearer placeholder-token"
+    if request.route.get(2) is some(alarm) { @alarms_heard_of.add(alarm) }
     match request.route {
       ["PUT", "alarms", alarm, "calls", step] => {
         @place_call(alarm, step.to_int() else panic("the step isn't a number"), request)

@@ -8,7 +8,7 @@ import ./room { Alarm, Change, Room }
 import ./sensors { Sensors }
 import ./timing
 
-shared port State = Room { observe, record, mark_canceled, postpone_cancel, snapshot }
+shared port State = Room { observe, end_quiet, record, mark_canceled, postpone_cancel, snapshot }
 
 const cancel_retry_delay = 5s
 
@@ -22,9 +22,9 @@ type Watcher {
   settings: RoomConfig,
   clients: read Clients,
   poll_interval: Duration,
-  id: Text,                 // It's random, so that alarm ids differ between rooms and between runs.
-  changed: tasks.Notify,    // woken when an alarm opens or closes
-  recovered: tasks.Notify,  // woken when one closes
+  id: Text,               // It's random, so that alarm ids differ between rooms and between runs.
+  changed: tasks.Notify,  // woken at each Change
+  retired: tasks.Notify,  // woken when there's another id to cancel
 }
 
 // How a room stood when the watching stopped.
@@ -43,7 +43,7 @@ pub fn watch_all(setup: Config, clients: Clients) -> List<Outcome> {
       poll_interval: setup.poll_interval,
       id: "{uuid.v4(Random.bytes(16))}",
       changed: tasks.Notify.new(),
-      recovered: tasks.Notify.new(),
+      retired: tasks.Notify.new(),
     }
 
     with State = Room(setup.rules_for(settings)) {
@@ -105,8 +105,7 @@ fn Watcher.poll_once(self) -> LogLine? {
 
   reading = @clients.sensors.read(@settings.name) catch e { return "{e}" }
   if State.observe(reading) is some(change) {
-    @changed.wake_all()
-    if change is :recovered { @recovered.wake_all() }
+    @wake_tasks(change)
     Log.line("{@settings.name}: {reading.percent}%, {describe(change)}")
   }
 
@@ -114,15 +113,23 @@ fn Watcher.poll_once(self) -> LogLine? {
   "its last reading is {reading.age} old"
 }
 
+fn Watcher.wake_tasks(self, change: Change) {
+  @changed.wake_all()
+  if change is :recovered { @retired.wake_all() }
+}
+
 table describe(change: Change) -> LogLine {
-  :opened    => "out of range, so calls start from the top"
-  :resumed   => "out of range again, so calls resume"
-  :recovered => "back in range, so calls are canceled"
+  :opened            => "out of range, so calls start from the top"
+  :resumed           => "out of range again, so calls resume"
+  :delayed           => "out of range, but calls are delayed"
+  :delay_ended       => "still out of range, so calls start from the top"
+  :recovered         => "back in range, so calls are canceled"
+  :recovered_unpaged => "back in range, with no calls to cancel"
 }
 
 // ## The calls
 
-// Each round looks at the alarm afresh, and a recovery cancels whatever the round is waiting for.
+// Each round looks at the alarm afresh, and a change cancels whatever the round is waiting for.
 fn Watcher.escalate(self) {
   while not tasks.is_canceled() { tasks.cancel_on_wake(@changed, () => @act_on_alarm()) }
 }
@@ -157,6 +164,7 @@ fn Watcher.act_on_alarm(self) {
 
   alarm = State.snapshot().alarm else return idle()
   match alarm.escalation.stage {
+    :delayed(until) => @keep_quiet(until)
     :due => @place_call(alarm)
     :ringing(since) => @listen(alarm, since + alarm.escalation.ring_time())
     :retrying(until) => @listen(alarm, until)
@@ -165,6 +173,14 @@ fn Watcher.act_on_alarm(self) {
 }
 
 fn idle() { _ = tasks.sleep(forever) }
+
+fn Watcher.keep_quiet(self, until: MonotonicTime) {
+  if tasks.sleep(until - timing.now()) is not :woke { return }
+
+  change = State.end_quiet(timing.now()) else return
+  @wake_tasks(change)
+  Log.line("{@settings.name}: {describe(change)}")
+}
 
 fn Watcher.place_call(self, alarm: Alarm) {
   // A conservator's time only starts once the pager has confirmed their call.
@@ -243,7 +259,7 @@ fn Watcher.listen(self, alarm: Alarm, until: MonotonicTime) {
 // relapse's calls. The next recovery takes the task over, even in the middle of a request, which
 // keeps a room to two cancellations at a time however many of them stall.
 fn Watcher.keep_canceling_latest(self) {
-  while not tasks.is_canceled() { tasks.cancel_on_wake(@recovered, () => @cancel_latest()) }
+  while not tasks.is_canceled() { tasks.cancel_on_wake(@retired, () => @cancel_latest()) }
 }
 
 fn Watcher.cancel_latest(self) {
@@ -274,7 +290,7 @@ fn Watcher.keep_canceling_earlier(self) {
   while not tasks.is_canceled() {
     match State.snapshot().earlier_to_cancel() {
       some(number) => @cancel_or_back_off(number)
-      none => _ = @recovered.wait()
+      none => _ = @retired.wait()
     }
   }
 }
