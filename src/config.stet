@@ -13,10 +13,20 @@ type CallList = List<Text>
   where not it.is_empty(), "needs at least one conservator",
     it.all(name => not name.is_blank()), "can't have a blank name"
 
-pub data RoomConfig { name: Name, low: Percent, high: Percent, call: CallList, delay: Period = 0s }
-  where low < high, "low has to be below high"
+pub data RoomConfig {
+  name: Name,
+  low: Percent,
+  high: Percent,
+  call: CallList,
+  delay: Period = 0s,
+  hold: Interval? = none,
+} where low < high, "low has to be below high"
 
-pub RoomConfig is Json { delay as "delay_seconds" }
+pub RoomConfig is Json {
+  delay as "delay_seconds"
+  hold as "hold_seconds"
+  null_is_none = false
+}
 
 pub data Config {
   rooms: List<RoomConfig>,
@@ -50,7 +60,7 @@ pub fn Config.rules_for(self, watched: RoomConfig) -> Rules {
   claim result.range.low == watched.low and result.range.high == watched.high
   claim result.max_reading_age == @max_reading_age and result.grace_period == @grace_period
   claim result.time_to_acknowledge == @time_to_acknowledge and result.time_to_acknowledge > 0s
-  claim result.delay == watched.delay
+  claim result.delay == watched.delay and result.hold == watched.hold
 
   Rules {
     range: Range { low: watched.low, high: watched.high },
@@ -58,5 +68,6 @@ pub fn Config.rules_for(self, watched: RoomConfig) -> Rules {
     time_to_acknowledge: @time_to_acknowledge,
     grace_period: @grace_period,
     delay: watched.delay,
+    hold: watched.hold,
   }
 }

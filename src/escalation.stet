@@ -3,15 +3,18 @@
 // A call that keeps failing may have a bad number, so the next person gets a turn after this many.
 pub const max_attempts = 8
 
-// An acknowledgment stops the calls for good, so it has to say who has taken the alarm on.
+// An acknowledgment stops the calls, so it has to say who has taken the alarm on.
 pub type Responder = Text where not it.is_blank()
+
+// With no `until`, it lapses at the recovery.
+pub data Acknowledgment { by: Responder, until: MonotonicTime? }
 
 pub type Stage =
   | delayed(until: MonotonicTime)   // the episode's first call has to wait
   | due                             // this step's call is to be placed now
   | retrying(until: MonotonicTime)  // the last attempt failed
   | ringing(since: MonotonicTime)   // the paging service has confirmed the call
-  | acknowledged(by: Responder)
+  | acknowledged(Acknowledgment)
 
 // What came of a request to the paging service.
 pub type Event =
@@ -23,6 +26,7 @@ pub type Event =
 // `step` counts on past the end of the call list, so that every turn has a number of its own.
 pub type Escalation {
   pub readonly time_to_acknowledge: Duration,
+  pub readonly hold: Duration?,      // how long an acknowledgment lasts
   pub readonly time_left: Duration,  // of the conservator's own time, as of when the call is placed
   pub readonly step: Size = 0,
   pub readonly stage: Stage = :due,
@@ -34,10 +38,10 @@ pub type Escalation {
   claim if @stage is :due | :ringing(_) { @failures < 8 }
   claim if @time_to_acknowledge > 0s { @time_left > 0s }
 
-pub fn Escalation.new(time_to_acknowledge: Duration) -> Escalation {
+pub fn Escalation.new(time_to_acknowledge: Duration, hold: Duration? = none) -> Escalation {
   claim result.step == 0 and result.stage is :due and result.time_left == time_to_acknowledge
 
-  Escalation { time_to_acknowledge, time_left: time_to_acknowledge }
+  Escalation { time_to_acknowledge, hold, time_left: time_to_acknowledge }
 }
 
 // Puts off the first call until `delay` from now.
@@ -98,12 +102,16 @@ pub fn Escalation.record(edit self, take event: Event, now: MonotonicTime) {
   }
 
   // An acknowledgment stops the calls for good, and nothing else stops them.
-  claim if old event is :acknowledged(name) { @stage is :acknowledged(by) and by == name }
+  claim if old event is :acknowledged(name) { @stage is :acknowledged(given) and given.by == name }
   claim (@stage is :acknowledged(_))
     == (old @stage is :acknowledged(_) or old event is :acknowledged(_))
 
   match (@stage, event) {
-    (_, :acknowledged(by)) => @stage = :acknowledged(by)
+    (:acknowledged(first), :acknowledged(by)) =>
+      @stage = :acknowledged(Acknowledgment { ..first, by })
+    (_, :acknowledged(by)) => {
+      @stage = :acknowledged(Acknowledgment { by, until: @hold.map(hold => now + hold) })
+    }
     (:due, :call_placed) => @stage = :ringing(now)
     (:due, :call_failed) => {
       @failures += 1
@@ -129,7 +137,21 @@ spec fn turn_is_over(escalation: Escalation, event: Event) -> Bool {
 
 fn Escalation.next_turn(self) -> Escalation {
   step = Size.of(@step + 1) else panic("no alarm lasts for 2^56 turns")
-  Escalation { ..Escalation(@time_to_acknowledge), step }
+  Escalation { ..@started_again(), step }
+}
+
+// A call is due at the step reached, with all of its time and attempts.
+pub fn Escalation.started_again(self) -> Escalation {
+  Escalation { ..self, stage: :due, time_left: @time_to_acknowledge, failures: 0 }
+}
+
+// When the delay or the hold that's keeping the calls back will end.
+pub fn Escalation.quiet_until(self) -> MonotonicTime? {
+  match @stage {
+    :delayed(until) => until
+    :acknowledged(given) => given.until
+    :due | :retrying(_) | :ringing(_) => none
+  }
 }
 
 // Returns where a relapse picks up, if the room recovers at `now`. Recovery cancels the call, so
@@ -157,14 +179,16 @@ pub fn Escalation.paused(self, now: MonotonicTime) -> Escalation {
     :retrying(_) => @due_after(@failures)
     :ringing(since) if now >= since + @time_left => @next_turn()
     :ringing(since) => Escalation { ..self, stage: :due, time_left: since + @time_left - now }
-    :acknowledged(_) => Escalation { ..Escalation(@time_to_acknowledge), step: @step }
+    :acknowledged(given) => if given.until is none { @started_again() } else { self }
   }
 }
 
-// Takes up at `now` what was paused at `paused_at`. A delay doesn't run while the room is safe.
+// Takes up at `now` what was paused at `paused_at`. A hold runs on while the room is safe, and a
+// delay doesn't.
 pub fn Escalation.resumed(self, paused_at: MonotonicTime, now: MonotonicTime) -> Escalation {
   match @stage {
     :delayed(until) => @delayed_by(until - paused_at, now)
+    :acknowledged(given) if given.until is some(until) and now >= until => @started_again()
     else => self
   }
 }

@@ -33,7 +33,8 @@ test "an acknowledgment ends the calls, even between retries" {
   escalation.record(each(Event.call_placed, Event.call_failed), at(0s))
   escalation.record(:acknowledged("ann"), at(1s))
   escalation.record(:unanswered(at(1h)), at(1h))
-  expect escalation.step == 0 and escalation.stage == :acknowledged("ann")
+  expect escalation.step == 0
+    and escalation.stage == :acknowledged(Acknowledgment { by: "ann", until: none })
 }
 
 fn after_failures(count: Int) -> Escalation {

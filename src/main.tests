@@ -495,9 +495,9 @@ test "a recovery doesn't carry over the extra wait" {
   })
 }
 
-// ## Delays
+// ## Delays and holds
 
-const all_settings = `"delay_seconds": 4`
+const all_settings = `"delay_seconds": 4, "hold_seconds": 30`
 
 fn paper_with(room_settings: Str) -> Text {
   brisk_timings
@@ -558,8 +558,110 @@ test "a delay ends on time between two polls" {
   })
 }
 
+// The id of each ring, as a letter.
+fn ids_rung() -> Text {
+  var ids = List<Text>()
+  for ring in Peers.rings { ids.push_unique(ring.alarm) }
+  Peers.rings
+    .map(ring => ["A", "B", "C"][ids.find(ring.alarm) else panic("it was listed")])
+    .join(" ")
+}
+
+fn Timeline.expect_cancels(self, ring: Int, times: [Duration]) {
+  tries = Peers.cancel_times(Peers.rings[ring])
+  expect tries.size == times.size
+  for at, time in times { expect @is_near(tries[at], time) }
+}
+
+fn Timeline.acknowledge_at(self, time: Duration, name: Str) {
+  @wait_until(time)
+  Peers.acknowledge(name)
+}
+
+test "a delay and a hold both end while the sensor is silent" {
+  output = output_after(paper_with(all_settings), timeline => {
+    timeline.read_from(0s, 60.0)
+    timeline.wait_until(1s)
+    Peers.set_sensor("paper", FakeResponse { delay_ms: 60_000 })
+    timeline.acknowledge_at(15s, "bo")
+    timeline.wait_until(61s)
+    timeline.expect_calls([("ann", 4s), ("bo", 14s), ("bo", 45s), ("cy", 55s)])
+    timeline.expect_cancels(ring: 0, [45s])
+  })
+
+  expect ids_rung() == "A A B B" and Peers.ringing() == "bo cy"
+  expect output.log.count(`"paper": the hold has lapsed, so calls start again`) == 1
+  expect output.report.contains("open for 1 min, waiting for cy (alarm {Peers.rings[3].alarm})\n")
+}
+
+test "relapses are held without stretching the hold, and the next one after it calls" {
+  output = output_after(paper_with(all_settings), timeline => {
+    timeline.read_from(0s, 60.0)
+    timeline.acknowledge_at(6s, "ann")
+    timeline.read_from(8s, 50.0)
+    timeline.spell(10s, 20s)
+    timeline.spell(25s, 33s)
+    timeline.read_from(38s, 60.0)
+    timeline.wait_until(49s)
+    timeline.expect_calls([("ann", 4s), ("ann", 38s), ("bo", 48s)])
+    timeline.expect_cancels(ring: 0, [8s])
+    timeline.expect_cancels(ring: 1, [])
+  })
+
+  expect Peers.alarms_heard_of.size == 2
+  expect output.log.count(`"paper": 60%, out of range again, but held by the acknowledgment`) == 2
+  expect not output.log.contains("lapsed")
+}
+
+test "a held relapse is reported as acknowledged, and leaves a cancellation's retries alone" {
+  Peers.refuse_to_cancel([0])
+  output = output_after(paper_with(all_settings), timeline => {
+    timeline.read_from(0s, 60.0)
+    timeline.acknowledge_at(6s, "ann")
+    timeline.read_from(8s, 50.0)
+    timeline.spell(9s, 10s)
+    timeline.read_from(11s, 60.0)
+    timeline.wait_until(19s)
+    timeline.expect_cancels(ring: 0, [8s, 13s, 18s])
+  })
+
+  expect output.report.contains(`open for 0 min, acknowledged by "ann" (alarm `)
+}
+
+test "replaced and recovered ids hold up no call, and are reported in order of age" {
+  for ring in 0..4 { Peers.set_cancel_reply(ring, CancelReply.stalls.response()) }
+  output = output_after(paper_with(`"hold_seconds": 1`), timeline => {
+    for start in [0s, 4s] {
+      timeline.read_from(start, 60.0)
+      timeline.acknowledge_at(start + 1s, "ann")
+      timeline.read_from(start + 3s, 50.0)
+    }
+
+    timeline.wait_until(40s)
+    timeline.expect_calls([("ann", 0s), ("ann", 2s), ("ann", 4s), ("ann", 6s)])
+    for ring, time in [2s, 3s, 6s, 7s] {
+      expect timeline.is_near(Peers.cancel_times(Peers.rings[ring])[0], time)
+    }
+  })
+
+  [a, b, c, d] = Peers.rings else panic("there weren't four calls")
+  expect output.report == """
+    Open alarms: 0
+    Warning: earlier calls about paper couldn't be canceled (alarm {a.alarm})
+    Warning: paper recovered, but its calls couldn't be canceled (alarm {b.alarm})
+    Warning: earlier calls about paper couldn't be canceled (alarm {c.alarm})
+    Warning: paper recovered, but its calls couldn't be canceled (alarm {d.alarm})
+
+    """
+}
+
 test "a bad setting for a room is refused by name, before any request" {
-  (setting, value) = each(("delay_seconds", "-1"), ("delay_seconds", "null"))
+  (setting, value) = each(
+    ("delay_seconds", "-1"),
+    ("delay_seconds", "null"),
+    ("hold_seconds", "0"),
+    ("hold_seconds", "null"),
+  )
   with_services(() => {
     write_file("bad", paper_with("\"{setting}\": {value}"))
     since = checkpoint()

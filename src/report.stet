@@ -1,7 +1,7 @@
 // The report that's printed at shutdown.
 import json
 import ./escalation { Escalation, conservator_at }
-import ./room { Alarm }
+import ./room { Alarm, Retired }
 import ./watcher { Outcome }
 
 pub fn render(outcomes: [Outcome], now: MonotonicTime) -> Text {
@@ -16,7 +16,9 @@ pub fn render(outcomes: [Outcome], now: MonotonicTime) -> Text {
     }
 
     // Retries reorder the list, and sorting it puts the oldest first.
-    for number in outcome.state.to_cancel.sorted() { text.add(uncanceled_line(outcome, number)) }
+    for retired in outcome.state.to_cancel.sorted_by(waiting => waiting.number) {
+      text.add(uncanceled_line(outcome, retired))
+    }
   }
 
   text
@@ -31,9 +33,13 @@ fn alarm_line(outcome: Outcome, alarm: Alarm, now: MonotonicTime) -> Text {
   "- {settings.name}: {alarm.percent}% (safe is {range}), open for {minutes} min, {status}{ending}\n"
 }
 
-fn uncanceled_line(outcome: Outcome, number: Int) -> Text {
-  ending = id_ending(outcome, number)
-  "Warning: {outcome.settings.name} recovered, but its calls couldn't be canceled{ending}\n"
+fn uncanceled_line(outcome: Outcome, retired: Retired) -> Text {
+  name = outcome.settings.name
+  ending = id_ending(outcome, retired.number)
+  match retired.cause {
+    :recovered => "Warning: {name} recovered, but its calls couldn't be canceled{ending}\n"
+    :replaced => "Warning: earlier calls about {name} couldn't be canceled{ending}\n"
+  }
 }
 
 fn id_ending(outcome: Outcome, number: Int) -> Text { " (alarm {outcome.alarm_id(number)})" }
@@ -48,6 +54,6 @@ fn progress(escalation: Escalation, call_list: [Text]) -> Text {
     :ringing(_) => "waiting for {conservator}"
 
     // The paging service chose this text, so it's quoted to keep it on one line.
-    :acknowledged(by) => "acknowledged by {json.quote(by)}"
+    :acknowledged(given) => "acknowledged by {json.quote(given.by)}"
   }
 }

@@ -11,9 +11,11 @@ pub data Rules {
   time_to_acknowledge: Duration,
   grace_period: Duration,
   delay: Duration = 0s,
+  hold: Duration? = none,
 }
 
-// One unbroken spell out of range. Each of a room's alarms has a higher number than the last.
+// One unbroken spell out of range. The pager knows it by its number, which is replaced if its calls
+// start again. Each of a room's numbers is higher than the last.
 pub data Alarm {
   number: Int,
   opened_at: MonotonicTime,
@@ -23,25 +25,39 @@ pub data Alarm {
   is_paged: Bool,  // whether a call has come due, so that the pager may know this number
 }
 
+// An alarm number that's no longer in use, and whose calls have to be canceled.
+pub data Retired { number: Int, cause: Cause }
+pub type Cause = recovered | replaced
+
 // What's kept of an alarm that has closed, in case of a relapse.
 pub data Recovery { at: MonotonicTime, escalation: Escalation }
 
-pub type Change = opened | resumed | delayed | delay_ended | recovered | recovered_unpaged
+pub type Change =
+  | opened
+  | resumed
+  | delayed
+  | held
+  | delay_ended
+  | hold_lapsed(has_new_number: Bool)
+  | recovered
+  | recovered_unpaged
+
+pub fn Change.retires_number(self) -> Bool { self is :recovered | :hold_lapsed(true) }
 
 pub type Room {
   pub readonly rules: Rules,
   pub readonly alarm: Alarm? = none,
   pub readonly last_recovery: Recovery? = none,
-  pub readonly alarms_opened: Int = 0,
-  pub readonly to_cancel: List<Int> = [],  // closed alarms whose calls may still be ringing
-  last_retired: Int? = none,               // the latest to be put on that list
+  pub readonly last_number: Int = 0,
+  pub readonly to_cancel: List<Retired> = [],  // those whose calls may still be ringing
+  last_retired: Retired? = none,               // the latest to be put on that list
 }
-  claim @alarms_opened >= 0
+  claim @last_number >= 0
 
   // The calls of an open alarm are never waiting to be canceled.
-  claim every number in @to_cancel { number <= @alarms_opened }
+  claim every retired in @to_cancel { retired.number <= @last_number }
   claim if @alarm is some(open) {
-    open.number == @alarms_opened and not @to_cancel.has(open.number)
+    open.number == @last_number and every retired in @to_cancel { retired.number != open.number }
   }
   claim if @last_recovery is some(kept) { kept.escalation.stage is :due }
 
@@ -107,7 +123,8 @@ pub fn Room.observe(edit self, reading: Reading) -> Change? {
 
   // Each alarm that closes is put down to have its calls canceled, and not behind any other.
   claim if old @alarm is some(was) and @alarm is none {
-    @to_cancel == old @to_cancel + [was.number] and @latest_to_cancel() == was.number
+    retired = Retired { number: was.number, cause: :recovered }
+    @to_cancel == old @to_cancel + [retired] and @latest_to_cancel() == retired
   } else {
     @to_cancel == old @to_cancel and @latest_to_cancel() == (old self).latest_to_cancel()
   }
@@ -131,9 +148,9 @@ pub fn Room.observe(edit self, reading: Reading) -> Change? {
 
   // It has a number that no earlier alarm had, since the pager refuses calls for a canceled one.
   claim if old @alarm is none and @alarm is some(open) {
-    open.number == old @alarms_opened + 1 and open.opened_at == reading.received_at
+    open.number == old @last_number + 1 and open.opened_at == reading.received_at
   } else {
-    @alarms_opened == old @alarms_opened
+    @last_number == old @last_number
   }
 
   // The result tells of every opening and closing, which is what wakes the room's other tasks.
@@ -180,10 +197,11 @@ fn Room.observe_bad(edit self, reading: Reading) -> Change? {
 
   now = reading.received_at
   resumed = @escalation_to_resume(now)
-  escalation = resumed else Escalation(@rules.time_to_acknowledge).delayed_by(@rules.delay, now)
-  @alarms_opened += 1
+  escalation =
+    resumed else Escalation(@rules.time_to_acknowledge, @rules.hold).delayed_by(@rules.delay, now)
+  @last_number += 1
   @alarm = Alarm {
-    number: @alarms_opened,
+    number: @last_number,
     opened_at: now,
     last_bad_at: reading.latest(),
     percent: reading.percent,
@@ -192,6 +210,7 @@ fn Room.observe_bad(edit self, reading: Reading) -> Change? {
   }
 
   if escalation.stage is :delayed(_) { return :delayed }
+  if escalation.stage is :acknowledged(_) { return :held }
   if resumed is none { :opened } else { :resumed }
 }
 
@@ -206,30 +225,39 @@ fn Room.observe_safe(edit self, reading: Reading) -> Change? {
   @alarm = none
   if not open.is_paged { return :recovered_unpaged }
 
-  @retire(open.number)
+  @retire(Retired { number: open.number, cause: :recovered })
   :recovered
 }
 
-fn Room.retire(edit self, number: Int) {
-  @to_cancel.push(number)
-  @last_retired = number
+fn Room.retire(edit self, retired: Retired) {
+  @to_cancel.push(retired)
+  @last_retired = retired
 }
 
-// Ends the open alarm's delay, if its time has come. This needs no reading, since the sensor may be
-// silent.
+// Ends the open alarm's delay or hold, if its time has come. This needs no reading, since the
+// sensor may be silent.
 pub fn Room.end_quiet(edit self, now: MonotonicTime) -> Change? {
-  edit open = @alarm else return none
-  :delayed(until) = open.escalation.stage else return none
+  open = try @alarm
+  until = try open.escalation.quiet_until()
   if now < until { return none }
 
-  open.escalation = open.escalation.delayed_by(0s, now)
-  open.is_paged = true
-  :delay_ended
+  has_new_number = @start_again(open)
+  if open.escalation.stage is :delayed(_) { :delay_ended } else { :hold_lapsed(has_new_number) }
+}
+
+// Starts the open alarm's calls again, and returns whether that took a new number. The pager
+// remembers acknowledgments and the steps that have rung, so a number that it knows won't do.
+fn Room.start_again(edit self, open: Alarm) -> Bool {
+  if open.is_paged { @last_number += 1 }
+  escalation = open.escalation.started_again()
+  @alarm = Alarm { ..open, number: @last_number, escalation, is_paged: true }
+  if open.is_paged { @retire(Retired { number: open.number, cause: :replaced }) }
+  open.is_paged
 }
 
 // Takes in what came of a request about the alarm with this number.
 pub fn Room.record(edit self, number: Int, take event: Event, now: MonotonicTime) {
-  // A late answer about an alarm that has closed changes nothing.
+  // A late answer about a number that's been retired changes nothing.
   claim if not (old self).has_open(number) { identical(self, old self) }
   claim (@alarm is none) == (old @alarm is none) and @last_recovery == old @last_recovery
 
@@ -249,41 +277,41 @@ fn recorded(take escalation: Escalation, take event: Event, now: MonotonicTime) 
   escalation
 }
 
-// The latest alarm to be put on the list, until it's canceled.
-pub fn Room.latest_to_cancel(self) -> Int? {
+// The latest number to be put on the list, until it's canceled.
+pub fn Room.latest_to_cancel(self) -> Retired? {
   latest = try @last_retired
   if @to_cancel.has(latest) { latest } else { none }
 }
 
-// Which of the alarms before that one is next in line to be canceled.
-pub fn Room.earlier_to_cancel(self) -> Int? {
+// Which of the numbers before that one is next in line to be canceled.
+pub fn Room.earlier_to_cancel(self) -> Retired? {
   // Between them, the two leave no alarm out.
   claim if result is none {
-    every number in @to_cancel { @latest_to_cancel() == number }
+    every retired in @to_cancel { @latest_to_cancel() == retired }
   }
 
-  @to_cancel.last_where(number => @last_retired != number)
+  @to_cancel.last_where(retired => @last_retired != retired)
 }
 
-pub fn Room.mark_canceled(edit self, number: Int) {
+pub fn Room.mark_canceled(edit self, retired: Retired) {
   // No other alarm is forgotten, since its calls may still be ringing.
-  claim every other: Int {
-    @to_cancel.has(other) == ((old @to_cancel).has(other) and other != number)
+  claim every other: Retired {
+    @to_cancel.has(other) == ((old @to_cancel).has(other) and other != retired)
   }
 
   claim identical(self, Room { ..old self, to_cancel: @to_cancel })
 
-  @to_cancel.retain(other => other != number)
+  @to_cancel.retain(other => other != retired)
 }
 
 // Sends an alarm to the back of the line, which is the front of `to_cancel`. Otherwise one that the
 // pager won't cancel would leave all the others ringing.
-pub fn Room.postpone_cancel(edit self, number: Int) {
-  claim every other: Int { @to_cancel.has(other) == (old @to_cancel).has(other) }
-  claim if @to_cancel.has(number) { @to_cancel[0] == number }
+pub fn Room.postpone_cancel(edit self, retired: Retired) {
+  claim every other: Retired { @to_cancel.has(other) == (old @to_cancel).has(other) }
+  claim if @to_cancel.has(retired) { @to_cancel[0] == retired }
   claim identical(self, Room { ..old self, to_cancel: @to_cancel })
 
-  at = @to_cancel.find(number) else return
+  at = @to_cancel.find(retired) else return
   _ = @to_cancel.remove(at)
-  @to_cancel.insert(0, number)
+  @to_cancel.insert(0, retired)
 }

@@ -108,6 +108,36 @@ test "any number of delayed spells use up the delay, and none of the first turn"
   expect room.escalation() == Escalation(5m) and room.to_cancel.is_empty()
 }
 
+// Returns a room whose first call was acknowledged at 1m, and is held until 31m.
+fn held_room() -> Room {
+  var room = Room(Rules { ..new_room().rules, hold: 30m })
+  _ = room.read(60.0, 0s)
+  room.record(1, :acknowledged("ann"), at(1m))
+  room
+}
+
+test "a hold's lapse replaces a number that the pager knows, and answers about it don't count" {
+  var room = held_room()
+  expect room.end_quiet(at(31m - 1ms)) is none
+  expect room.end_quiet(at(31m)) == :hold_lapsed(true)
+  room.record(1, :acknowledged("ann"), at(31m))
+  expect room.has_open(2) and room.escalation() == Escalation(5m, 30m)
+}
+
+test "a held relapse keeps its number when the hold lapses" {
+  var room = held_room()
+  _ = room.read(50.0, 2m)
+  expect room.read(60.0, 3m) == :held and room.has_open(2)
+  expect room.end_quiet(at(31m)) == :hold_lapsed(false) and room.has_open(2)
+  expect room.read(50.0, 32m) == :recovered
+}
+
+test "a hold doesn't outlast its episode" {
+  var room = held_room()
+  _ = room.read(50.0, 2m)
+  expect room.read(60.0, 12m + 1ms) == :opened and room.escalation().stage == :due
+}
+
 // ## A model
 
 type Air = safe | damp | dry | stale
@@ -172,17 +202,17 @@ fn compare_with_model(turn_minutes: Int, minutes: [Minute]) {
   for index, minute in minutes {
     elapsed = 1m * index
     now = at(elapsed)
-    room.record(room.alarms_opened, :unanswered(now), now)
+    room.record(room.last_number, :unanswered(now), now)
     match minute {
       :poll(:safe) => _ = room.read(50.0, elapsed)
       :poll(:damp) => _ = room.read(70.0, elapsed)
       :poll(:dry) => _ = room.read(30.0, elapsed)
       :poll(:stale) => _ = room.read(50.0, elapsed, age: 3m)
       :silence => {}
-      :acknowledge => room.record(room.alarms_opened, :acknowledged("ann"), now)
+      :acknowledge => room.record(room.last_number, :acknowledged("ann"), now)
     }
 
-    room.record(room.alarms_opened, :call_placed, now)
+    room.record(room.last_number, :call_placed, now)
     model.pass(minute)
     expect (room.alarm is not none) == model.is_open
     if model.is_open {

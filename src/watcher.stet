@@ -4,7 +4,7 @@ import uuid
 import ./config { Config, RoomConfig }
 import ./escalation { conservator_at }
 import ./pager { Call, Pager }
-import ./room { Alarm, Change, Room }
+import ./room { Alarm, Change, Retired, Room }
 import ./sensors { Sensors }
 import ./timing
 
@@ -22,9 +22,9 @@ type Watcher {
   settings: RoomConfig,
   clients: read Clients,
   poll_interval: Duration,
-  id: Text,               // It's random, so that alarm ids differ between rooms and between runs.
+  id: Text,  // It's random, so that alarm ids differ between rooms and between runs.
   changed: tasks.Notify,  // woken at each Change
-  retired: tasks.Notify,  // woken when there's another id to cancel
+  id_retired: tasks.Notify,  // woken when there's another id to cancel
 }
 
 // How a room stood when the watching stopped.
@@ -43,7 +43,7 @@ pub fn watch_all(setup: Config, clients: Clients) -> List<Outcome> {
       poll_interval: setup.poll_interval,
       id: "{uuid.v4(Random.bytes(16))}",
       changed: tasks.Notify.new(),
-      retired: tasks.Notify.new(),
+      id_retired: tasks.Notify.new(),
     }
 
     with State = Room(setup.rules_for(settings)) {
@@ -115,7 +115,7 @@ fn Watcher.poll_once(self) -> LogLine? {
 
 fn Watcher.wake_tasks(self, change: Change) {
   @changed.wake_all()
-  if change is :recovered { @retired.wake_all() }
+  if change.retires_number() { @id_retired.wake_all() }
 }
 
 table describe(change: Change) -> LogLine {
@@ -123,6 +123,8 @@ table describe(change: Change) -> LogLine {
   :resumed           => "out of range again, so calls resume"
   :delayed           => "out of range, but calls are delayed"
   :delay_ended       => "still out of range, so calls start from the top"
+  :held              => "out of range again, but held by the acknowledgment"
+  :hold_lapsed(_)    => "the hold has lapsed, so calls start again"
   :recovered         => "back in range, so calls are canceled"
   :recovered_unpaged => "back in range, with no calls to cancel"
 }
@@ -168,7 +170,7 @@ fn Watcher.act_on_alarm(self) {
     :due => @place_call(alarm)
     :ringing(since) => @listen(alarm, since + alarm.escalation.ring_time())
     :retrying(until) => @listen(alarm, until)
-    :acknowledged(_) => idle()
+    :acknowledged(given) => if given.until is some(until) { @keep_quiet(until) } else { idle() }
   }
 }
 
@@ -255,19 +257,19 @@ fn Watcher.listen(self, alarm: Alarm, until: MonotonicTime) {
 
 // ## Canceling calls
 
-// The latest recovery has a task to itself, so that it waits for no earlier one and doesn't delay a
-// relapse's calls. The next recovery takes the task over, even in the middle of a request, which
-// keeps a room to two cancellations at a time however many of them stall.
+// The latest id to be retired has a task to itself, so that it waits for no earlier one and doesn't
+// delay the next id's calls. The next to be retired takes the task over, even in the middle of a
+// request, which keeps a room to two cancellations at a time however many of them stall.
 fn Watcher.keep_canceling_latest(self) {
-  while not tasks.is_canceled() { tasks.cancel_on_wake(@retired, () => @cancel_latest()) }
+  while not tasks.is_canceled() { tasks.cancel_on_wake(@id_retired, () => @cancel_latest()) }
 }
 
 fn Watcher.cancel_latest(self) {
-  // Only an alarm that has closed is canceled.
-  claim before Watcher.cancel_alarm(_, number) {
+  // An id that's in use is never canceled.
+  claim before Watcher.cancel_alarm(_, retired) {
     last State.snapshot() returned state
-      and state.latest_to_cancel() == number
-      and not state.has_open(number)
+      and state.latest_to_cancel() == retired
+      and not state.has_open(retired.number)
   }
 
   // It's always tried, whatever else is on the list.
@@ -275,51 +277,51 @@ fn Watcher.cancel_latest(self) {
     if state.latest_to_cancel() is not none { Watcher.cancel_alarm called }
   }
 
-  number = State.snapshot().latest_to_cancel() else return idle()
-  @cancel_or_back_off(number)
+  retired = State.snapshot().latest_to_cancel() else return idle()
+  @cancel_or_back_off(retired)
 }
 
-// The alarms that a later recovery has overtaken share one task, and take turns.
+// The ids that a later one has overtaken share one task, and take turns.
 fn Watcher.keep_canceling_earlier(self) {
-  claim before Watcher.cancel_alarm(_, number) {
+  claim before Watcher.cancel_alarm(_, retired) {
     last State.snapshot() returned state
-      and state.earlier_to_cancel() == number
-      and not state.has_open(number)
+      and state.earlier_to_cancel() == retired
+      and not state.has_open(retired.number)
   }
 
   while not tasks.is_canceled() {
     match State.snapshot().earlier_to_cancel() {
-      some(number) => @cancel_or_back_off(number)
-      none => _ = @retired.wait()
+      some(retired) => @cancel_or_back_off(retired)
+      none => _ = @id_retired.wait()
     }
   }
 }
 
-fn Watcher.cancel_or_back_off(self, number: Int) {
-  if @cancel_alarm(number) { return }
-  State.postpone_cancel(number)
+fn Watcher.cancel_or_back_off(self, retired: Retired) {
+  if @cancel_alarm(retired) { return }
+  State.postpone_cancel(retired)
   _ = tasks.sleep(cancel_retry_delay)
 }
 
 // A shutdown has no later try, so no cancellation can wait behind one that's slow or stuck.
 fn Watcher.cancel_all_at_once(self) {
-  claim before Watcher.cancel_alarm(_, number) {
+  claim before Watcher.cancel_alarm(_, retired) {
     last State.snapshot() returned state
-      and state.to_cancel.has(number)
-      and not state.has_open(number)
+      and state.to_cancel.has(retired)
+      and not state.has_open(retired.number)
   }
 
-  _ = tasks.map(State.snapshot().to_cancel, number => @cancel_alarm(number))
+  _ = tasks.map(State.snapshot().to_cancel, retired => @cancel_alarm(retired))
 }
 
-fn Watcher.cancel_alarm(self, number: Int) -> Bool {
+fn Watcher.cancel_alarm(self, retired: Retired) -> Bool {
   // The alarm stays on the list until the pager confirms.
-  claim before Pager.cancel_calls(_, id) { id == @alarm_id(number) }
+  claim before Pager.cancel_calls(_, id) { id == @alarm_id(retired.number) }
   claim before State.mark_canceled(marked) {
-    marked == number and Pager.cancel_calls(_, @alarm_id(number)) returned _
+    marked == retired and Pager.cancel_calls(_, @alarm_id(retired.number)) returned _
   }
 
-  @clients.pager.cancel_calls(@alarm_id(number)) catch e {
+  @clients.pager.cancel_calls(@alarm_id(retired.number)) catch e {
     if not tasks.is_canceled() {
       Log.line("{@settings.name}: can't cancel the calls yet: {e}")
     }
@@ -327,6 +329,6 @@ fn Watcher.cancel_alarm(self, number: Int) -> Bool {
     return false
   }
 
-  State.mark_canceled(number)
+  State.mark_canceled(retired)
   true
 }
