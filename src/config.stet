@@ -1,7 +1,7 @@
 // The operator's config file: the rooms to watch, and the timings.
 import json { Json }
 import time
-import ./humidity { Range }
+import ./humidity { Danger, Range }
 import ./room { Rules }
 
 type Name = Text where not it.is_blank(), "can't be blank"
@@ -20,7 +20,12 @@ pub data RoomConfig {
   call: CallList,
   delay: Period = 0s,
   hold: Interval? = none,
-} where low < high, "low has to be below high"
+  danger_low: Percent? = none,
+  danger_high: Percent? = none,
+}
+  where low < high, "low has to be below high",
+    (danger_low else low) <= low, "danger_low can't be above low",
+    (danger_high else high) >= high, "danger_high can't be below high"
 
 pub RoomConfig is Json {
   delay as "delay_seconds"
@@ -61,6 +66,7 @@ pub fn Config.rules_for(self, watched: RoomConfig) -> Rules {
   claim result.max_reading_age == @max_reading_age and result.grace_period == @grace_period
   claim result.time_to_acknowledge == @time_to_acknowledge and result.time_to_acknowledge > 0s
   claim result.delay == watched.delay and result.hold == watched.hold
+  claim result.danger.below == watched.danger_low and result.danger.above == watched.danger_high
 
   Rules {
     range: Range { low: watched.low, high: watched.high },
@@ -69,5 +75,6 @@ pub fn Config.rules_for(self, watched: RoomConfig) -> Rules {
     grace_period: @grace_period,
     delay: watched.delay,
     hold: watched.hold,
+    danger: Danger { below: watched.danger_low, above: watched.danger_high },
   }
 }

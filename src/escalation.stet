@@ -31,6 +31,7 @@ pub type Escalation {
   pub readonly step: Size = 0,
   pub readonly stage: Stage = :due,
   pub readonly failures: Int = 0,
+  pub readonly is_urgent: Bool = false,
 }
   // However the room comes and goes, nobody's turn gets a ninth attempt, and nobody is called with
   // no time left to answer.
@@ -137,12 +138,12 @@ spec fn turn_is_over(escalation: Escalation, event: Event) -> Bool {
 
 fn Escalation.next_turn(self) -> Escalation {
   step = Size.of(@step + 1) else panic("no alarm lasts for 2^56 turns")
-  Escalation { ..@started_again(), step }
+  Escalation { ..@started_again(@is_urgent), step }
 }
 
 // A call is due at the step reached, with all of its time and attempts.
-pub fn Escalation.started_again(self) -> Escalation {
-  Escalation { ..self, stage: :due, time_left: @time_to_acknowledge, failures: 0 }
+pub fn Escalation.started_again(self, is_urgent: Bool) -> Escalation {
+  Escalation { ..self, stage: :due, time_left: @time_to_acknowledge, failures: 0, is_urgent }
 }
 
 // When the delay or the hold that's keeping the calls back will end.
@@ -179,7 +180,11 @@ pub fn Escalation.paused(self, now: MonotonicTime) -> Escalation {
     :retrying(_) => @due_after(@failures)
     :ringing(since) if now >= since + @time_left => @next_turn()
     :ringing(since) => Escalation { ..self, stage: :due, time_left: since + @time_left - now }
-    :acknowledged(given) => if given.until is none { @started_again() } else { self }
+    :acknowledged(given) => if given.until is none {
+      @started_again(is_urgent: false)
+    } else {
+      self
+    }
   }
 }
 
@@ -188,7 +193,8 @@ pub fn Escalation.paused(self, now: MonotonicTime) -> Escalation {
 pub fn Escalation.resumed(self, paused_at: MonotonicTime, now: MonotonicTime) -> Escalation {
   match @stage {
     :delayed(until) => @delayed_by(until - paused_at, now)
-    :acknowledged(given) if given.until is some(until) and now >= until => @started_again()
+    :acknowledged(given) if given.until is some(until) and now >= until =>
+      @started_again(is_urgent: false)
     else => self
   }
 }

@@ -10,6 +10,9 @@ pub type Measured = F64 where it.is_finite(), "must be a number"
 // The relative humidity that's safe for a room, in percent. Both ends are safe.
 pub data Range { low: F64, high: F64 }
 
+// The relative humidity that's dangerous for a room. Neither limit is dangerous itself.
+pub data Danger { below: F64? = none, above: F64? = none }
+
 // `age` is how old the measurement was when the sensor service answered, which was at some point
 // between `asked_at` and `received_at`.
 pub data Reading {
@@ -36,4 +39,8 @@ pub fn Range.judge(self, reading: Reading, max_age: Duration) -> Verdict {
 
   if not (@low <= reading.percent <= @high) { return :out_of_range }
   if reading.is_fresh(max_age) { :safe } else { :unknown }
+}
+
+pub fn Danger.includes(self, percent: Measured) -> Bool {
+  (@below is some(low) and percent < low) or (@above is some(high) and percent > high)
 }

@@ -18,3 +18,10 @@ test "a safe reading has to be fresh, counting the time that it took to arrive" 
 test "a reading that's out of range counts at any age" {
   expect verdict(70.0, each(121s, 1_000_000h, -1s), 0s) == :out_of_range
 }
+
+test "only a reading beyond a danger limit that's set is dangerous" {
+  both = Danger { below: 35.0, above: 65.0 }
+  expect both.includes(each(-999.0, 34.9, 65.1, 100.4))
+  expect not both.includes(each(35.0, 50.0, 65.0))
+  expect not Danger { below: 35.0 }.includes(100.4) and not Danger { above: 65.0 }.includes(-999.0)
+}

@@ -495,9 +495,9 @@ test "a recovery doesn't carry over the extra wait" {
   })
 }
 
-// ## Delays and holds
+// ## Delays, holds and danger
 
-const all_settings = `"delay_seconds": 4, "hold_seconds": 30`
+const all_settings = `"delay_seconds": 4, "hold_seconds": 30, "danger_low": 35, "danger_high": 65`
 
 fn paper_with(room_settings: Str) -> Text {
   brisk_timings
@@ -655,12 +655,109 @@ test "replaced and recovered ids hold up no call, and are reported in order of a
     """
 }
 
+fn urgencies() -> List<Bool> { Peers.rings.map(ring => ring.is_urgent) }
+
+test "danger ends a delay and an ordinary hold, and urgency lapses with its acknowledgment" {
+  output = output_after(paper_with(all_settings), timeline => {
+    timeline.read_from(0s, 65.0)
+    timeline.read_from(2s, 65.1)
+    timeline.acknowledge_at(3s, "ann")
+    timeline.read_from(5s, 60.0)
+    timeline.acknowledge_at(34s, "ann")
+    timeline.read_from(40s, 34.9)
+    timeline.acknowledge_at(41s, "ann")
+    timeline.wait_until(60s)
+    timeline.expect_calls([("ann", 2s), ("ann", 33s), ("ann", 40s)])
+  })
+
+  expect urgencies() == [true, false, true] and ids_rung() == "A B C"
+  expect Peers.alarms_heard_of.size == 3
+  expect output.log.count("%, dangerous, so urgent calls start at once") == 2
+  expect output.report.contains(`min, urgent, acknowledged by "ann" (alarm `)
+}
+
+test "a room that keeps crossing a danger limit starts again once, and then gets past bo" {
+  _ = output_after(paper_with(all_settings), timeline => {
+    timeline.read_from(0s, 60.0)
+    for second in 16..=37 {
+      timeline.read_from(1s * second, if second % 2 == 0 { 70.0 } else { 60.0 })
+    }
+
+    timeline.expect_calls([("ann", 4s), ("bo", 14s), ("bo", 16s), ("cy", 26s), ("ann", 36s)])
+    timeline.expect_cancels(ring: 0, [16s])
+  })
+
+  expect urgencies() == [false, false, true, true, true] and ids_rung() == "A A B B B"
+}
+
+test "the report has an urgent alarm's latest id, and the one that couldn't be canceled" {
+  Peers.refuse_to_cancel([0, 1, 2])
+  output = output_after(paper_with(all_settings), timeline => {
+    timeline.read_from(0s, 60.0)
+    timeline.acknowledge_at(6s, "ann")
+    timeline.read_from(12s, 70.0)
+    timeline.wait_until(23s)
+    timeline.expect_calls([("ann", 4s), ("ann", 12s), ("bo", 22s)])
+  })
+
+  expect urgencies() == [false, true, true] and ids_rung() == "A B B"
+  [a, b, _] = Peers.rings else panic("there weren't three calls")
+  expect output.report == """
+    Open alarms: 1
+    - paper: 70% (safe is 45% to 55%), open for 0 min, urgent, waiting for bo (alarm {b.alarm})
+    Warning: earlier calls about paper couldn't be canceled (alarm {a.alarm})
+
+    """
+}
+
+test "a danger limit can be the end of the range, and says nothing of the other side" {
+  (percent, time, is_urgent) = each((44.9, 0s, true), (99.0, 4s, false))
+  age_seconds = each(0, 100_000)
+  _ = output_after(paper_with(`"delay_seconds": 4, "danger_low": 45`), timeline => {
+    Peers.set_sensor("paper", reading(percent, age_seconds))
+    timeline.wait_until(5s)
+    timeline.expect_calls([("ann", time)])
+  })
+
+  expect urgencies() == [is_urgent] and Peers.alarms_heard_of.size == 1
+}
+
+test "an ordinary call's acknowledgment that's on its way back doesn't quiet the urgent ones" {
+  _ = output_after(paper_with(`"danger_high": 65`), timeline => {
+    timeline.read_from(0s, 60.0)
+    timeline.acknowledge_at(1s, "ann")
+    Peers.delay_checks(3s)
+    timeline.read_from(2s, 70.0)
+    Peers.delay_checks(0s)
+    timeline.wait_until(13s)
+    timeline.expect_calls([("ann", 0s), ("ann", 2s), ("bo", 12s)])
+  })
+}
+
+test "an urgent call doesn't wait for an ordinary one that's still on its way, which never rings" {
+  _ = output_after(paper_with(`"danger_high": 65`), timeline => {
+    set_peer("pager", :slow(5s))
+    timeline.read_from(0s, 60.0)
+    timeline.read_from(2s, 70.0)
+    set_peer("pager", :ok)
+    timeline.wait_until(9s)
+    timeline.expect_calls([("ann", 2s)])
+  })
+
+  expect urgencies() == [true] and Peers.attempts == 2 and Peers.alarms_heard_of.size == 2
+}
+
 test "a bad setting for a room is refused by name, before any request" {
   (setting, value) = each(
     ("delay_seconds", "-1"),
     ("delay_seconds", "null"),
     ("hold_seconds", "0"),
     ("hold_seconds", "null"),
+    ("danger_low", "45.1"),
+    ("danger_low", "-1"),
+    ("danger_low", `"NaN"`),
+    ("danger_high", "54.9"),
+    ("danger_high", "101"),
   )
   with_services(() => {
     write_file("bad", paper_with("\"{setting}\": {value}"))

@@ -14,7 +14,14 @@ pub fn Pager.new(url: Url, timeout: Duration) -> Pager {
   Pager { api: web.Client { site: web.site(url), auth, timeout } }
 }
 
-pub data Call is Json { to: Text, room: Text, percent: Measured, low: F64, high: F64 }
+pub data Call is Json {
+  to: Text,
+  room: Text,
+  percent: Measured,
+  low: F64,
+  high: F64,
+  urgent: Bool?,  // It's true or left out, and never false.
+}
 
 fn alarm_path(alarm_id: Str) -> Url { "/alarms/{alarm_id}" }
 fn call_path(alarm_id: Str, step: Int) -> Url { "/alarms/{alarm_id}/calls/{step}" }

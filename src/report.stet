@@ -28,7 +28,8 @@ fn alarm_line(outcome: Outcome, alarm: Alarm, now: MonotonicTime) -> Text {
   settings = outcome.settings
   minutes = (now - alarm.opened_at) / 1m
   range = "{settings.low}% to {settings.high}%"
-  status = progress(alarm.escalation, settings.call)
+  urgency = if alarm.escalation.is_urgent { "urgent, " } else { "" }
+  status = "{urgency}{progress(alarm.escalation, settings.call)}"
   ending = id_ending(outcome, alarm.number)
   "- {settings.name}: {alarm.percent}% (safe is {range}), open for {minutes} min, {status}{ending}\n"
 }

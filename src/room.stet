@@ -3,7 +3,7 @@
 // An episode is a run of alarms, each opening within the grace period of the last recovery. They
 // share one Escalation.
 import ./escalation { Escalation, Event, is_used_up }
-import ./humidity { Measured, Range, Reading }
+import ./humidity { Danger, Measured, Range, Reading }
 
 pub data Rules {
   range: Range,
@@ -12,6 +12,7 @@ pub data Rules {
   grace_period: Duration,
   delay: Duration = 0s,
   hold: Duration? = none,
+  danger: Danger = Danger {},
 }
 
 // One unbroken spell out of range. The pager knows it by its number, which is replaced if its calls
@@ -39,10 +40,13 @@ pub type Change =
   | held
   | delay_ended
   | hold_lapsed(has_new_number: Bool)
+  | turned_urgent(has_new_number: Bool)
   | recovered
   | recovered_unpaged
 
-pub fn Change.retires_number(self) -> Bool { self is :recovered | :hold_lapsed(true) }
+pub fn Change.retires_number(self) -> Bool {
+  self is :recovered | :hold_lapsed(true) | :turned_urgent(true)
+}
 
 pub type Room {
   pub readonly rules: Rules,
@@ -188,17 +192,30 @@ fn Room.escalation_to_resume(self, now: MonotonicTime) -> Escalation? {
   }
 }
 
+fn Rules.turns_urgent(self, escalation: Escalation, reading: Reading) -> Bool {
+  @danger.includes(reading.percent) and not escalation.is_urgent
+}
+
 fn Room.observe_bad(edit self, reading: Reading) -> Change? {
-  if edit @alarm is some(open) {
-    open.last_bad_at = max(open.last_bad_at, reading.latest())
-    open.percent = reading.percent
-    return none
+  var open = @alarm else return @open_alarm(reading)
+  open.last_bad_at = max(open.last_bad_at, reading.latest())
+  open.percent = reading.percent
+  if @rules.turns_urgent(open.escalation, reading) {
+    return :turned_urgent(@start_again(open, is_urgent: true))
   }
 
+  @alarm = open
+  none
+}
+
+fn Room.open_alarm(edit self, reading: Reading) -> Change {
   now = reading.received_at
   resumed = @escalation_to_resume(now)
-  escalation =
+  var escalation =
     resumed else Escalation(@rules.time_to_acknowledge, @rules.hold).delayed_by(@rules.delay, now)
+  turns_urgent = @rules.turns_urgent(escalation, reading)
+  if turns_urgent { escalation = escalation.started_again(is_urgent: true) }
+
   @last_number += 1
   @alarm = Alarm {
     number: @last_number,
@@ -209,9 +226,12 @@ fn Room.observe_bad(edit self, reading: Reading) -> Change? {
     is_paged: escalation.stage is :due,
   }
 
-  if escalation.stage is :delayed(_) { return :delayed }
-  if escalation.stage is :acknowledged(_) { return :held }
-  if resumed is none { :opened } else { :resumed }
+  match escalation.stage {
+    :delayed(_) => :delayed
+    :acknowledged(_) => :held
+    _ if turns_urgent => :turned_urgent(false)
+    else => if resumed is none { :opened } else { :resumed }
+  }
 }
 
 fn Room.observe_safe(edit self, reading: Reading) -> Change? {
@@ -241,15 +261,15 @@ pub fn Room.end_quiet(edit self, now: MonotonicTime) -> Change? {
   until = try open.escalation.quiet_until()
   if now < until { return none }
 
-  has_new_number = @start_again(open)
+  has_new_number = @start_again(open, is_urgent: @rules.danger.includes(open.percent))
   if open.escalation.stage is :delayed(_) { :delay_ended } else { :hold_lapsed(has_new_number) }
 }
 
 // Starts the open alarm's calls again, and returns whether that took a new number. The pager
 // remembers acknowledgments and the steps that have rung, so a number that it knows won't do.
-fn Room.start_again(edit self, open: Alarm) -> Bool {
+fn Room.start_again(edit self, open: Alarm, is_urgent: Bool) -> Bool {
   if open.is_paged { @last_number += 1 }
-  escalation = open.escalation.started_again()
+  escalation = open.escalation.started_again(is_urgent)
   @alarm = Alarm { ..open, number: @last_number, escalation, is_paged: true }
   if open.is_paged { @retire(Retired { number: open.number, cause: :replaced }) }
   open.is_paged

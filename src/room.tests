@@ -138,6 +138,15 @@ test "a hold doesn't outlast its episode" {
   expect room.read(60.0, 12m + 1ms) == :opened and room.escalation().stage == :due
 }
 
+test "urgency outlasts a recovery, unless an acknowledgment lapses there" {
+  acknowledges = each(true, false)
+  var room = Room(Rules { ..new_room().rules, danger: Danger { above: 65.0 } })
+  expect room.read(70.0, 0s) == :turned_urgent(false)
+  if acknowledges { room.record(1, :acknowledged("ann"), at(1m)) }
+  _ = room.read(50.0, 2m)
+  expect room.read(60.0, 3m) == :resumed and room.escalation().is_urgent == (not acknowledges)
+}
+
 // ## A model
 
 type Air = safe | damp | dry | stale

@@ -3,7 +3,7 @@ import json
 import server/scenarios { FakeResponse, PeerRequest, Peers }
 
 // One ring of a conservator's phone.
-pub data Ring { alarm: Text, step: Int, room: Text, to: Text, at: Moment }
+pub data Ring { alarm: Text, step: Int, room: Text, to: Text, is_urgent: Bool, at: Moment }
 
 // A request to cancel an alarm's calls, whatever came of it.
 data Cancellation { alarm: Text, at: Moment }
@@ -99,12 +99,14 @@ pub Services is Peers {
 fn Services.place_call(edit self, alarm: Str, step: Int, request: PeerRequest) -> FakeResponse {
   @attempts += 1
   room = request.text_at("room")
+  is_urgent = request.body.contains(`"urgent":true`)
+  expect is_urgent == request.body.contains(`"urgent":`)
   if @canceled.has(alarm) { return FakeResponse { status: 410 } }
   if @stalled_rooms.has(room) { return FakeResponse { status: 504, delay_ms: 60_000 } }
   if @refused_names.has(request.text_at("to")) { return FakeResponse { status: 503 } }
 
   if not @rings.any(ring => ring.alarm == alarm and ring.step == step) {
-    @rings.push(Ring { alarm, step, room, to: request.text_at("to"), at: request.at })
+    @rings.push(Ring { alarm, step, room, to: request.text_at("to"), is_urgent, at: request.at })
   }
 
   FakeResponse { status: 204 }

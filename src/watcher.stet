@@ -125,6 +125,7 @@ table describe(change: Change) -> LogLine {
   :delay_ended       => "still out of range, so calls start from the top"
   :held              => "out of range again, but held by the acknowledgment"
   :hold_lapsed(_)    => "the hold has lapsed, so calls start again"
+  :turned_urgent(_)  => "dangerous, so urgent calls start at once"
   :recovered         => "back in range, so calls are canceled"
   :recovered_unpaged => "back in range, with no calls to cancel"
 }
@@ -150,6 +151,7 @@ fn Watcher.act_on_alarm(self) {
       and identical(call.percent, open.percent)
       and call.low == @settings.low
       and call.high == @settings.high
+      and if open.escalation.is_urgent { call.urgent is some(true) } else { call.urgent is none }
   }
 
   // A call that's due is always tried, and only once before the room is looked at again.
@@ -205,6 +207,7 @@ fn Watcher.place_call(self, alarm: Alarm) {
     percent: alarm.percent,
     low,
     high,
+    urgent: if alarm.escalation.is_urgent { true } else { none },
   }
 
   @clients.pager.place_call(@alarm_id(alarm.number), step, call) catch e {
