@@ -1180,6 +1180,46 @@ test "whatever the air and the pager do, the calls and the report keep the rules
   expect not printed.contains("couldn't be canceled")
 }
 
+table Air   | percent: F64 {
+  safe      | 50.0
+  damp      | 60.0
+  dangerous | 70.0
+}
+
+data Scene { air: Air, acknowledges: Bool, is_long: Bool }
+type Scenes = List<Scene> where it.size <= 10
+
+test "with every setting, danger is heard, no alarm is forgotten and no old id rings on" (
+  scenes: Scenes,
+) {
+  set_time_limit(120s)
+  _ = output_after(paper_with(all_settings).replace("0.1", "1"), _ => {
+    for scene in scenes {
+      set_humidity("paper", scene.air.percent)
+      wait(1.5s)
+      if scene.air is :dangerous { expect urgencies().last() == true }
+
+      rings_before = Peers.rings.size
+      if scene.acknowledges and Peers.rings.last() is some(ring) { Peers.acknowledge(ring.to) }
+      wait(if scene.is_long { 32s } else { 1.5s })
+      if scene.air is :safe {
+        expect Peers.rings.size == rings_before and Peers.ringing() == ""
+      } else if scene.is_long {
+        expect Peers.rings.size > rings_before
+      }
+    }
+
+    set_humidity("paper", 50.0)
+    wait(1.5s)
+  })
+
+  expect Peers.ringing() == ""
+  expect Peers.alarms_heard_of == Set.of(Peers.rings.map(ring => ring.alarm))
+  for ring in Peers.rings {
+    expect Peers.rings.all(other => other.alarm != ring.alarm or other.is_urgent == ring.is_urgent)
+  }
+}
+
 table CancelReply | status: Int | delay_ms: Int {
   confirms        | 204         | 0
   confirms_slowly | 204         | 1500
@@ -1296,5 +1336,32 @@ test "whatever fails, recovered rooms go quiet and the rest are called in order"
     }
 
     expect stop(worker).starts_with("Open alarms: 1\n- oil & wood")
+  })
+}
+
+test "whatever fails, danger gets past an ordinary call's hold, and the old id is canceled" {
+  set_time_limit(120s)
+  with_services(() => {
+    write_file("held", two_rooms.replace("55,", `55, "hold_seconds": 3600, "danger_high": 65,`))
+    var worker = start_command("held")
+    set_humidity("paper", 60.0)
+    wait(6s)
+    Peers.acknowledge("ann")
+
+    simulate(() => {
+      wait(6s)
+      set_humidity("paper", 85.0)
+      wait(12s)
+    })
+
+    // A run that's been killed leaves its calls as they were, and the next starts from the top.
+    has_ended = worker.exit_code() is not none
+    if has_ended { worker = start_command("held") }
+    wait(90s)
+    if not has_ended {
+      expect Peers.ringing() == "ann bo" and urgencies() == [false, true, true]
+    }
+
+    expect stop(worker).contains("urgent, waiting for bo")
   })
 }

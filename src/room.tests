@@ -152,45 +152,104 @@ test "urgency outlasts a recovery, unless an acknowledgment lapses there" {
 type Air = safe | damp | dry | stale
 type Minute = poll(Air) | silence | acknowledge
 
-// The brief's rules, counted in whole minutes, with a paging service that always works.
+// A room's optional settings. Damp air is 70%, and dry air is 30%.
+data Extras { delay_minutes: Int = 0, hold_minutes: Int? = none, dangerous_air: Air? = none }
+
+// The owner's rules, counted in whole minutes, with a paging service that always works.
 type Model {
   turn_minutes: Int,
+  extras: Extras,
   is_open: Bool = false,
   is_acknowledged: Bool = false,
+  is_delayed: Bool = true,
+  is_urgent: Bool = false,
+  is_dangerous: Bool = false,  // the last bad reading
+  has_called: Bool = false,    // about the open alarm
   step: Int = 0,
   minutes_used: Int = 0,     // by all of this step's calls
   minutes_ringing: Int = 0,  // by the latest one
+  minutes_open: Int = 0,     // in this episode
+  minutes_held: Int = 0,
   minutes_safe: Int = 0,
+  canceled: List<Cause> = [],
+}
+
+fn Model.start_turn(edit self, step: Int) {
+  @step = step
+  @minutes_used = 0
+  @minutes_ringing = 0
+}
+
+fn Model.start_again(edit self) {
+  @start_turn(@step)
+  @is_acknowledged = false
+  @is_delayed = false
+  if @has_called { @canceled.push(:replaced) }
+}
+
+fn Model.lapse(edit self) {
+  @is_urgent = @is_urgent and @is_open and @is_dangerous
+  @start_again()
+}
+
+fn Model.is_calling(self) -> Bool { @is_open and not @is_acknowledged and not @is_delayed }
+
+fn Model.place_call(edit self) {
+  if @minutes_open >= @extras.delay_minutes { @is_delayed = false }
+  if @is_calling() { @has_called = true }
+}
+
+fn Model.tick(edit self) {
+  if @is_open { @minutes_open += 1 } else { @minutes_safe += 1 }
+  if @is_calling() {
+    @minutes_used += 1
+    @minutes_ringing += 1
+    if @minutes_used >= @turn_minutes and @minutes_ringing * 5 >= @turn_minutes {
+      @start_turn(@step + 1)
+    }
+  }
+
+  @minutes_held += 1
+  if @is_acknowledged and @extras.hold_minutes == @minutes_held { @lapse() }
+}
+
+fn Model.read_bad(edit self, air: Air) {
+  if not @is_open and @minutes_safe > 2 {
+    self = Model { turn_minutes: @turn_minutes, extras: @extras, canceled: @canceled }
+  }
+
+  @is_open = true
+  @is_dangerous = @extras.dangerous_air == air
+  if @is_dangerous and not @is_urgent {
+    @is_urgent = true
+    @start_again()
+  }
+}
+
+fn Model.recover(edit self) {
+  if @has_called { @canceled.push(:recovered) }
+  self = Model { ..self, is_open: false, has_called: false, minutes_ringing: 0, minutes_safe: 0 }
+  if @is_acknowledged {
+    if @extras.hold_minutes is none { @lapse() }
+  } else if @minutes_used >= @turn_minutes {
+    @start_turn(@step + 1)
+  }
 }
 
 fn Model.pass(edit self, minute: Minute) {
-  turn_minutes = @turn_minutes
-  if not @is_open { @minutes_safe += 1 }
-  if @is_open and not @is_acknowledged {
-    @minutes_used += 1
-    @minutes_ringing += 1
-    if @minutes_used >= turn_minutes and @minutes_ringing * 5 >= turn_minutes {
-      self = Model { turn_minutes, is_open: true, step: @step + 1 }
-    }
-  }
-
+  @tick()
+  @place_call()
   match minute {
-    :poll(:damp | :dry) if not @is_open => {
-      if @minutes_safe > 2 { self = Model { turn_minutes } }
-      @is_open = true
-    }
-    :poll(:safe) if @minutes_used >= turn_minutes => self = Model { turn_minutes, step: @step + 1 }
-    :poll(:safe) if @is_open => self = Model {
-      turn_minutes,
-      step: @step,
-      minutes_used: @minutes_used,
-    }
-    :acknowledge if @is_open => {
+    :poll(air) if air is :damp | :dry => @read_bad(air)
+    :poll(:safe) if @is_open => @recover()
+    :acknowledge if @is_calling() => {
       @is_acknowledged = true
-      @minutes_used = 0
+      @minutes_held = 0
     }
     else => {}
   }
+
+  @place_call()
 }
 
 test "a room agrees with a simple model" (minutes: List<Minute>) {
@@ -204,29 +263,64 @@ test "a room agrees with the model after a recovery near the end of a turn" (
   compare_with_model(turn_minutes: 15, first_spell + minutes)
 }
 
-fn compare_with_model(turn_minutes: Int, minutes: [Minute]) {
+test "a room agrees with the model under any mix of delay, hold and danger" (
+  minutes: List<Minute>,
+) {
+  // Going round several times gives holds the time to lapse.
+  for delay_minutes in [0, 1, 4] {
+    for hold_minutes in [none, some(1), some(3), some(7)] {
+      for dangerous_air in [none, some(Air.damp), some(Air.dry)] {
+        extras = Extras { delay_minutes, hold_minutes, dangerous_air }
+        compare_with_model(turn_minutes: 3, minutes + minutes + minutes, extras)
+      }
+    }
+  }
+}
+
+table danger_of(air: Air?) -> Danger {
+  some(:damp) => Danger { above: 65.0 }
+  some(:dry)  => Danger { below: 35.0 }
+  else        => Danger {}
+}
+
+fn compare_with_model(turn_minutes: Int, minutes: [Minute], extras: Extras = Extras {}) {
   time_to_acknowledge = 1m * turn_minutes
-  var room = Room(Rules { ..new_room().rules, time_to_acknowledge, grace_period: 2m })
-  var model = Model { turn_minutes }
+  var room = Room(Rules {
+    ..new_room().rules,
+    time_to_acknowledge,
+    grace_period: 2m,
+    delay: 1m * extras.delay_minutes,
+    hold: extras.hold_minutes.map(count => 1m * count),
+    danger: danger_of(extras.dangerous_air),
+  })
+
+  var model = Model { turn_minutes, extras }
   for index, minute in minutes {
     elapsed = 1m * index
     now = at(elapsed)
     room.record(room.last_number, :unanswered(now), now)
+    _ = room.end_quiet(now)
+    room.record(room.last_number, :call_placed, now)
     match minute {
       :poll(:safe) => _ = room.read(50.0, elapsed)
       :poll(:damp) => _ = room.read(70.0, elapsed)
       :poll(:dry) => _ = room.read(30.0, elapsed)
       :poll(:stale) => _ = room.read(50.0, elapsed, age: 3m)
       :silence => {}
-      :acknowledge => room.record(room.last_number, :acknowledged("ann"), now)
+      :acknowledge => if room.alarm is some(open) and open.is_paged {
+        room.record(open.number, :acknowledged("ann"), now)
+      }
     }
 
     room.record(room.last_number, :call_placed, now)
     model.pass(minute)
     expect (room.alarm is not none) == model.is_open
+    expect room.to_cancel.map(retired => retired.cause) == model.canceled
     if model.is_open {
       expect room.escalation().step == model.step
       expect (room.escalation().stage is :acknowledged(_)) == model.is_acknowledged
+      expect (room.escalation().stage is :ringing(_)) == model.is_calling()
+      expect room.escalation().is_urgent == model.is_urgent
     }
   }
 }
