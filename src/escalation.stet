@@ -39,6 +39,12 @@ pub type Escalation {
   claim if @stage is :due | :ringing(_) { @failures < 8 }
   claim if @time_to_acknowledge > 0s { @time_left > 0s }
 
+  // Only an episode's first call is delayed, and never an urgent one.
+  claim if @stage is :delayed(_) {
+    @step == 0 and @failures == 0 and @time_left == @time_to_acknowledge and not @is_urgent
+  }
+  claim if @stage is :acknowledged(given) { (given.until is none) == (@hold is none) }
+
 pub fn Escalation.new(time_to_acknowledge: Duration, hold: Duration? = none) -> Escalation {
   claim result.step == 0 and result.stage is :due and result.time_left == time_to_acknowledge
 
@@ -47,6 +53,11 @@ pub fn Escalation.new(time_to_acknowledge: Duration, hold: Duration? = none) -> 
 
 // Puts off the first call until `delay` from now.
 pub fn Escalation.delayed_by(self, delay: Duration, now: MonotonicTime) -> Escalation {
+  proved require @step == 0 and @failures == 0 and @time_left == @time_to_acknowledge
+  proved require not @is_urgent
+  claim result == Escalation { ..self, stage: result.stage }
+  claim if delay > 0s { result.stage == :delayed(now + delay) } else { result.stage is :due }
+
   Escalation { ..self, stage: if delay > 0s { :delayed(now + delay) } else { :due } }
 }
 
@@ -78,6 +89,7 @@ pub fn Escalation.record(edit self, take event: Event, now: MonotonicTime) {
   claim if @step != old @step { @stage is :due and @failures == 0 }
   claim @time_left == if @step == old @step { old @time_left } else { old @time_to_acknowledge }
   claim @time_to_acknowledge == old @time_to_acknowledge
+  claim @hold == old @hold and @is_urgent == old @is_urgent
   claim if old @stage is :due and old event is :call_placed {
     @stage is :ringing(since) and since == now
   }
@@ -102,10 +114,21 @@ pub fn Escalation.record(edit self, take event: Event, now: MonotonicTime) {
     turn_is_over(old self, old event) or self == old self
   }
 
-  // An acknowledgment stops the calls for good, and nothing else stops them.
+  // An acknowledgment stops the calls, and no other answer stops them or starts them again.
   claim if old event is :acknowledged(name) { @stage is :acknowledged(given) and given.by == name }
   claim (@stage is :acknowledged(_))
     == (old @stage is :acknowledged(_) or old event is :acknowledged(_))
+
+  // A hold runs from the first acknowledgment to be seen, and no answer starts or moves a delay.
+  claim if @stage is :acknowledged(given) {
+    if old @stage is :acknowledged(first) {
+      given.until == first.until
+    } else if @hold is some(hold) {
+      given.until == now + hold
+    }
+  }
+
+  claim if @stage is :delayed(_) { self == old self }
 
   match (@stage, event) {
     (:acknowledged(first), :acknowledged(by)) =>
@@ -143,7 +166,16 @@ fn Escalation.next_turn(self) -> Escalation {
 
 // A call is due at the step reached, with all of its time and attempts.
 pub fn Escalation.started_again(self, is_urgent: Bool) -> Escalation {
+  claim starts_again(self, result) and result.is_urgent == is_urgent
+
   Escalation { ..self, stage: :due, time_left: @time_to_acknowledge, failures: 0, is_urgent }
+}
+
+pub spec fn starts_again(was: Escalation, next: Escalation) -> Bool {
+  next.stage is :due
+    and next.step == was.step
+    and next.failures == 0
+    and next.time_left == was.time_to_acknowledge
 }
 
 // When the delay or the hold that's keeping the calls back will end.
@@ -159,17 +191,24 @@ pub fn Escalation.quiet_until(self) -> MonotonicTime? {
 // it's due again. The time and the attempts that this step has used stay used, and a turn that has
 // none left ends here. Otherwise a room that hovers at its limit could keep cutting short the wait
 // that ends a turn, and never get past someone who is away. For the same reason, only the
-// conservator's own time is kept, and none of an extra wait.
+// conservator's own time is kept, and none of an extra wait. A delay or a hold is kept as it is,
+// for `resumed` to judge.
 pub fn Escalation.paused(self, now: MonotonicTime) -> Escalation {
-  claim result.stage is :due and result.time_to_acknowledge == @time_to_acknowledge
+  claim result.time_to_acknowledge == @time_to_acknowledge and result.hold == @hold
+  claim (result.stage is :due) == (not is_quiet(self))
   claim result.step == @step + if is_used_up(self, now) { 1 } else { 0 }
-  claim if is_used_up(self, now) or @stage is :acknowledged(_) {
+  claim if is_quiet(self) {
+    result == self
+  } else if is_used_up(self, now) or @stage is :acknowledged(_) {
     result.failures == 0 and result.time_left == @time_to_acknowledge
   } else {
     result.failures == @failures + (if @stage is :due { 1 } else { 0 })
       and result.time_left
         == if @stage is :ringing(since) { since + @time_left - now } else { @time_left }
   }
+
+  // Urgency ends only with an acknowledgment, which lapses here if there's no hold.
+  claim result.is_urgent == (@is_urgent and not (@stage is :acknowledged(_) and @hold is none))
 
   match @stage {
     :delayed(_) => self
@@ -191,12 +230,30 @@ pub fn Escalation.paused(self, now: MonotonicTime) -> Escalation {
 // Takes up at `now` what was paused at `paused_at`. A hold runs on while the room is safe, and a
 // delay doesn't.
 pub fn Escalation.resumed(self, paused_at: MonotonicTime, now: MonotonicTime) -> Escalation {
+  claim result.time_to_acknowledge == @time_to_acknowledge and result.hold == @hold
+  claim if @stage is :delayed(until) and until > paused_at {
+    result.stage == :delayed(now + (until - paused_at))
+  } else if @stage is :delayed(_) or has_lapsed(self, now) {
+    starts_again(self, result) and not result.is_urgent
+  } else {
+    result == self
+  }
+
   match @stage {
     :delayed(until) => @delayed_by(until - paused_at, now)
     :acknowledged(given) if given.until is some(until) and now >= until =>
       @started_again(is_urgent: false)
     else => self
   }
+}
+
+spec fn is_quiet(escalation: Escalation) -> Bool {
+  escalation.stage is :delayed(_)
+    or (escalation.stage is :acknowledged(_) and escalation.hold is not none)
+}
+
+pub spec fn has_lapsed(escalation: Escalation, now: MonotonicTime) -> Bool {
+  escalation.stage is :acknowledged(given) and given.until is some(until) and until <= now
 }
 
 // Whether a recovery at `now` leaves the turn with no time or no attempts.

@@ -22,9 +22,10 @@ must only panic explicitly
 // Every call goes through the one function whose claim says when it may.
 claim never uses Pager.place_call except [watcher.Watcher.act_on_alarm]
 
-// The same goes for every reading, answer and cancellation.
+// The same goes for every reading, answer, lapse and cancellation.
 claim never uses watcher.State.observe except [watcher.Watcher.poll_once]
 claim never uses watcher.State.record except [watcher.Watcher.act_on_alarm]
+claim never uses watcher.State.end_quiet except [watcher.Watcher.keep_quiet]
 claim never uses Pager.cancel_calls except [watcher.Watcher.cancel_alarm]
 claim never uses watcher.State.mark_canceled except [watcher.Watcher.cancel_alarm]
 

@@ -2,7 +2,7 @@
 //
 // An episode is a run of alarms, each opening within the grace period of the last recovery. They
 // share one Escalation.
-import ./escalation { Escalation, Event, is_used_up }
+import ./escalation { Escalation, Event, has_lapsed, is_used_up, starts_again }
 import ./humidity { Danger, Measured, Range, Reading }
 
 pub data Rules {
@@ -14,6 +14,8 @@ pub data Rules {
   hold: Duration? = none,
   danger: Danger = Danger {},
 }
+  // No dangerous reading can pass as a safe one.
+  where (danger.below else range.low) <= range.low and (danger.above else range.high) >= range.high
 
 // One unbroken spell out of range. The pager knows it by its number, which is replaced if its calls
 // start again. Each of a room's numbers is higher than the last.
@@ -63,14 +65,27 @@ pub type Room {
   claim if @alarm is some(open) {
     open.number == @last_number and every retired in @to_cancel { retired.number != open.number }
   }
-  claim if @last_recovery is some(kept) { kept.escalation.stage is :due }
+  claim if @last_recovery is some(kept) {
+    kept.escalation.stage is :due | :delayed(_) | :acknowledged(_)
+  }
 
-  // Every turn is given the configured time, however many relapses there have been.
+  // Any number that the pager is asked about is marked, so that it will be canceled.
+  claim if @alarm is some(open) {
+    match open.escalation.stage {
+      :due | :retrying(_) | :ringing(_) => open.is_paged
+      :delayed(_) => not open.is_paged
+      :acknowledged(_) => true
+    }
+  }
+
+  // Every turn and every hold is given the configured time, however many relapses there have been.
   claim if @alarm is some(open) {
     open.escalation.time_to_acknowledge == @rules.time_to_acknowledge
+      and open.escalation.hold == @rules.hold
   }
   claim if @last_recovery is some(kept) {
     kept.escalation.time_to_acknowledge == @rules.time_to_acknowledge
+      and kept.escalation.hold == @rules.hold
   }
 
 pub fn Room.new(rules: Rules) -> Room {
@@ -96,11 +111,26 @@ pub fn Room.observe(edit self, reading: Reading) -> Change? {
   // An alarm closes on a fresh, safe reading from after the last bad one, and on no other.
   claim if old @alarm is some(was) { (@alarm is none) == shows_recovery(@rules, was, reading) }
 
-  // While an alarm stays open, readings don't disturb its calls.
+  // While an alarm stays open, only the reading that makes it urgent disturbs its calls.
   claim if old @alarm is some(was) and @alarm is some(open) {
-    open.number == was.number
-      and open.opened_at == was.opened_at
-      and open.escalation == was.escalation
+    open.opened_at == was.opened_at
+      and if is_dangerous(@rules, reading.percent) and not was.escalation.is_urgent {
+        result == :turned_urgent(was.is_paged) and calls_start_again(old self, self)
+      } else {
+        result is none
+          and open.number == was.number
+          and open.is_paged == was.is_paged
+          and open.escalation == was.escalation
+      }
+  }
+
+  // Danger is never delayed, and an acknowledgment only keeps it quiet if it was already urgent.
+  claim if is_dangerous(@rules, reading.percent) {
+    @alarm is some(open) and open.escalation.is_urgent and match open.escalation.stage {
+      :delayed(_) => false
+      :acknowledged(_) => latest_escalation(old self) == open.escalation
+      :due | :retrying(_) | :ringing(_) => true
+    }
   }
 
   // An alarm keeps the last bad percentage, and the latest time that a bad one could be from.
@@ -125,40 +155,66 @@ pub fn Room.observe(edit self, reading: Reading) -> Change? {
     @last_recovery == old @last_recovery
   }
 
-  // Each alarm that closes is put down to have its calls canceled, and not behind any other.
+  // An alarm that closes is put down to have its calls canceled, unless it never had any due.
   claim if old @alarm is some(was) and @alarm is none {
-    retired = Retired { number: was.number, cause: :recovered }
-    @to_cancel == old @to_cancel + [retired] and @latest_to_cancel() == retired
-  } else {
-    @to_cancel == old @to_cancel and @latest_to_cancel() == (old self).latest_to_cancel()
-  }
-
-  // A new alarm calls someone at once: at that step after a quick relapse, or else at the top.
-  claim if old @alarm is none and @alarm is some(open) {
-    open.escalation.stage is :due
-      and open.escalation.step == first_step(old self, reading.received_at)
-  }
-
-  // A quick relapse gets the time and the attempts that were left, and any other alarm gets all.
-  claim if old @alarm is none and @alarm is some(open) {
-    if old @last_recovery is some(kept) and reading.received_at - kept.at <= @rules.grace_period {
-      result is some(:resumed) and open.escalation == kept.escalation
+    if was.is_paged {
+      result == :recovered and retires(old self, self, was.number, :recovered)
     } else {
-      result is some(:opened)
-        and open.escalation.time_left == @rules.time_to_acknowledge
-        and open.escalation.failures == 0
+      result == :recovered_unpaged
     }
   }
 
-  // It has a number that no earlier alarm had, since the pager refuses calls for a canceled one.
+  // A new alarm is at that step after a quick relapse, or else at the top.
   claim if old @alarm is none and @alarm is some(open) {
-    open.number == old @last_number + 1 and open.opened_at == reading.received_at
-  } else {
+    open.escalation.step == first_step(old self, reading.received_at)
+  }
+
+  // It takes up its episode as it was left, unless this reading makes that urgent.
+  claim if old @alarm is none and @alarm is some(open) {
+    start = starting_point(old self, reading.received_at)
+    if is_dangerous(@rules, reading.percent) and not start.is_urgent {
+      result == :turned_urgent(false) and starts_again(start, open.escalation)
+    } else {
+      open.escalation == start and match start.stage {
+        :due => if is_relapse(old self, reading.received_at) {
+          result == :resumed
+        } else {
+          result == :opened
+        }
+        :delayed(_) => result == :delayed
+        :acknowledged(_) => result == :held
+        :retrying(_) | :ringing(_) => false
+      }
+    }
+  }
+
+  // A new episode inherits nothing.
+  claim if old @alarm is none
+      and @alarm is some(open)
+      and not is_relapse(old self, reading.received_at) {
+    open.escalation.time_left == @rules.time_to_acknowledge
+      and open.escalation.failures == 0
+      and open.escalation.is_urgent == is_dangerous(@rules, reading.percent)
+      and if @rules.delay > 0s and not open.escalation.is_urgent {
+        open.escalation.stage == :delayed(reading.received_at + @rules.delay)
+      } else {
+        open.escalation.stage is :due
+      }
+  }
+
+  // A new alarm has a number that no earlier one had, since the pager refuses a canceled one.
+  claim if old @alarm is none and @alarm is some(open) {
+    open.number == old @last_number + 1
+      and open.opened_at == reading.received_at
+      and open.is_paged == (open.escalation.stage is :due)
+  } else if result != :turned_urgent(true) {
     @last_number == old @last_number
   }
 
-  // The result tells of every opening and closing, which is what wakes the room's other tasks.
-  claim (result is none) == ((@alarm is none) == (old @alarm is none))
+  // The result tells of every opening and closing, and of each number to cancel, which is what
+  // wakes the room's other tasks.
+  claim if old @alarm is none { (result is none) == (@alarm is none) }
+  claim tells_of_retiring(old self, self, result)
   claim identical(@rules, old @rules)
 
   match @rules.range.judge(reading, @rules.max_reading_age) {
@@ -169,6 +225,10 @@ pub fn Room.observe(edit self, reading: Reading) -> Change? {
 }
 
 spec fn is_in(range: Range, reading: Reading) -> Bool { range.low <= reading.percent <= range.high }
+
+spec fn is_dangerous(rules: Rules, percent: F64) -> Bool {
+  percent < (rules.danger.below else percent) or percent > (rules.danger.above else percent)
+}
 
 spec fn shows_recovery(rules: Rules, alarm: Alarm, reading: Reading) -> Bool {
   measured_at = reading.asked_at - reading.age
@@ -181,6 +241,50 @@ spec fn shows_recovery(rules: Rules, alarm: Alarm, reading: Reading) -> Bool {
 spec fn first_step(room: Room, now: MonotonicTime) -> Int {
   kept = room.last_recovery else return 0
   if now - kept.at <= room.rules.grace_period { kept.escalation.step } else { 0 }
+}
+
+spec fn is_relapse(room: Room, now: MonotonicTime) -> Bool {
+  room.last_recovery is some(kept) and now - kept.at <= room.rules.grace_period
+}
+
+spec fn starting_point(room: Room, now: MonotonicTime) -> Escalation {
+  if room.last_recovery is some(kept) and is_relapse(room, now) {
+    kept.escalation.resumed(kept.at, now)
+  } else {
+    Escalation(room.rules.time_to_acknowledge, room.rules.hold).delayed_by(room.rules.delay, now)
+  }
+}
+
+spec fn latest_escalation(room: Room) -> Escalation? {
+  room.alarm?.escalation else room.last_recovery?.escalation
+}
+
+// The number is added to those to cancel, and doesn't wait behind any of them.
+spec fn retires(was: Room, next: Room, number: Int, cause: Cause) -> Bool {
+  next.latest_to_cancel() is some(retired)
+    and retired.number == number
+    and retired.cause == cause
+    and next.to_cancel == was.to_cancel + [retired]
+}
+
+spec fn tells_of_retiring(was: Room, next: Room, change: Change?) -> Bool {
+  if change is some(told) and told.retires_number() {
+    next.to_cancel.size == was.to_cancel.size + 1
+  } else {
+    next.to_cancel == was.to_cancel and next.latest_to_cancel() == was.latest_to_cancel()
+  }
+}
+
+// The open alarm's calls start again, under a new number just if the pager may know the old one.
+spec fn calls_start_again(was: Room, next: Room) -> Bool {
+  earlier = was.alarm else return false
+  open = next.alarm else return false
+  starts_again(earlier.escalation, open.escalation)
+    and if earlier.is_paged {
+      open.number == earlier.number + 1 and retires(was, next, earlier.number, :replaced)
+    } else {
+      open.number == earlier.number
+    }
 }
 
 fn Room.escalation_to_resume(self, now: MonotonicTime) -> Escalation? {
@@ -200,12 +304,10 @@ fn Room.observe_bad(edit self, reading: Reading) -> Change? {
   var open = @alarm else return @open_alarm(reading)
   open.last_bad_at = max(open.last_bad_at, reading.latest())
   open.percent = reading.percent
-  if @rules.turns_urgent(open.escalation, reading) {
-    return :turned_urgent(@start_again(open, is_urgent: true))
-  }
-
   @alarm = open
-  none
+  if not @rules.turns_urgent(open.escalation, reading) { return none }
+
+  :turned_urgent(@start_again(open, is_urgent: true))
 }
 
 fn Room.open_alarm(edit self, reading: Reading) -> Change {
@@ -250,6 +352,8 @@ fn Room.observe_safe(edit self, reading: Reading) -> Change? {
 }
 
 fn Room.retire(edit self, retired: Retired) {
+  proved require retired.number <= @last_number and not @has_open(retired.number)
+
   @to_cancel.push(retired)
   @last_retired = retired
 }
@@ -257,6 +361,28 @@ fn Room.retire(edit self, retired: Retired) {
 // Ends the open alarm's delay or hold, if its time has come. This needs no reading, since the
 // sensor may be silent.
 pub fn Room.end_quiet(edit self, now: MonotonicTime) -> Change? {
+  claim if old @alarm is some(was) and has_lapsed(was.escalation, now) {
+    result == :hold_lapsed(was.is_paged)
+  } else if old @alarm is some(was) and was.escalation.stage is :delayed(until) and until <= now {
+    result == :delay_ended
+  } else {
+    result is none and identical(self, old self)
+  }
+
+  // It's still the same spell, and is urgent just if its last bad reading was dangerous.
+  claim if result is not none {
+    calls_start_again(old self, self)
+      and old @alarm is some(was)
+      and @alarm is some(open)
+      and open.escalation.is_urgent == is_dangerous(@rules, was.percent)
+      and open.opened_at == was.opened_at
+      and open.last_bad_at == was.last_bad_at
+      and identical(open.percent, was.percent)
+  }
+
+  claim tells_of_retiring(old self, self, result)
+  claim identical(@rules, old @rules) and @last_recovery == old @last_recovery
+
   open = try @alarm
   until = try open.escalation.quiet_until()
   if now < until { return none }
@@ -268,6 +394,8 @@ pub fn Room.end_quiet(edit self, now: MonotonicTime) -> Change? {
 // Starts the open alarm's calls again, and returns whether that took a new number. The pager
 // remembers acknowledgments and the steps that have rung, so a number that it knows won't do.
 fn Room.start_again(edit self, open: Alarm, is_urgent: Bool) -> Bool {
+  proved require @alarm is some(current) and identical(current, open)
+
   if open.is_paged { @last_number += 1 }
   escalation = open.escalation.started_again(is_urgent)
   @alarm = Alarm { ..open, number: @last_number, escalation, is_paged: true }

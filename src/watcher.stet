@@ -161,6 +161,19 @@ fn Watcher.act_on_alarm(self) {
 
   claim Pager.place_call.calls.size <= 1
 
+  // The pager isn't asked about an alarm that's delayed or held, whose end is waited for instead.
+  claim before Pager.acknowledged_by(_, _) {
+    last State.snapshot() returned state
+      and state.alarm is some(open)
+      and open.escalation.stage is :ringing(_) | :retrying(_)
+  }
+
+  claim after State.snapshot() returned state {
+    if state.alarm is some(open) and open.escalation.quiet_until() is some(until) {
+      Watcher.keep_quiet(_, until) called
+    }
+  }
+
   // What comes of a request goes to the alarm that it was about.
   claim before State.record(number, _, _) {
     last State.snapshot() returned state and state.has_open(number)
@@ -179,6 +192,8 @@ fn Watcher.act_on_alarm(self) {
 fn idle() { _ = tasks.sleep(forever) }
 
 fn Watcher.keep_quiet(self, until: MonotonicTime) {
+  claim before State.end_quiet(now) { last timing.now() returned now }
+
   if tasks.sleep(until - timing.now()) is not :woke { return }
 
   change = State.end_quiet(timing.now()) else return
