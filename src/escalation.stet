@@ -298,13 +298,15 @@ pub fn call_can_be_answered(
   escalation.step == start.step
 }
 
-// The other harm is to keep the next person from ever being called. So whatever
-// the pager answers during a spell out of range, or if it never answers, a spell that nobody
-// acknowledges brings their turn closer. Nothing calls this. It's here to be proved.
+// Another harm is to keep the next person from ever being called. So whatever the pager answers
+// during a spell of calls, or if it never answers, a spell that nobody acknowledges brings their
+// turn closer. It also leaves an urgent episode urgent, so that danger can't start the turn over
+// a second time. Nothing calls this. It's here to be proved.
 pub fn spell_makes_headway(
   start: Escalation,
   answers: [(Event, MonotonicTime)],
   recovered_at: MonotonicTime,
+  relapsed_at: MonotonicTime,
 ) -> Bool {
   require start.stage is :due
   require start.time_to_acknowledge > 0s  // The config refuses any other.
@@ -312,7 +314,8 @@ pub fn spell_makes_headway(
 
   var escalation = start
   for (event, at) in answers {
-    invariant escalation.step >= start.step
+    invariant escalation.step >= start.step and escalation.is_urgent == start.is_urgent
+    invariant escalation.stage is :due | :retrying(_) | :ringing(_)
     invariant if escalation.step == start.step {
       escalation.time_left == start.time_left and match escalation.stage {
         :due => escalation.failures >= start.failures
@@ -326,10 +329,64 @@ pub fn spell_makes_headway(
     if at < recovered_at { escalation.record(event, at) }
   }
 
-  next = escalation.paused(recovered_at)
+  next = escalation.paused(recovered_at).resumed(recovered_at, relapsed_at)
+  if next.stage is not :due or next.is_urgent != start.is_urgent { return false }
+
   next.step > start.step
     or (next.step == start.step
       and next.failures >= start.failures
       and next.time_left <= start.time_left
       and (next.failures > start.failures or next.time_left < start.time_left))
+}
+
+// Nor may relapses stretch a delay. Each gap is a recovery and the relapse after it, and however
+// many there are, the call is due, or will be once the spells add up to the delay. Nothing calls
+// this. It's here to be proved.
+pub fn delay_is_not_stretched(
+  time_to_acknowledge: Duration,
+  delay: Duration,
+  opened_at: MonotonicTime,
+  gaps: [(MonotonicTime, MonotonicTime)],
+) -> Bool {
+  claim result
+
+  var escalation = Escalation(time_to_acknowledge).delayed_by(delay, opened_at)
+  var spell_start = opened_at, earlier_spells = 0s
+  for (recovered_at, relapsed_at) in gaps {
+    invariant earlier_spells >= 0s and calls_within(escalation, spell_start, delay - earlier_spells)
+
+    if recovered_at < spell_start { break }  // The clock never goes back.
+    escalation = escalation.paused(recovered_at).resumed(recovered_at, relapsed_at)
+    earlier_spells += recovered_at - spell_start
+    spell_start = relapsed_at
+  }
+
+  calls_within(escalation, spell_start, delay - earlier_spells)
+}
+
+// The same goes for a hold, counted from when its acknowledgment was seen.
+pub fn hold_is_not_stretched(
+  start: Escalation,
+  by: Responder,
+  seen_at: MonotonicTime,
+  gaps: [(MonotonicTime, MonotonicTime)],
+) -> Bool {
+  require start.stage is not :acknowledged(_)
+  require start.hold is some(hold) and hold > 0s  // The config refuses any other.
+  claim result
+
+  limit = start.hold else panic("it's required")
+  var escalation = start
+  escalation.record(:acknowledged(by), seen_at)
+  for (recovered_at, relapsed_at) in gaps {
+    invariant calls_within(escalation, seen_at, limit)
+
+    escalation = escalation.paused(recovered_at).resumed(recovered_at, relapsed_at)
+  }
+
+  calls_within(escalation, seen_at, limit)
+}
+
+fn calls_within(escalation: Escalation, from: MonotonicTime, limit: Duration) -> Bool {
+  escalation.stage is :due or (escalation.quiet_until() is some(until) and until - from <= limit)
 }

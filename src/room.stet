@@ -463,3 +463,24 @@ pub fn Room.postpone_cancel(edit self, retired: Retired) {
   _ = @to_cancel.remove(at)
   @to_cancel.insert(0, retired)
 }
+
+// The harm that an acknowledgment mustn't do is to hide danger that it didn't know of. So whatever
+// has happened to an alarm that isn't urgent, and whatever the pager says next about a number that
+// it knew, danger leaves an urgent call due. Nothing calls this. It's here to be proved.
+pub fn danger_is_heard(
+  take room: Room,
+  reading: Reading,
+  number: Int,
+  take late_answer: Event,
+  answered_at: MonotonicTime,
+) -> Bool {
+  proved require is_dangerous(room.rules, reading.percent)
+  proved require if latest_escalation(room) is some(latest) { not latest.is_urgent }
+  proved require number <= room.last_number
+  proved require if room.alarm is some(open) and open.number == number { open.is_paged }
+  claim result
+
+  _ = room.observe(reading)
+  room.record(number, late_answer, answered_at)
+  room.alarm is some(open) and open.escalation.is_urgent and open.escalation.stage is :due
+}
