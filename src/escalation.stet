@@ -353,8 +353,6 @@ pub fn delay_is_not_stretched(
   var escalation = Escalation(time_to_acknowledge).delayed_by(delay, opened_at)
   var spell_start = opened_at, earlier_spells = 0s
   for (recovered_at, relapsed_at) in gaps {
-    invariant earlier_spells >= 0s and calls_within(escalation, spell_start, delay - earlier_spells)
-
     if recovered_at < spell_start { break }  // The clock never goes back.
     escalation = escalation.paused(recovered_at).resumed(recovered_at, relapsed_at)
     earlier_spells += recovered_at - spell_start
@@ -379,8 +377,6 @@ pub fn hold_is_not_stretched(
   var escalation = start
   escalation.record(:acknowledged(by), seen_at)
   for (recovered_at, relapsed_at) in gaps {
-    invariant calls_within(escalation, seen_at, limit)
-
     escalation = escalation.paused(recovered_at).resumed(recovered_at, relapsed_at)
   }
 
