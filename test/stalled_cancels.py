@@ -1,7 +1,8 @@
 #!/usr/bin/env python3
 """Runs the built program, $PROGRAM, on a room that keeps relapsing while every cancellation stalls.
 
-Each recovery has to be canceled at once, within README.md's limit on a room's connections.
+Each spell has two IDs: one that's acknowledged and replaced when its hold lapses, and one that
+recovers. Each has to be canceled at once, within README.md's limit on a room's connections.
 """
 import contextlib
 import json
@@ -13,6 +14,7 @@ import threading
 from http.server import BaseHTTPRequestHandler, ThreadingHTTPServer
 
 SPELLS = int(os.environ.get("SPELLS", "100"))
+IDS = 2 * SPELLS
 MAX_CONNECTIONS = 5
 
 lock = threading.Lock()
@@ -59,13 +61,15 @@ class Services(BaseHTTPRequestHandler):
 
     def do_GET(self):
         if self.path.startswith("/humidity"):
-            # A spell ends once its call is ringing, and the next starts at its cancellation.
-            is_safe = len(alarms) == SPELLS or len(alarms) > len(asked_to_cancel)
+            # A spell ends once just its second ID rings, and the next starts at its cancellation.
+            has_ended = len(alarms) % 2 == 0 and len(asked_to_cancel) == len(alarms) - 1
+            is_safe = has_ended or len(asked_to_cancel) == IDS
             self.reply({"percent": 50 if is_safe else 70, "age_seconds": 0})
         else:
             if self.alarm() not in alarms:
                 alarms.append(self.alarm())
-            self.reply({"acknowledged_by": None})
+            is_first = alarms.index(self.alarm()) % 2 == 0
+            self.reply({"acknowledged_by": "ann" if is_first else None})
 
     def do_PUT(self):
         self.rfile.read(int(self.headers["Content-Length"]))
@@ -73,7 +77,7 @@ class Services(BaseHTTPRequestHandler):
 
     def do_DELETE(self):
         asked_to_cancel.add(self.alarm())
-        if len(asked_to_cancel) == SPELLS:
+        if len(asked_to_cancel) == IDS:
             all_sent.set()
         self.rfile.read()  # This stalls until the program hangs up.
         self.close_connection = True
@@ -91,7 +95,7 @@ threading.Thread(target=server.serve_forever, daemon=True).start()
 url = f"http://127.0.0.1:{server.server_port}"
 
 with open("stalled.json", "w") as config:
-    room = {"name": "paper", "low": 45, "high": 55, "call": ["ann", "bo"]}
+    room = {"name": "paper", "low": 45, "high": 55, "call": ["ann", "bo"], "hold_seconds": 0.01}
     json.dump({"rooms": [room], "poll_seconds": 0.01, "timeout_seconds": 120}, config)
 
 worker = subprocess.Popen(
@@ -111,5 +115,9 @@ finally:
 
 assert most_connections <= MAX_CONNECTIONS, most_connections
 assert worker.returncode == 0, worker.returncode
-warning = "Warning: paper recovered, but its calls couldn't be canceled (alarm {})"
-assert report.splitlines() == ["Open alarms: 0", *map(warning.format, alarms)], report
+causes = ["earlier calls about paper", "paper recovered, but its calls"]
+warnings = [
+    f"Warning: {causes[at % 2]} couldn't be canceled (alarm {alarm})"
+    for at, alarm in enumerate(alarms)
+]
+assert report.splitlines() == ["Open alarms: 0", *warnings], report
