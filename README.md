@@ -10,7 +10,10 @@ rooms.json:
 ```json
 {
   "rooms": [
-    {"name": "paper", "low": 45, "high": 55, "call": ["ann", "bo", "cy"]},
+    {
+      "name": "paper", "low": 45, "high": 55, "call": ["ann", "bo", "cy"],
+      "delay_seconds": 300, "hold_seconds": 3600, "danger_low": 35, "danger_high": 65
+    },
     {"name": "paintings", "low": 40, "high": 60, "call": ["di", "ann"]}
   ],
   "acknowledge_seconds": 180
@@ -38,11 +41,14 @@ report to standard output:
 
     Open alarms: 1
     - paper: 70% (safe is 45% to 55%), open for 7 min, waiting for cy (alarm ID)
+    Warning: earlier calls about paper couldn't be canceled (alarm ID)
     Warning: paper recovered, but its calls couldn't be canceled (alarm ID)
     Warning: the sensor in paintings is silent
 
-Each ID is the one that the pager knows that alarm by. A room gets a warning for each alarm that
-couldn't be canceled, oldest first.
+An open alarm is listed once, with its latest ID. A delayed one says `nobody called yet`, a held one
+says who acknowledged, and an urgent one has `urgent, ` before its status. The pager only knows an ID
+once a call has been tried under it. A room gets a warning for each ID that couldn't be canceled,
+oldest first.
 
 It exits with 0 after the report, with 2 for a bad config or setting, and with 3 if the report
 couldn't be written. If it's still stuck on its output 10 seconds after the signal, the signal ends it.
@@ -52,9 +58,42 @@ each for its sensor, its calls and its checks for an acknowledgment, and two for
 limit on open files has to allow for that. For up to 2 seconds at shutdown, a room instead has one for
 each cancellation that's still waiting.
 
+## Matching the calls to the danger
+Each room can have any of these settings. With none, every spell out of range calls at once.
+
+| Setting | Allowed | For a room kept at 45% to 55% | What it's for |
+|-|-|-|-|
+| `delay_seconds` | 0 or more | 300, a little longer than the air takes to settle | An opened door rings nobody |
+| `hold_seconds` | more than 0 | 3600, about as long as a repair takes | Whoever has answered is left in peace, and is called again if the room still isn't right |
+| `danger_low` | 0 to `low` | 35 | Air that's far too dry doesn't wait for either of those |
+| `danger_high` | `high` to 100 | 65 | Nor does air that's far too damp |
+
+Those values are a start, to be fitted to what's in the room. If you set a delay or a hold, set both
+danger limits too, or even 99% will wait.
+
+The settings apply to an *episode*: a run of spells out of range, each starting within `grace_seconds`
+of the last recovery. A new episode inherits nothing.
+
+- **The delay.** An episode's first call goes once its alarms have been open for `delay_seconds` in
+  all, even if the sensor has fallen silent. Later calls aren't delayed.
+- **The hold.** An acknowledgment lapses `hold_seconds` after the worker sees it, or without that
+  setting, at the recovery. Until then, a relapse calls nobody. When it lapses, the calls start again
+  if an alarm is open, and otherwise at the next relapse.
+- **Danger.** A reading below `danger_low` or above `danger_high`, however old, makes the episode
+  *urgent*. If it wasn't already, any delay or acknowledgment is dropped and the calls start again at
+  once. It stays urgent until an acknowledgment of an urgent call lapses, and after that only if an
+  alarm is open and its last bad reading was dangerous.
+
+Calls start again at the step reached, with all of its time and attempts. If the alarm has had a call,
+it gets a new ID, and the old one is canceled. The pager hears nothing of an alarm that spends its
+whole life delayed or held.
+
 ## Limits
 - A silent sensor in a safe room calls nobody. It's only logged, and listed in the report.
-- An acknowledgment doesn't outlast a relapse. Even after a quick one, the calls start again.
+- Without `hold_seconds`, an acknowledgment lasts until the room recovers, however long that takes, and
+  doesn't outlast even a quick relapse.
+- There's one level of danger. Once an urgent call is acknowledged, worse readings call nobody until
+  that lapses.
 - Alarms don't outlast a restart. A room that's still out of range is called from the top, and calls
   that the earlier run placed are neither followed nor canceled.
 
@@ -62,45 +101,59 @@ each cancellation that's still waiting.
 | Request | Response |
 |-|-|
 | Sensors: `GET /humidity?room=NAME` | `{"percent": 52.4, "age_seconds": 3}`, the room's latest measurement. It gives an age and not a date, so that clocks needn't agree |
-| Pager: `PUT /alarms/ID/calls/STEP`, with `{"to": "ann", "room": "paper", "percent": 70, "low": 45, "high": 55}` | 2xx once the call is accepted. A repeat of the same ID and STEP mustn't ring again |
+| Pager: `PUT /alarms/ID/calls/STEP`, with `{"to": "ann", "room": "paper", "percent": 70, "low": 45, "high": 55}`, and `"urgent": true` just in an urgent episode | 2xx once the call is accepted. A repeat of the same ID and STEP mustn't ring again |
 | Pager: `GET /alarms/ID` | `{"acknowledged_by": "ann"}` once any of the alarm's calls is acknowledged, and null or a blank name there until then. 404 if it has had no calls |
 | Pager: `DELETE /alarms/ID` | 2xx, even for an unknown ID. It stops the alarm's calls, and the service must refuse any later PUT for that ID, since one may still be on its way |
 
-Each spell out of range has a new ID. src/services.tests has fakes of both services.
+Each spell out of range has a new ID, and gets another if its calls start again after one was tried.
+src/services.tests has fakes of both services.
 
 ## What's proved, and what's tested
 **Proved,** of the rules that take in each reading and each answer from the pager:
 - A reading that's out of range always leaves an alarm open, and no other reading opens one.
 - A reading closes an alarm exactly when it's in range, fresh, and measured after all of that alarm's
   bad ones. No answer from the pager closes one.
-- An alarm that closes is put on the list to cancel, and an open one is never on it. Canceling or
-  postponing one drops no other.
-- From the moment it closes, an alarm is the room's latest to cancel, whatever else is on the list. No
-  reading changes that but the next recovery.
+- An ID that closes or is replaced is put on the list to cancel, exactly if a call had come due under
+  it. One that's in use is never on the list. Canceling or postponing one drops no other.
+- From the moment it's listed, an ID is the room's latest to cancel, whatever else is on the list. No
+  reading changes that but one that lists another.
 - A relapse within the grace period starts at the step reached, with the time and attempts that were
-  left, or with all of them if an acknowledgment had come in. Any other alarm starts at the top, with
-  all.
+  left, or with all of them if an acknowledgment has lapsed or the relapse makes the episode urgent.
+  Any other alarm starts at the top, with all, and inherits no delay, hold or urgency.
 - Steps advance one at a time, and only once a turn's time or its eight attempts have run out. The
   turn then ends at a recovery, or at the next check after any extra wait that finds no acknowledgment.
 - While an alarm stays open, a turn whose call is confirmed also lasts for a fifth of the time to
   acknowledge from then, however little it had left. A recovery keeps none of that extra wait.
 - A turn never gets a ninth failed attempt. A failed call is given a retry time at most a minute away.
-- Every spell out of range that nobody acknowledges ends a turn, or uses up some of its time or
-  attempts, whatever the pager does before the instant of recovery. This doesn't say how many spells
-  it takes to reach the next person.
-- Only an acknowledgment marks an alarm as acknowledged, and it then stays so while it's open.
+- Once a call is due, a spell that nobody acknowledges ends a turn, or uses up some of its time or
+  attempts, whatever the pager does before the instant of recovery. If the spell turns urgent, that
+  counts from then. This doesn't say how many spells it takes to reach the next person.
+- Only an acknowledgment in its own episode marks an alarm as acknowledged. While the alarm is open,
+  only the end of the hold or the episode's turning urgent undoes that.
+- A delay counts just the time that an alarm is open, and a hold counts from when the acknowledgment
+  was seen. No run of relapses stretches either. Once its time has come, and no sooner, a look at the
+  clock makes a call due, with no need of a reading.
+- A dangerous reading always leaves an urgent alarm that isn't delayed. If the episode wasn't urgent, a
+  call is then due, whatever the pager says about an ID that it knew.
+- No other reading disturbs the calls of an alarm that stays open. An episode stops being urgent only
+  when an acknowledgment lapses, so crossing a danger limit again doesn't start an unanswered turn over.
+- Calls that start again keep their step, and have all of its time and attempts. The alarm keeps the
+  time that it opened, and gets a new ID exactly if a call had come due under the old one.
 
 **Proved,** of each round of the tasks that talk to the services:
-- Each room starts with its own range, and the configured reading age, time to acknowledge and grace.
+- Each room starts with its own range, delay, hold and danger limits, and the configured reading age,
+  time to acknowledge and grace.
 - A room only takes in readings that the service gave for its name, so a failed poll changes nothing.
   A reading's age is counted from before its request was sent. Its percentage is a finite number.
 - A call is sent exactly when the latest look at the room found an open alarm with a call due. It has
   that alarm's ID and step, that step's conservator, and the room's name, range and last bad reading.
+  It's marked urgent exactly when the episode is.
+- The pager isn't asked for an acknowledgment of an alarm that the latest look found delayed or held.
 - A conservator's time starts only after the pager has confirmed their call.
 - An answer goes to the alarm that it was asked about. An acknowledgment is the name that the pager
   gave, unless that's blank, and "nobody has answered" is dated from before the pager was asked.
-- The task that's kept for the latest alarm to cancel always tries it, if there is one.
-- Only a closed alarm is canceled, and it stays on the list until the pager has confirmed that.
+- The task that's kept for the latest ID to cancel always tries it, if there is one.
+- Only a closed or replaced ID is canceled, and it stays on the list until the pager has confirmed that.
 - A room's alarms have different IDs. So do those of two rooms or runs, if their random prefixes differ.
 
 Those proofs stop at the HTTP client and the clock, and say nothing of when a round runs. A room can
@@ -114,6 +167,7 @@ writer is outside it, and does block if standard error can't be opened as a stre
 **Only tested** is the rest:
 - that polls, calls, retries and cancellations do go out, and on time, and that a failed call or check
   is counted as one
+- that the worker wakes when a delay or a hold ends, and when an episode turns urgent
 - how paths and JSON are spelled, and that every valid reply is read
 - that the configured poll interval and timeout are used, and that each room has a random prefix
 - that a retry doesn't ring twice, and that rooms don't hold each other up
@@ -122,5 +176,5 @@ writer is outside it, and does block if standard error can't be opened as a stre
 - that the log gets written, and that a stalled reader holds up nothing else
 
 The tests run the real `main` against the fakes, on examples, on generated stories and with injected
-faults, and compare a room with a simple model. Scripts run the built program with 300 rooms, with 100
+faults, and compare a room with a simple model. Scripts run the built program with 300 rooms, with 200
 stalled cancellations, and with a log that nobody reads.
