@@ -90,8 +90,8 @@ whole life delayed or held.
 
 ## Limits
 - A silent sensor in a safe room calls nobody. It's only logged, and listed in the report.
-- Without `hold_seconds`, an acknowledgment lasts until the room recovers, however long that takes, and
-  doesn't outlast even a quick relapse.
+- Without `hold_seconds`, an acknowledgment lasts until the room recovers or the episode turns urgent,
+  however long that takes. It doesn't outlast even a quick relapse.
 - There's one level of danger. Once an urgent call is acknowledged, worse readings call nobody until
   that lapses.
 - Alarms don't outlast a restart. A room that's still out of range is called from the top, and calls
