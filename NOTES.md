@@ -1,9 +1,11 @@
 # Notes
 
 ## Open questions
-- **Should danger skip someone whose turn is all but over?** Today "the step reached" is the turn
-  that's under way, even in a resumed call's extra wait or the minute after an eighth failure, when a
-  recovery would move on. So the first urgent call can go to a number that has just failed eight times.
+- **Should a room recover if its sensor is silent when `settle_seconds` run out?** The ticket asks only
+  for "no reading out of range", but a silent sensor never counts as recovery (rule 5). So today the
+  alarm stays open and its calls go on until the next safe reading, even if the last one was safe too.
+- **Should silence start the count again?** Today only a bad reading does, as the ticket says. So after
+  a silence of `settle_seconds` or more, one safe reading is a recovery.
 
 ## What must always hold
 1. When a room is too damp or too dry, we're called in the listed order, and the calls go on until
@@ -16,7 +18,7 @@
    Canceling its calls never waits for an earlier alarm's.
 4. A relapse within the grace period resumes at the step that was reached, once any delay or hold is
    over. A later one starts from the top, and inherits nothing.
-5. A silent sensor never closes an alarm.
+5. A silent sensor never closes an alarm, not even when `settle_seconds` run out.
 6. A stalled call is retried, doesn't ring me twice, and doesn't hold up another room. Nor does a log
    that nobody reads hold up any.
 7. After a shutdown no call is placed, and the report lists every alarm that's still open.
@@ -24,9 +26,18 @@
    urgent.
 9. No run of relapses or silence stretches a delay or a hold beyond its setting.
 10. The pager hears nothing of an alarm that spends its whole life delayed or held.
+11. An alarm that isn't delayed never closes less than `settle_seconds` after a reading out of range
+    arrived.
+12. Once calls have begun, a dip into range that ends before `settle_seconds` run out cancels no call,
+    and rings nobody an extra time.
 
 ## Other rules
-- Both ends of a room's range are safe. One reading is enough to open or close an alarm.
+- Both ends of a room's range are safe. One reading is enough to open an alarm. One is enough to close
+  it too, once any `settle_seconds` have passed or while it's still delayed.
+- A delay is over at its last instant, even if the first call hasn't gone yet. From then on the alarm
+  has to settle.
+- A held alarm has to settle like any other. If its hold lapses meanwhile, the calls start again, and
+  are urgent if its last bad reading was dangerous, though the room now reads safe.
 - A reading that's out of range counts however old it is, and even if it's below 0 or over 100. A
   safe one counts only if it's fresh, its age isn't negative, and it was measured after the last bad
   one.
@@ -37,6 +48,8 @@
 - The grace period runs from the reading that showed the recovery.
 - A recovery keeps only what's left of a person's own time, and none of a resumed call's extra wait.
   A room that recovers with that time or the turn's attempts used up resumes at the next step.
+- Danger starts the turn that's under way again, however little of it is left: even in a resumed
+  call's extra wait, or the minute after an eighth failure.
 - Until someone acknowledges, there's no limit on how often relapses ring one person.
 - A call that rang but was never confirmed counts as failed, and isn't owed a fifth of the time.
 - A spell that's delayed or held uses none of a turn's time or attempts. Its recovery starts the grace
