@@ -20,6 +20,7 @@ pub data RoomConfig {
   call: CallList,
   delay: Period = 0s,
   hold: Interval? = none,
+  settle: Interval? = none,
   danger_low: Percent? = none,
   danger_high: Percent? = none,
 }
@@ -30,6 +31,7 @@ pub data RoomConfig {
 pub RoomConfig is Json {
   delay as "delay_seconds"
   hold as "hold_seconds"
+  settle as "settle_seconds"
   null_is_none = false
 }
 
@@ -66,6 +68,7 @@ pub fn Config.rules_for(self, watched: RoomConfig) -> Rules {
   claim result.max_reading_age == @max_reading_age and result.grace_period == @grace_period
   claim result.time_to_acknowledge == @time_to_acknowledge and result.time_to_acknowledge > 0s
   claim result.delay == watched.delay and result.hold == watched.hold
+  claim result.settle == watched.settle
   claim result.danger.below == watched.danger_low and result.danger.above == watched.danger_high
 
   Rules {
@@ -75,6 +78,7 @@ pub fn Config.rules_for(self, watched: RoomConfig) -> Rules {
     grace_period: @grace_period,
     delay: watched.delay,
     hold: watched.hold,
+    settle: watched.settle,
     danger: Danger { below: watched.danger_low, above: watched.danger_high },
   }
 }

@@ -753,6 +753,9 @@ test "a bad setting for a room is refused by name, before any request" {
     ("delay_seconds", "null"),
     ("hold_seconds", "0"),
     ("hold_seconds", "null"),
+    ("settle_seconds", "0"),
+    ("settle_seconds", "-1"),
+    ("settle_seconds", "null"),
     ("danger_low", "45.1"),
     ("danger_low", "-1"),
     ("danger_low", `"NaN"`),
@@ -765,6 +768,121 @@ test "a bad setting for a room is refused by name, before any request" {
     result = run_command("bad")
     expect result.exit_code == 2 and result.stderr.contains(setting)
     expect since.outgoing_calls("GET").is_empty() and Peers.alarms_heard_of.is_empty()
+  })
+}
+
+// ## Settling
+
+const settling = `"settle_seconds": 5`
+
+fn settling_paper_with(room_settings: Str) -> Text { paper_with("{settling}, {room_settings}") }
+
+test "a room recovers once it has settled, or without that setting at its first safe reading" {
+  (config_text, recovery) = each((paper_with(settling), 7s), ("{brisk_timings}", 2s))
+  output = output_after(config_text, timeline => {
+    timeline.spell(0s, 2s)
+    timeline.wait_until(9s)
+    timeline.expect_calls([("ann", 0s)])
+    timeline.expect_cancels(ring: 0, [recovery])
+  })
+
+  expect output.report == "Open alarms: 0\n" and output.log.count("back in range") == 1
+}
+
+test "a room that keeps dipping into range is called about in order, under one id" {
+  _ = output_after(paper_with(settling), timeline => {
+    for second in 0..25 by 3 { timeline.spell(1s * second, 1s * second + 1s) }
+    timeline.expect_calls([("ann", 0s), ("bo", 10s), ("cy", 20s)])
+    timeline.expect_cancels(ring: 0, [])
+  })
+
+  expect ids_rung() == "A A A" and Peers.alarms_heard_of.size == 1
+}
+
+test "while a room settles, its calls go on, and they and the report give its last bad reading" {
+  output = output_after(paper_with(settling), timeline => {
+    since = checkpoint()
+    timeline.spell(0s, 7s)
+    timeline.wait_until(11s)
+    timeline.expect_calls([("ann", 0s), ("bo", 10s)])
+    expect since.outgoing_calls("PUT").map(call => call.contains(`"percent":60,`)) == [true, true]
+  })
+
+  expect Peers.cancel_times(Peers.rings[0]).is_empty()
+  expect output.report == """
+    Open alarms: 1
+    - paper: 60% (safe is 45% to 55%), open for 0 min, waiting for bo (alarm {Peers.rings[0].alarm})
+
+    """
+}
+
+test "a turn runs on while a room settles, and the grace period starts when it has" {
+  _ = output_after(paper_with(settling), timeline => {
+    timeline.spell(0s, 7s)
+    timeline.read_from(30s, 60.0)
+    timeline.wait_until(39s)
+    timeline.expect_calls([("ann", 0s), ("bo", 10s), ("bo", 30s), ("cy", 38s)])
+    timeline.expect_cancels(ring: 0, [12s])
+  })
+
+  expect ids_rung() == "A A B B"
+}
+
+test "an acknowledgment with no hold outlasts a dip, and lapses once the room has settled" {
+  _ = output_after(paper_with(settling), timeline => {
+    timeline.read_from(0s, 60.0)
+    timeline.acknowledge_at(1s, "ann")
+    timeline.read_from(3s, 50.0)
+    timeline.spell(6s, 8s)
+    timeline.read_from(15s, 60.0)
+    timeline.wait_until(16s)
+    timeline.expect_calls([("ann", 0s), ("ann", 15s)])
+    timeline.expect_cancels(ring: 0, [13s])
+  })
+
+  expect ids_rung() == "A B"
+}
+
+test "an alarm only has to settle once its delay is over" {
+  _ = output_after(settling_paper_with(`"delay_seconds": 4`), timeline => {
+    timeline.spell(0s, 3s)
+    timeline.spell(6s, 9s)
+    timeline.wait_until(20s)
+    timeline.expect_calls([("ann", 7s)])
+    timeline.expect_cancels(ring: 0, [14s])
+  })
+
+  expect Peers.alarms_heard_of.size == 1
+}
+
+test "danger in a room that's settling replaces its id at once, and starts the count again" {
+  _ = output_after(settling_paper_with(`"danger_high": 65`), timeline => {
+    timeline.spell(0s, 2s)
+    timeline.spell(4s, 5s, percent: 70.0)
+    timeline.wait_until(15s)
+    timeline.expect_calls([("ann", 0s), ("ann", 4s)])
+    timeline.expect_cancels(ring: 0, [4s])
+    timeline.expect_cancels(ring: 1, [10s])
+  })
+
+  expect urgencies() == [false, true] and ids_rung() == "A B"
+}
+
+test "a room whose sensor is silent when the count runs out recovers only at a safe reading" {
+  silence = each(
+    FakeResponse { status: 404 },
+    FakeResponse { body: `{"percent": "NaN", "age_seconds": 0}` },
+    reading(50.0, age_seconds: 121),
+  )
+  silent_from = each(2s, 4s)  // with no safe reading before it, or with some
+  _ = output_after(paper_with(settling), timeline => {
+    timeline.spell(0s, 2s)
+    timeline.wait_until(silent_from)
+    Peers.set_sensor("paper", silence)
+    timeline.read_from(15s, 50.0)
+    timeline.wait_until(21s)
+    timeline.expect_calls([("ann", 0s), ("bo", 10s)])
+    timeline.expect_cancels(ring: 0, [15s])
   })
 }
 

@@ -12,18 +12,20 @@ pub data Rules {
   grace_period: Duration,
   delay: Duration = 0s,
   hold: Duration? = none,
+  settle: Duration? = none,  // how long a recovery has to come after the last bad reading
   danger: Danger = Danger {},
 }
   // No dangerous reading can pass as a safe one.
   where (danger.below else range.low) <= range.low and (danger.above else range.high) >= range.high
 
-// One unbroken spell out of range. The pager knows it by its number, which is replaced if its calls
-// start again. Each of a room's numbers is higher than the last.
+// One spell out of range, up to its recovery. The pager knows it by its number, which is replaced
+// if its calls start again. Each of a room's numbers is higher than the last.
 pub data Alarm {
   number: Int,
   opened_at: MonotonicTime,
-  last_bad_at: MonotonicTime,  // No reading that was out of range was measured after this.
-  percent: Measured,           // the last reading that was out of range
+  last_bad_at: MonotonicTime,     // No reading that was out of range was measured after this.
+  percent: Measured,              // the last reading that was out of range
+  settling_since: MonotonicTime,  // when that reading arrived
   escalation: Escalation,
   is_paged: Bool,  // whether a call has come due, so that the pager may know this number
 }
@@ -108,7 +110,8 @@ pub fn Room.observe(edit self, reading: Reading) -> Change? {
   claim if not is_in(@rules.range, reading) { @alarm is not none }
   claim if old @alarm is none and @alarm is not none { not is_in(@rules.range, reading) }
 
-  // An alarm closes on a fresh, safe reading from after the last bad one, and on no other.
+  // An alarm closes on a fresh, safe reading from after the last bad one, once the air has had any
+  // time that it needs to settle, and on no other.
   claim if old @alarm is some(was) { (@alarm is none) == shows_recovery(@rules, was, reading) }
 
   // While an alarm stays open, only the reading that makes it urgent disturbs its calls.
@@ -133,10 +136,12 @@ pub fn Room.observe(edit self, reading: Reading) -> Change? {
     }
   }
 
-  // An alarm keeps the last bad percentage, and the latest time that a bad one could be from.
+  // An alarm keeps the last bad percentage, when it arrived, and the latest time that a bad one
+  // could be from.
   claim if @alarm is some(open) and not is_in(@rules.range, reading) {
     latest = reading.received_at - max(reading.age, 0s)
     identical(open.percent, reading.percent)
+      and open.settling_since == reading.received_at
       and open.last_bad_at
         == if old @alarm is some(was) { max(was.last_bad_at, latest) } else { latest }
   }
@@ -236,6 +241,15 @@ spec fn shows_recovery(rules: Rules, alarm: Alarm, reading: Reading) -> Bool {
     and reading.age >= 0s
     and reading.received_at - measured_at <= rules.max_reading_age
     and measured_at > alarm.last_bad_at
+    and if rules.settle is some(settle) and not is_delayed(alarm, reading.received_at) {
+      reading.received_at - alarm.settling_since >= settle
+    } else {
+      true
+    }
+}
+
+spec fn is_delayed(alarm: Alarm, now: MonotonicTime) -> Bool {
+  alarm.escalation.stage is :delayed(until) and now < until
 }
 
 spec fn first_step(room: Room, now: MonotonicTime) -> Int {
@@ -304,6 +318,7 @@ fn Room.observe_bad(edit self, reading: Reading) -> Change? {
   var open = @alarm else return @open_alarm(reading)
   open.last_bad_at = max(open.last_bad_at, reading.latest())
   open.percent = reading.percent
+  open.settling_since = reading.received_at
   @alarm = open
   if not @rules.turns_urgent(open.escalation, reading) { return none }
 
@@ -324,6 +339,7 @@ fn Room.open_alarm(edit self, reading: Reading) -> Change {
     opened_at: now,
     last_bad_at: reading.latest(),
     percent: reading.percent,
+    settling_since: now,
     escalation,
     is_paged: escalation.stage is :due,
   }
@@ -336,6 +352,14 @@ fn Room.open_alarm(edit self, reading: Reading) -> Change {
   }
 }
 
+// Whether it's too soon for the alarm to close. One that's still delayed needn't settle, or an
+// opened door would use up more of the delay.
+fn Rules.is_settling(self, alarm: Alarm, now: MonotonicTime) -> Bool {
+  if alarm.escalation.stage is :delayed(until) and now < until { return false }
+
+  @settle is some(settle) and now - alarm.settling_since < settle
+}
+
 fn Room.observe_safe(edit self, reading: Reading) -> Change? {
   open = try @alarm
 
@@ -343,6 +367,8 @@ fn Room.observe_safe(edit self, reading: Reading) -> Change? {
   if reading.earliest() <= open.last_bad_at { return none }
 
   now = reading.received_at
+  if @rules.is_settling(open, now) { return none }
+
   @last_recovery = Recovery { at: now, escalation: open.escalation.paused(now) }
   @alarm = none
   if not open.is_paged { return :recovered_unpaged }
@@ -377,6 +403,7 @@ pub fn Room.end_quiet(edit self, now: MonotonicTime) -> Change? {
       and open.escalation.is_urgent == is_dangerous(@rules, was.percent)
       and open.opened_at == was.opened_at
       and open.last_bad_at == was.last_bad_at
+      and open.settling_since == was.settling_since
       and identical(open.percent, was.percent)
   }
 

@@ -147,6 +147,43 @@ test "urgency outlasts a recovery, unless an acknowledgment lapses there" {
   expect room.read(60.0, 3m) == :resumed and room.escalation().is_urgent == (not acknowledges)
 }
 
+// ## Settling
+
+fn settling_room(delay: Duration = 0s) -> Room {
+  Room(Rules { ..new_room().rules, settle: 2m, delay })
+}
+
+test "the count runs from when the last bad reading arrived, however old or slow it was" {
+  var room = settling_room()
+  if each(true, false) { _ = room.read(70.0, 0s) }
+  age = each(0s, 1h, -1h)
+  _ = room.observe(Reading { percent: 30.0, age, asked_at: at(51s), received_at: at(1m) })
+  expect room.read(50.0, 3m - 1us) is none and room.has_open(1)
+  expect room.read(50.0, 3m) == :recovered
+}
+
+test "an alarm has to settle from the instant that its delay runs out, whichever is seen first" {
+  var room = settling_room(delay: 20s)
+  _ = room.read(60.0, 0s)
+  var still_delayed = copy room
+  expect still_delayed.read(50.0, 20s - 1us) == :recovered_unpaged
+
+  expect room.read(50.0, 20s) is none
+  expect room.end_quiet(at(20s)) == :delay_ended
+  expect room.read(50.0, 20s) is none
+}
+
+test "a held relapse has to settle, and its calls start again if the hold lapses meanwhile" {
+  var room = Room(Rules { ..settling_room().rules, hold: 5m })
+  _ = room.read(60.0, 0s)
+  room.record(1, :acknowledged("ann"), at(0s))
+  expect room.read(50.0, 2m) == :recovered
+  expect room.read(60.0, 4m) == :held
+  expect room.read(50.0, 4m + 1s) is none
+  expect room.end_quiet(at(5m)) == :hold_lapsed(false)
+  expect room.read(50.0, 6m) == :recovered
+}
+
 // ## A model
 
 type Air = safe | damp | dry | stale
