@@ -1338,6 +1338,34 @@ test "with every setting, danger is heard, no alarm is forgotten and no old id r
   }
 }
 
+type BriefSeconds = Int where 1 <= it <= 4
+data Wobble { damp_seconds: BriefSeconds, safe_seconds: BriefSeconds }
+type Wobbles = List<Wobble> where 1 <= it.size <= 8
+
+test "however a room dips before it settles, it gets the calls of one that stayed damp" (
+  wobbles: Wobbles,
+) {
+  set_time_limit(120s)
+
+  // The half second keeps the recovery away from the end of a turn.
+  _ = output_after(paper_with(`"settle_seconds": 4.5`), timeline => {
+    var time = 0s, recovery = 0s
+    for wobble in wobbles {
+      dip = time + 1s * wobble.damp_seconds
+      timeline.spell(time, dip)
+      time = dip + 1s * wobble.safe_seconds
+      recovery = dip + 4.5s
+    }
+
+    timeline.wait_until(recovery + 11s)
+    names: [Str] = ["ann", "bo", "cy"]
+    timeline.expect_calls(List.filled_by(recovery / 10s + 1, turn => (names[turn % 3], 10s * turn)))
+    timeline.expect_cancels(ring: 0, [recovery])
+  })
+
+  expect Peers.alarms_heard_of.size == 1
+}
+
 table CancelReply | status: Int | delay_ms: Int {
   confirms        | 204         | 0
   confirms_slowly | 204         | 1500
@@ -1481,5 +1509,32 @@ test "whatever fails, danger gets past an ordinary call's hold, and the old id i
     }
 
     expect stop(worker).contains("urgent, waiting for bo")
+  })
+}
+
+test "whatever fails, a dip cancels no call and rings nobody again" {
+  set_time_limit(120s)
+  with_services(() => {
+    write_file("settling", two_rooms.replace("55,", `55, "settle_seconds": 90,`))
+    worker = start_command("settling")
+    timeline = Timeline { start: Clock.now() }
+    timeline.damp(0s, 1s)
+
+    simulate(() => {
+      timeline.damp(7s, 13s)
+      wait(6s)
+    })
+
+    timeline.wait_until(89s)
+    expect Peers.cancel_times(Peers.rings[0]).is_empty()
+
+    // A run that's been stopped or killed leaves its call ringing.
+    timeline.wait_until(3m)
+    if worker.exit_code() is not none {
+      expect Peers.called("paper") == "ann" and Peers.ringing() == "ann"
+    } else {
+      expect Peers.called("paper") == "ann bo" and ids_rung() == "A A" and Peers.ringing() == ""
+      expect stop(worker) == "Open alarms: 0\n"
+    }
   })
 }

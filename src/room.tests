@@ -190,7 +190,12 @@ type Air = safe | damp | dry | stale
 type Minute = poll(Air) | silence | acknowledge
 
 // A room's optional settings. Damp air is 70%, and dry air is 30%.
-data Extras { delay_minutes: Int = 0, hold_minutes: Int? = none, dangerous_air: Air? = none }
+data Extras {
+  delay_minutes: Int = 0,
+  hold_minutes: Int? = none,
+  dangerous_air: Air? = none,
+  settle_minutes: Int? = none,
+}
 
 // The owner's rules, counted in whole minutes, with a paging service that always works.
 type Model {
@@ -208,6 +213,7 @@ type Model {
   minutes_open: Int = 0,     // in this episode
   minutes_held: Int = 0,
   minutes_safe: Int = 0,
+  minutes_since_bad: Int = 0,
   canceled: List<Cause> = [],
 }
 
@@ -237,6 +243,7 @@ fn Model.place_call(edit self) {
 }
 
 fn Model.tick(edit self) {
+  @minutes_since_bad += 1
   if @is_open { @minutes_open += 1 } else { @minutes_safe += 1 }
   if @is_calling() {
     @minutes_used += 1
@@ -256,11 +263,16 @@ fn Model.read_bad(edit self, air: Air) {
   }
 
   @is_open = true
+  @minutes_since_bad = 0
   @is_dangerous = @extras.dangerous_air == air
   if @is_dangerous and not @is_urgent {
     @is_urgent = true
     @start_again()
   }
+}
+
+fn Model.can_recover(self) -> Bool {
+  @is_open and (@is_delayed or @minutes_since_bad >= (@extras.settle_minutes else 0))
 }
 
 fn Model.recover(edit self) {
@@ -278,7 +290,7 @@ fn Model.pass(edit self, minute: Minute) {
   @place_call()
   match minute {
     :poll(air) if air is :damp | :dry => @read_bad(air)
-    :poll(:safe) if @is_open => @recover()
+    :poll(:safe) if @can_recover() => @recover()
     :acknowledge if @is_calling() => {
       @is_acknowledged = true
       @minutes_held = 0
@@ -300,15 +312,17 @@ test "a room agrees with the model after a recovery near the end of a turn" (
   compare_with_model(turn_minutes: 15, first_spell + minutes)
 }
 
-test "a room agrees with the model under any mix of delay, hold and danger" (
+test "a room agrees with the model under any mix of delay, hold, danger and settling" (
   minutes: List<Minute>,
 ) {
   // Going round several times gives holds the time to lapse.
   for delay_minutes in [0, 1, 4] {
     for hold_minutes in [none, some(1), some(3), some(7)] {
       for dangerous_air in [none, some(Air.damp), some(Air.dry)] {
-        extras = Extras { delay_minutes, hold_minutes, dangerous_air }
-        compare_with_model(turn_minutes: 3, minutes + minutes + minutes, extras)
+        for settle_minutes in [none, some(2), some(4)] {
+          extras = Extras { delay_minutes, hold_minutes, dangerous_air, settle_minutes }
+          compare_with_model(turn_minutes: 3, minutes + minutes + minutes, extras)
+        }
       }
     }
   }
@@ -329,6 +343,7 @@ fn compare_with_model(turn_minutes: Int, minutes: [Minute], extras: Extras = Ext
     delay: 1m * extras.delay_minutes,
     hold: extras.hold_minutes.map(count => 1m * count),
     danger: danger_of(extras.dangerous_air),
+    settle: extras.settle_minutes.map(count => 1m * count),
   })
 
   var model = Model { turn_minutes, extras }
