@@ -511,3 +511,46 @@ pub fn danger_is_heard(
   room.record(number, late_answer, answered_at)
   room.alarm is some(open) and open.escalation.is_urgent and open.escalation.stage is :due
 }
+
+// All that can happen to an alarm.
+pub type Input =
+  | reading(Reading)
+  | answer(number: Int, event: Event, at: MonotonicTime)
+  | wake(at: MonotonicTime)
+
+// The harm that a dip into range mustn't do is to cancel a call or to ring someone again. So
+// whatever else happens in the time to settle after a bad reading, a reading in range leaves an
+// alarm that isn't delayed open and as it was, and wakes no task. Nothing calls this. It's here to
+// be proved.
+pub fn dip_changes_nothing(take room: Room, bad: Reading, later: [Input]) -> Bool {
+  proved require room.rules.settle is not none and not is_in(room.rules.range, bad)
+  claim result
+
+  rules = room.rules
+  settle = rules.settle else panic("it's required")
+  _ = room.observe(bad)
+  for input in later {
+    invariant identical(room.rules, rules)
+    invariant room.alarm is some(open) and open.settling_since >= bad.received_at
+
+    match input {
+      :answer(number, event, at) => room.record(number, event, at)
+      :wake(at) => _ = room.end_quiet(at)
+      :reading(reading) => {
+        now = reading.received_at
+        if now < bad.received_at or now - bad.received_at >= settle { break }
+
+        was = room.alarm else return false
+        to_cancel = copy room.to_cancel
+        change = room.observe(reading)
+        if was.escalation.stage is :delayed(until) and now < until {
+          if change == :recovered_unpaged { return true }
+        } else if rules.range.low <= reading.percent <= rules.range.high {
+          if change is not none or room.alarm != was or room.to_cancel != to_cancel { return false }
+        }
+      }
+    }
+  }
+
+  room.alarm is not none
+}
