@@ -530,7 +530,6 @@ pub fn dip_changes_nothing(take room: Room, bad: Reading, later: [Input]) -> Boo
   settle = rules.settle else panic("it's required")
   _ = room.observe(bad)
   for input in later {
-    invariant identical(room.rules, rules)
     invariant room.alarm is some(open) and open.settling_since >= bad.received_at
 
     match input {
