@@ -12,7 +12,8 @@ rooms.json:
   "rooms": [
     {
       "name": "paper", "low": 45, "high": 55, "call": ["ann", "bo", "cy"],
-      "delay_seconds": 300, "hold_seconds": 3600, "danger_low": 35, "danger_high": 65
+      "delay_seconds": 300, "hold_seconds": 3600, "danger_low": 35, "danger_high": 65,
+      "settle_seconds": 120
     },
     {"name": "paintings", "low": 40, "high": 60, "call": ["di", "ann"]}
   ],
@@ -88,10 +89,27 @@ Calls start again at the step reached, with all of its time and attempts. If the
 it gets a new ID, and the old one is canceled. The pager hears nothing of an alarm that spends its
 whole life delayed or held.
 
+## Letting the air settle
+By default a room recovers at its first safe reading. So if it hovers at its limit, each dip into range
+cancels the call, and the next bad reading rings the same person again. To stop that, give the room
+`settle_seconds`, which has to be more than 0. About 120 suits a real room.
+
+The room then recovers once that long has passed since its last bad reading arrived, and each bad
+reading starts the count again. The recovery comes with the next safe reading, so it can be a poll
+late. If the sensor is silent by then, the alarm stays open until it's back.
+
+- Until the recovery, it's all one spell, and its alarm is open like any other. The calls go on,
+  acknowledgments and holds work as usual, and the calls and the report give the last bad reading. So
+  you may be called about a room that already reads safe.
+- At the recovery, the calls are canceled and the grace period starts.
+- An alarm that's still delayed closes at its first safe reading, so settling adds nothing to what an
+  opened door uses of the delay.
+
 ## Limits
 - A silent sensor in a safe room calls nobody. It's only logged, and listed in the report.
 - Without `hold_seconds`, an acknowledgment lasts until the room recovers or the episode turns urgent,
-  however long that takes. It doesn't outlast even a quick relapse.
+  however long that takes. It doesn't outlast even a quick relapse. With `settle_seconds`, a room that
+  keeps hovering never recovers, so give it a hold too if you want to be reminded.
 - There's one level of danger. Once an urgent call is acknowledged, worse readings call nobody until
   that lapses.
 - Alarms don't outlast a restart. A room that's still out of range is called from the top, and calls
@@ -112,7 +130,10 @@ src/services.tests has fakes of both services.
 **Proved,** of the rules that take in each reading and each answer from the pager:
 - A reading that's out of range always leaves an alarm open, and no other reading opens one.
 - A reading closes an alarm exactly when it's in range, fresh, and measured after all of that alarm's
-  bad ones. No answer from the pager closes one.
+  bad ones, and, unless the alarm is still delayed, arrives once any `settle_seconds` have passed since
+  the last of those arrived. No answer from the pager closes one, and nor does a look at the clock.
+- For `settle_seconds` after any bad reading arrives, an alarm that isn't delayed stays open. A reading
+  in range in that time lists no ID to cancel, makes no call due, and leaves the turn as it was.
 - An ID that closes or is replaced is put on the list to cancel, exactly if a call had come due under
   it. One that's in use is never on the list. Canceling or postponing one drops no other.
 - From the moment it's listed, an ID is the room's latest to cancel, whatever else is on the list. No
@@ -141,8 +162,8 @@ src/services.tests has fakes of both services.
   time that it opened, and gets a new ID exactly if a call had come due under the old one.
 
 **Proved,** of each round of the tasks that talk to the services:
-- Each room starts with its own range, delay, hold and danger limits, and the configured reading age,
-  time to acknowledge and grace.
+- Each room starts with its own range, delay, hold, time to settle and danger limits, and the
+  configured reading age, time to acknowledge and grace.
 - A room only takes in readings that the service gave for its name, so a failed poll changes nothing.
   A reading's age is counted from before its request was sent. Its percentage is a finite number.
 - A call is sent exactly when the latest look at the room found an open alarm with a call due. It has
@@ -168,6 +189,7 @@ writer is outside it, and does block if standard error can't be opened as a stre
 - that polls, calls, retries and cancellations do go out, and on time, and that a failed call or check
   is counted as one
 - that the worker wakes when a delay or a hold ends, and when an episode turns urgent
+- that a room whose sensor answers recovers within a poll of `settle_seconds` running out
 - how paths and JSON are spelled, and that every valid reply is read
 - that the configured poll interval and timeout are used, and that each room has a random prefix
 - that a retry doesn't ring twice, and that rooms don't hold each other up
