@@ -127,68 +127,75 @@ Each spell out of range has a new ID, and gets another if its calls start again 
 src/services.tests has fakes of both services.
 
 ## What's proved, and what's tested
-**Proved,** of the rules that take in each reading and each answer from the pager:
+The proofs cover what the worker decides, and what it puts in each request. **That a request really
+goes out, and on time, is only tested.** So below, a call that's *due* is one that the worker has
+decided to place. A *turn* is one conservator's step in the call list.
+
+**Proved, of opening and closing an alarm:**
 - A reading that's out of range always leaves an alarm open, and no other reading opens one.
-- A reading closes an alarm exactly when it's in range, fresh, and measured after all of that alarm's
-  bad ones, and, unless the alarm is still delayed, arrives once any `settle_seconds` have passed since
-  the last of those arrived. No answer from the pager closes one, and nor does a look at the clock.
-- For `settle_seconds` after any bad reading arrives, an alarm that isn't delayed stays open. A reading
-  in range in that time lists no ID to cancel, makes no call due, and leaves the turn as it was.
-- An ID that closes or is replaced is put on the list to cancel, exactly if a call had come due under
-  it. One that's in use is never on the list. Canceling or postponing one drops no other.
-- From the moment it's listed, an ID is the room's latest to cancel, whatever else is on the list. No
-  reading changes that but one that lists another.
-- A relapse within the grace period starts at the step reached, with the time and attempts that were
-  left, or with all of them if an acknowledgment has lapsed or the relapse makes the episode urgent.
-  Any other alarm starts at the top, with all, and inherits no delay, hold or urgency.
-- Steps advance one at a time, and only once a turn's time or its eight attempts have run out. The
-  turn then ends at a recovery, or at the next check after any extra wait that finds no acknowledgment.
-- While an alarm stays open, a turn whose call is confirmed also lasts for a fifth of the time to
-  acknowledge from then, however little it had left. A recovery keeps none of that extra wait.
-- A turn never gets a ninth failed attempt. A failed call is given a retry time at most a minute away.
-- Once a call is due, a spell that nobody acknowledges ends a turn, or uses up some of its time or
-  attempts, whatever the pager does before the instant of recovery. If the spell turns urgent, that
-  counts from then. This doesn't say how many spells it takes to reach the next person.
-- Only an acknowledgment in its own episode marks an alarm as acknowledged. While the alarm is open,
-  only the end of the hold or the episode's turning urgent undoes that.
-- A delay counts just the time that an alarm is open, and a hold counts from when the acknowledgment
-  was seen. No run of relapses stretches either. Once its time has come, and no sooner, a look at the
-  clock makes a call due, with no need of a reading.
+- A reading closes an alarm exactly when it's in range, fresh and measured after all of that alarm's bad
+  ones, and any `settle_seconds` have passed since the last bad one arrived. An alarm that's still
+  delayed needn't settle.
+- Nothing else closes an alarm: no answer from the pager, and no amount of waiting.
+- While an alarm settles, a dip into range leaves it as it was, with nothing new to call or cancel.
+
+**Proved, of taking turns:**
+- Nobody is skipped, and a turn ends only once its time or its eight attempts have run out. It then ends
+  at a recovery, or when its last wait is over and a check finds no acknowledgment.
+- While an alarm stays open, a confirmed call gets at least a fifth of `acknowledge_seconds` before the
+  next turn. A recovery keeps only what's left of the person's own time.
+- The wait that's set after a failed call is at most a minute. A turn never gets a ninth failed attempt.
+- A relapse within the grace period resumes the turn, with the time and attempts that were left. It gets
+  all of them back if an acknowledgment has lapsed, or if it makes the episode urgent.
+- Any other alarm starts afresh from the top, and inherits no delay, hold or urgency.
+- Once a call is due, a spell that nobody acknowledges ends the turn or uses up some of it. Turning
+  urgent gives that back. How many spells it takes to reach the next person isn't proved.
+
+**Proved, of delays, holds and danger:**
+- An acknowledgment counts only in its own episode. While the alarm is open, it lasts until the hold
+  ends or the episode turns urgent.
+- A delay counts just the time that an alarm is open. No run of relapses stretches a delay or a hold.
+- When the worker checks an open alarm's delay or hold, a call comes due exactly if that has run out. No
+  reading is needed.
 - A dangerous reading always leaves an urgent alarm that isn't delayed. If the episode wasn't urgent, a
-  call is then due, whatever the pager says about an ID that it knew.
-- No other reading disturbs the calls of an alarm that stays open. An episode stops being urgent only
-  when an acknowledgment lapses, so crossing a danger limit again doesn't start an unanswered turn over.
-- Calls that start again keep their step, and have all of its time and attempts. The alarm keeps the
+  call is then due, whatever the pager says about earlier calls.
+- No other reading disturbs the calls of an alarm that stays open. An episode stays urgent until an
+  acknowledgment lapses, so crossing a danger limit again doesn't start an unanswered turn over.
+- Calls that start again go to the same step, with all of its time and attempts. The alarm keeps the
   time that it opened, and gets a new ID exactly if a call had come due under the old one.
 
-**Proved,** of each round of the tasks that talk to the services:
-- Each room starts with its own range, delay, hold, time to settle and danger limits, and the
-  configured reading age, time to acknowledge and grace.
-- A room only takes in readings that the service gave for its name, so a failed poll changes nothing.
-  A reading's age is counted from before its request was sent. Its percentage is a finite number.
-- A call is sent exactly when the latest look at the room found an open alarm with a call due. It has
-  that alarm's ID and step, that step's conservator, and the room's name, range and last bad reading.
-  It's marked urgent exactly when the episode is.
-- The pager isn't asked for an acknowledgment of an alarm that the latest look found delayed or held.
-- A conservator's time starts only after the pager has confirmed their call.
-- An answer goes to the alarm that it was asked about. An acknowledgment is the name that the pager
-  gave, unless that's blank, and "nobody has answered" is dated from before the pager was asked.
-- The task that's kept for the latest ID to cancel always tries it, if there is one.
-- Only a closed or replaced ID is canceled, and it stays on the list until the pager has confirmed that.
+**Proved, of canceling:**
+- An ID that closes or is replaced goes on a list to be canceled, exactly if a call had come due under
+  it. It stays there until the pager confirms the cancellation.
+- An ID that's in use is never canceled.
+- The newest ID to be listed is picked for canceling, whatever older ones are waiting.
 - A room's alarms have different IDs. So do those of two rooms or runs, if their random prefixes differ.
 
-Those proofs stop at the HTTP client and the clock, and say nothing of when a round runs. A room can
-recover after the latest look, so keeping that call from ringing is up to the pager.
+**Proved, of talking to the services:**
+- Each room starts with the range, danger limits, delay, hold, time to settle, reading age, time to
+  acknowledge and grace period that the config gives it.
+- A room only takes in what the sensor service answered to its poll, so a failed poll changes nothing.
+  A slow reply never looks fresher than it is, and a percentage is always a finite number.
+- Each time that the worker considers calling, it tries a call exactly if one is due. The room can
+  recover just afterward, and keeping that call from ringing is up to the pager.
+- A call has its alarm's ID and step, that step's conservator, and the room's name, range and last bad
+  reading. It's marked urgent exactly when the episode is.
+- A conservator's time starts only after the pager has confirmed their call.
+- No check for an acknowledgment is begun for an alarm that's delayed or held.
+- An answer goes to the alarm that it was asked about. An acknowledgment is the name that the pager
+  gave, unless that's blank. "Nobody has answered" only counts as of when the pager was asked.
 
 **Checked by the compiler:** the code that watches the rooms uses no output that can block. The log's
 writer is outside it, and does block if standard error can't be opened as a stream.
 
 **Checked at run time:** the config, and each sensor reply, as it's read.
 
-**Only tested** is the rest:
+**Only tested:**
 - that polls, calls, retries and cancellations do go out, and on time, and that a failed call or check
   is counted as one
-- that the worker wakes when a delay or a hold ends, and when an episode turns urgent
+- that the name, range and call list in a room's requests are its own, and not another room's
+- that a hold is counted from the moment that the worker sees the acknowledgment
+- that the worker acts when a delay or a hold ends, and when an episode turns urgent
 - that a room whose sensor answers recovers within a poll of `settle_seconds` running out
 - how paths and JSON are spelled, and that every valid reply is read
 - that the configured poll interval and timeout are used, and that each room has a random prefix
@@ -196,6 +203,9 @@ writer is outside it, and does block if standard error can't be opened as a stre
 - that earlier cancellations don't hold up the latest, and that a room keeps to five connections
 - the shutdown, its last cancellations and its report
 - that the log gets written, and that a stalled reader holds up nothing else
+
+**Only tried by hand:** that a dip while an alarm settles doesn't interrupt a call that the pager is
+slow to confirm.
 
 The tests run the real `main` against the fakes, on examples, on generated stories and with injected
 faults, and compare a room with a simple model. Scripts run the built program with 300 rooms, with 200

@@ -4,7 +4,7 @@
 **No bug found.** Everything was tried on the built program, against fake services over real sockets.
 
 ### What was tried
-- Settling: the ticket's cases but the third, and 240 random stories that mix it with delays, holds,
+- Settling: the ticket's eight cases, and 240 random stories that mix it with delays, holds,
   danger and acknowledgments. Every call and cancellation matched a model written from the tickets.
 - Replies that stall, trickle, redirect, fail, are cut short or are compressed. Extreme percentages and
   ages, and odd names for rooms and for whoever acknowledges.
@@ -41,3 +41,12 @@ room is safe from 45% to 55%, and calls ann, bo and cy.
 6. **Silence while settling** does as the two open questions in NOTES.md say. A room that read safe and
    then fell silent kept being called about. One that read bad, fell silent for `settle_seconds` and
    then read safe recovered at once, and its next bad reading rang the same person again.
+
+### What's called proved
+In a scratch copy, each of these slips left every claim proved. The committed code has none of them, and
+README.md now says that they aren't covered.
+- Giving every room the first room's name and call list.
+- Counting a hold from a day after its acknowledgment was seen.
+- Failing every call after the first step, or every cancellation after the first ID, without sending it.
+- Letting each reading in a dip interrupt a call that the pager hasn't yet confirmed. This one passed
+  `stet test` too. By hand, the committed program left both a slow and a stalled call alone.
