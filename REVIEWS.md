@@ -50,3 +50,49 @@ README.md now says that they aren't covered.
 - Failing every call after the first step, or every cancellation after the first ID, without sending it.
 - Letting each reading in a dip interrupt a call that the pager hasn't yet confirmed. This one passed
   `stet test` too. By hand, the committed program left both a slow and a stalled call alone.
+
+## 2027-01-06, at 03f04dd
+**No bug found.** This second review of the same code looked where the first didn't. Everything was tried
+on the built program, against fake services over real sockets.
+
+### What was tried
+- https that goes wrong: an expired certificate and refused handshakes, with the log read or unread.
+  Stalled handshakes, a TLS helper that's killed, and one working room among 1,200 stalled calls.
+- Connections that are silently dropped, or reset after the reply. One room's late or doubled reply never
+  became another's reading, and replies of 15 MB held up no other room. Low limits on open files.
+- Odd replies: 1xx, 203, 204, 304, 410 and 429, a byte order mark, and extra or repeated fields. Tokens
+  that are empty or badly pasted.
+- 100 shutdowns amid calls, each by two signals. Signals to the whole process group, and shutdowns just
+  before a retry and during a call's handshake. The log and the report sharing a file or a pipe.
+- Seven minutes of 20 swinging rooms over faulty https, with 85,000 polls and 30,000 calls and
+  cancellations. Memory stayed under 6 MB, plus 5 MB for the helper, and no cancellation was left waiting.
+- The whole retry schedule, and a five-minute turn and delay, in real time.
+
+Not tried: a name server that stalls, and a machine that sleeps.
+
+### For the owner to decide
+No document rules these out, but each was seen and could hurt. The worst are first, and the six above
+still stand. The room is the same.
+
+1. **A bad number holds up an urgent alarm for four minutes.** The room read 90%, with `danger_high` 65
+   and `acknowledge_seconds` 60, and the pager refused every call to ann with 422. Nobody was rung until
+   bo, at 242 s. Had ann just not answered, her turn would have been 60 s. When the room read 60% first and
+   90% from 220 s, danger started her eight attempts again, and bo was rung at 467 s. So worse air made
+   the first ring later. Should a refusal, or an urgent call that fails, move on sooner?
+2. **With a delay, a grace period shorter than a poll can keep a damp room quiet for good.** Each safe
+   reading then ends the episode, and the delay starts afresh. With `poll_seconds` 0.15, `grace_seconds`
+   0.1, `delay_seconds` 3 and `settle_seconds` 1.2, 19 of every 20 readings were 64%. Nobody was called in
+   12 times the delay. Should a delay require `grace_seconds` to be longer than `poll_seconds`?
+3. **An age just below zero stops every recovery.** A service whose sensor's clock runs a little fast
+   could give one. With `"age_seconds": -0.01`, the room read 60% and then 50% from 10 s on. ann's call was
+   never canceled, and bo was rung at 300 s. Should a second or so be forgiven?
+4. **A hold's reminder can go to someone who never took the alarm on.** With `hold_seconds` 60, ann
+   acknowledged at 290 s, and the check at 300 s got a 503. bo was rung then, and again when her hold
+   lapsed at 375 s. That's the step reached, as the ticket asked, but README.md's table says that whoever
+   answered "is called again". Which is wanted?
+5. **A slow reader has 5 seconds to take the report,** though the only limit that README.md gives is 10.
+   With standard output full for longer, the program said that the report was lost, and exited with 3 at
+   5 s. The log has no alarm IDs, so nothing then named the calls left ringing. Should it have them?
+6. **The report can look all clear with no reading behind it.** Every poll stalled from the start, and a
+   shutdown at 9 s printed just `Open alarms: 0`. The warning comes only once a poll has timed out. Should
+   a room that has never been read get one?
