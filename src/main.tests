@@ -886,6 +886,42 @@ test "a room whose sensor is silent when the count runs out recovers only at a s
   })
 }
 
+const danger_limits = `"danger_low": 35, "danger_high": 65`
+
+fn Timeline.measure_at(self, time: Duration, percent: F64) {
+  @wait_until(time)
+  Peers.set_measurement("paper", percent, Clock.now())
+}
+
+test "a sensor that dies after one safe measurement doesn't close a settling alarm" {
+  (damp_until, measured_at) = each((2s, 2s), (1s, 1.5s))
+  output = output_after(settling_paper_with(danger_limits), timeline => {
+    timeline.spell(0s, damp_until)
+    timeline.measure_at(measured_at, 50.0)
+    timeline.wait_until(12s)
+    timeline.expect_calls([("ann", 0s), ("bo", 10s)])
+  })
+
+  expect Peers.cancel_times(Peers.rings[0]).is_empty()
+  expect output.report == """
+    Open alarms: 1
+    - paper: 60% (safe is 45% to 55%), open for 0 min, waiting for bo (alarm {Peers.rings[0].alarm})
+
+    """
+}
+
+test "a room with a slow sensor recovers at its first measurement after the count has run out" {
+  output = output_after(settling_paper_with(danger_limits), timeline => {
+    timeline.read_from(0s, 60.0)
+    for time in [2s, 5s, 8s, 11s] { timeline.measure_at(time, 50.0) }
+    timeline.wait_until(12s)
+    timeline.expect_calls([("ann", 0s)])
+    timeline.expect_cancels(ring: 0, [8s])
+  })
+
+  expect output.report == "Open alarms: 0\n"
+}
+
 // ## Silent sensors
 
 test "the calls go on while a sensor is silent, however it fails" {

@@ -8,9 +8,11 @@ pub data Ring { alarm: Text, step: Int, room: Text, to: Text, is_urgent: Bool, a
 // A request to cancel an alarm's calls, whatever came of it.
 data Cancellation { alarm: Text, at: Moment }
 
+type Sensor = replies(FakeResponse) | last_measured(percent: F64, at: Moment)
+
 // A room reads 50% until a test says otherwise.
 pub shared type Services {
-  sensor_replies: Map<Text, FakeResponse> = Map(),
+  sensors: Map<Text, Sensor> = Map(),
   acknowledgments: Map<Text, Text> = Map(),
   stalled_rooms: Set<Text> = Set(),
   refused_names: Set<Text> = Set(),
@@ -26,7 +28,12 @@ pub shared type Services {
 pub fn Services.new() -> Services { Services {} }
 
 pub fn Services.set_sensor(edit self, room: Str, take reply: FakeResponse) {
-  @sensor_replies[room] = reply
+  @sensors[room] = :replies(reply)
+}
+
+// The service keeps giving this one measurement, with its true age.
+pub fn Services.set_measurement(edit self, room: Str, percent: F64, at: Moment) {
+  @sensors[room] = :last_measured(percent, at)
 }
 
 // Calls about this room hang, and never ring.
@@ -75,12 +82,21 @@ pub fn reading(percent: F64, age_seconds: Int = 0) -> FakeResponse {
   FakeResponse { body: "\{\"percent\": {percent}, \"age_seconds\": {age_seconds}\}" }
 }
 
+fn Sensor.reply(self, now: Moment) -> FakeResponse {
+  match self {
+    :replies(reply) => reply
+    :last_measured(percent, at) => FakeResponse {
+      body: "\{\"percent\": {percent}, \"age_seconds\": {(now - at).float_seconds()}\}",
+    }
+  }
+}
+
 pub Services is Peers {
   fn respond(edit self, request: PeerRequest) -> FakeResponse {
     if request.peer == "sensors" {
       expect request.route == ["GET", "humidity"] and request.header("authorization") is none
       room = request.query.get("room") else panic("no room was named")
-      return @sensor_replies.get(room) else reading(50.0)
+      return @sensors.get(room)?.reply(request.at) else reading(50.0)
     }
 
     expect request.header("authorization") == "Bearer placeholder-token"
