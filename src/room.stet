@@ -110,8 +110,8 @@ pub fn Room.observe(edit self, reading: Reading) -> Change? {
   claim if not is_in(@rules.range, reading) { @alarm is not none }
   claim if old @alarm is none and @alarm is not none { not is_in(@rules.range, reading) }
 
-  // An alarm closes on a fresh, safe reading from after the last bad one, once the air has had any
-  // time that it needs to settle, and on no other.
+  // An alarm closes on a fresh, safe reading that was measured after the last bad one, and after
+  // any time that the air needs to settle, and on no other.
   claim if old @alarm is some(was) { (@alarm is none) == shows_recovery(@rules, was, reading) }
 
   // While an alarm stays open, only the reading that makes it urgent disturbs its calls.
@@ -242,7 +242,7 @@ spec fn shows_recovery(rules: Rules, alarm: Alarm, reading: Reading) -> Bool {
     and reading.received_at - measured_at <= rules.max_reading_age
     and measured_at > alarm.last_bad_at
     and if rules.settle is some(settle) and not is_delayed(alarm, reading.received_at) {
-      reading.received_at - alarm.settling_since >= settle
+      measured_at - alarm.settling_since >= settle
     } else {
       true
     }
@@ -519,9 +519,9 @@ pub type Input =
   | wake(at: MonotonicTime)
 
 // The harm that a dip into range mustn't do is to cancel a call or to ring someone again. So
-// whatever else happens in the time to settle after a bad reading, a reading in range leaves an
-// alarm that isn't delayed open and as it was, and wakes no task. Nothing calls this. It's here to
-// be proved.
+// whatever else happens after a bad reading, a reading in range that may have been measured in the
+// time to settle leaves an alarm that isn't delayed open and as it was, and wakes no task. That's
+// so however late or often it arrives. Nothing calls this. It's here to be proved.
 pub fn dip_changes_nothing(take room: Room, bad: Reading, later: [Input]) -> Bool {
   proved require room.rules.settle is not none and not is_in(room.rules.range, bad)
   claim result
@@ -537,7 +537,10 @@ pub fn dip_changes_nothing(take room: Room, bad: Reading, later: [Input]) -> Boo
       :wake(at) => _ = room.end_quiet(at)
       :reading(reading) => {
         now = reading.received_at
-        if now < bad.received_at or now - bad.received_at >= settle { break }
+        if now < max(bad.received_at, reading.asked_at) { break }  // The clock never goes back.
+        if reading.age >= 0s and (reading.asked_at - reading.age) - bad.received_at >= settle {
+          break
+        }
 
         was = room.alarm else return false
         to_cancel = copy room.to_cancel
