@@ -1,11 +1,7 @@
 # Notes
 
 ## Open questions
-- **Should a room recover if its sensor is silent when `settle_seconds` run out?** The ticket asks only
-  for "no reading out of range", but a silent sensor never counts as recovery (rule 5). So today the
-  alarm stays open and its calls go on until the next safe reading, even if the last one was safe too.
-- **Should silence start the count again?** Today only a bad reading does, as the ticket says. So after
-  a silence of `settle_seconds` or more, one safe reading is a recovery.
+None.
 
 ## What must always hold
 1. When a room is too damp or too dry, we're called in the listed order, and the calls go on until
@@ -26,14 +22,17 @@
    urgent.
 9. No run of relapses or silence stretches a delay or a hold beyond its setting.
 10. The pager hears nothing of an alarm that spends its whole life delayed or held.
-11. An alarm that isn't delayed never closes less than `settle_seconds` after a reading out of range
-    arrived.
+11. With `settle_seconds`, an alarm that isn't delayed closes only on a safe measurement made at least
+    that long after its last bad reading arrived.
 12. Once calls have begun, a dip into range that ends before `settle_seconds` run out cancels no call,
     and rings nobody an extra time.
 
 ## Other rules
 - Both ends of a room's range are safe. One reading is enough to open an alarm. One is enough to close
-  it too, once any `settle_seconds` have passed or while it's still delayed.
+  it too, if it was measured after any `settle_seconds` or the alarm is still delayed.
+- Silence doesn't start the count again. So after a silence of `settle_seconds` or more, one safe
+  measurement is a recovery.
+- A safe reading's age is counted back from when it was asked for, so a slow reply looks older.
 - A delay is over at its last instant, even if the first call hasn't gone yet. From then on the alarm
   has to settle.
 - A held alarm has to settle like any other. If its hold lapses meanwhile, the calls start again, and

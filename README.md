@@ -94,9 +94,10 @@ By default a room recovers at its first safe reading. So if it hovers at its lim
 cancels the call, and the next bad reading rings the same person again. To stop that, give the room
 `settle_seconds`, which has to be more than 0. About 120 suits a real room.
 
-The room then recovers once that long has passed since its last bad reading arrived, and each bad
-reading starts the count again. The recovery comes with the next safe reading, so it can be a poll
-late. If the sensor is silent by then, the alarm stays open until it's back.
+The count runs from when the room's last bad reading arrived, and each bad reading starts it again.
+The room recovers at the first safe reading that, going by its age, was measured once the count had run
+out. So the recovery can be late by a poll, plus the sensor's own interval. If the sensor has stopped
+measuring or is silent, the alarm stays open and its calls go on until it's back.
 
 - Until the recovery, it's all one spell, and its alarm is open like any other. The calls go on,
   acknowledgments and holds work as usual, and the calls and the report give the last bad reading. So
@@ -134,8 +135,8 @@ decided to place. A *turn* is one conservator's step in the call list.
 **Proved, of opening and closing an alarm:**
 - A reading that's out of range always leaves an alarm open, and no other reading opens one.
 - A reading closes an alarm exactly when it's in range, fresh and measured after all of that alarm's bad
-  ones, and any `settle_seconds` have passed since the last bad one arrived. An alarm that's still
-  delayed needn't settle.
+  ones, and at least any `settle_seconds` after the last bad one arrived. An alarm that's still delayed
+  needn't settle.
 - Nothing else closes an alarm: no answer from the pager, and no amount of waiting.
 - While an alarm settles, a dip into range leaves it as it was, with nothing new to call or cancel.
 
@@ -196,7 +197,7 @@ writer is outside it, and does block if standard error can't be opened as a stre
 - that the name, range and call list in a room's requests are its own, and not another room's
 - that a hold is counted from the moment that the worker sees the acknowledgment
 - that the worker acts when a delay or a hold ends, and when an episode turns urgent
-- that a room whose sensor answers recovers within a poll of `settle_seconds` running out
+- that a room recovers within a poll of its first safe measurement after `settle_seconds`
 - how paths and JSON are spelled, and that every valid reply is read
 - that the configured poll interval and timeout are used, and that each room has a random prefix
 - that a retry doesn't ring twice, and that rooms don't hold each other up

@@ -12,7 +12,7 @@ pub data Rules {
   grace_period: Duration,
   delay: Duration = 0s,
   hold: Duration? = none,
-  settle: Duration? = none,  // how long a recovery has to come after the last bad reading
+  settle: Duration? = none,  // from the last bad reading to a measurement that shows recovery
   danger: Danger = Danger {},
 }
   // No dangerous reading can pass as a safe one.
@@ -352,12 +352,12 @@ fn Room.open_alarm(edit self, reading: Reading) -> Change {
   }
 }
 
-// Whether it's too soon for the alarm to close. One that's still delayed needn't settle, or an
-// opened door would use up more of the delay.
-fn Rules.is_settling(self, alarm: Alarm, now: MonotonicTime) -> Bool {
-  if alarm.escalation.stage is :delayed(until) and now < until { return false }
+// Whether a safe reading was measured too soon to close the alarm. One that's still delayed needn't
+// settle, or an opened door would use up more of the delay.
+fn Rules.is_settling(self, alarm: Alarm, reading: Reading) -> Bool {
+  if alarm.escalation.stage is :delayed(until) and reading.received_at < until { return false }
 
-  @settle is some(settle) and now - alarm.settling_since < settle
+  @settle is some(settle) and reading.earliest() - alarm.settling_since < settle
 }
 
 fn Room.observe_safe(edit self, reading: Reading) -> Change? {
@@ -366,9 +366,9 @@ fn Room.observe_safe(edit self, reading: Reading) -> Change? {
   // A service that has lost touch with a sensor might fall back on an earlier reading.
   if reading.earliest() <= open.last_bad_at { return none }
 
-  now = reading.received_at
-  if @rules.is_settling(open, now) { return none }
+  if @rules.is_settling(open, reading) { return none }
 
+  now = reading.received_at
   @last_recovery = Recovery { at: now, escalation: open.escalation.paused(now) }
   @alarm = none
   if not open.is_paged { return :recovered_unpaged }

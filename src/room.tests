@@ -162,6 +162,22 @@ test "the count runs from when the last bad reading arrived, however old or slow
   expect room.read(50.0, 3m) == :recovered
 }
 
+test "the count runs to when a safe reading was measured, however old or slow it is" {
+  var room = settling_room()
+  _ = room.read(70.0, 0s)
+  slow = Reading { percent: 50.0, age: 0s, asked_at: at(2m - 1us), received_at: at(130s) }
+  expect room.observe(slow) is none
+  expect room.read(50.0, 3m, age: 1m + 1us) is none
+  expect room.read(50.0, 3m, age: 1m) == :recovered
+  expect room.last_recovery?.at == at(3m)
+}
+
+test "an alarm that's still delayed closes on a measurement that's too early to settle it" {
+  var room = settling_room(delay: 20s)
+  _ = room.read(60.0, 0s)
+  expect room.read(50.0, 10s, age: 9s) == :recovered_unpaged
+}
+
 test "an alarm has to settle from the instant that its delay runs out, whichever is seen first" {
   var room = settling_room(delay: 20s)
   _ = room.read(60.0, 0s)
@@ -186,7 +202,7 @@ test "a held relapse has to settle, and its calls start again if the hold lapses
 
 // ## A model
 
-type Air = safe | damp | dry | stale
+type Air = safe | safe_a_minute_ago | damp | dry | stale
 type Minute = poll(Air) | silence | acknowledge
 
 // A room's optional settings. Damp air is 70%, and dry air is 30%.
@@ -271,8 +287,11 @@ fn Model.read_bad(edit self, air: Air) {
   }
 }
 
-fn Model.can_recover(self) -> Bool {
-  @is_open and (@is_delayed or @minutes_since_bad >= (@extras.settle_minutes else 0))
+fn Model.can_recover(self, minutes_old: Int) -> Bool {
+  measured_after = @minutes_since_bad - minutes_old
+  @is_open
+    and measured_after > 0
+    and (@is_delayed or measured_after >= (@extras.settle_minutes else 0))
 }
 
 fn Model.recover(edit self) {
@@ -290,7 +309,8 @@ fn Model.pass(edit self, minute: Minute) {
   @place_call()
   match minute {
     :poll(air) if air is :damp | :dry => @read_bad(air)
-    :poll(:safe) if @can_recover() => @recover()
+    :poll(:safe) if @can_recover(minutes_old: 0) => @recover()
+    :poll(:safe_a_minute_ago) if @can_recover(minutes_old: 1) => @recover()
     :acknowledge if @is_calling() => {
       @is_acknowledged = true
       @minutes_held = 0
@@ -355,6 +375,7 @@ fn compare_with_model(turn_minutes: Int, minutes: [Minute], extras: Extras = Ext
     room.record(room.last_number, :call_placed, now)
     match minute {
       :poll(:safe) => _ = room.read(50.0, elapsed)
+      :poll(:safe_a_minute_ago) => _ = room.read(50.0, elapsed, age: 1m)
       :poll(:damp) => _ = room.read(70.0, elapsed)
       :poll(:dry) => _ = room.read(30.0, elapsed)
       :poll(:stale) => _ = room.read(50.0, elapsed, age: 3m)
