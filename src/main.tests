@@ -955,6 +955,25 @@ test "the calls go on while a sensor is silent, however it fails" {
     """
 }
 
+fn percents_rung() -> List<F64> { Peers.rings.map(ring => ring.percent) }
+
+test "a dangerous reading with no usable age calls at once, and a safe one closes nothing" {
+  age = each(`, "age_seconds": null`, "", `, "age_seconds": "unknown"`)
+  output = output_after(paper_with(danger_limits), timeline => {
+    Peers.set_sensor("paper", FakeResponse { body: "\{\"percent\": 90{age}\}" })
+    timeline.wait_until(2s)
+    Peers.set_sensor("paper", FakeResponse { body: `{"percent": 50}` })
+    timeline.read_from(12s, 50.0)
+    timeline.wait_until(13s)
+    timeline.expect_calls([("ann", 0s), ("bo", 10s)])
+    timeline.expect_cancels(ring: 0, [12s])
+  })
+
+  expect urgencies() == [true, true] and percents_rung() == [90.0, 90.0]
+  expect output.log.count("the sensor is silent") == 1
+    and output.log.count("the sensor is back") == 1
+}
+
 test "a sensor that says NaN is silent, and doesn't replace the last reading in a call" {
   printed = report_after(_ => {
     set_humidity("paper", 70.0)

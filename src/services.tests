@@ -3,7 +3,15 @@ import json
 import server/scenarios { FakeResponse, PeerRequest, Peers }
 
 // One ring of a conservator's phone.
-pub data Ring { alarm: Text, step: Int, room: Text, to: Text, is_urgent: Bool, at: Moment }
+pub data Ring {
+  alarm: Text,
+  step: Int,
+  room: Text,
+  to: Text,
+  percent: F64,
+  is_urgent: Bool,
+  at: Moment,
+}
 
 // A request to cancel an alarm's calls, whatever came of it.
 data Cancellation { alarm: Text, at: Moment }
@@ -115,6 +123,7 @@ pub Services is Peers {
 fn Services.place_call(edit self, alarm: Str, step: Int, request: PeerRequest) -> FakeResponse {
   @attempts += 1
   room = request.text_at("room")
+  percent = json.parse(request.body).at("percent").float() catch e { panic("{e}") }
   is_urgent = request.body.contains(`"urgent":true`)
   expect is_urgent == request.body.contains(`"urgent":`)
   if @canceled.has(alarm) { return FakeResponse { status: 410 } }
@@ -122,7 +131,15 @@ fn Services.place_call(edit self, alarm: Str, step: Int, request: PeerRequest) -
   if @refused_names.has(request.text_at("to")) { return FakeResponse { status: 503 } }
 
   if not @rings.any(ring => ring.alarm == alarm and ring.step == step) {
-    @rings.push(Ring { alarm, step, room, to: request.text_at("to"), is_urgent, at: request.at })
+    @rings.push(Ring {
+      alarm,
+      step,
+      room,
+      to: request.text_at("to"),
+      percent,
+      is_urgent,
+      at: request.at,
+    })
   }
 
   FakeResponse { status: 204 }
