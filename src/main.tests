@@ -1,4 +1,5 @@
 // These tests run the real main against fake services, on a simulated network and clock.
+import json
 import server/scenarios {
   Behavior, FakeResponse, HostProcess, OutgoingCall, PeerResponse, Peers, checkpoint, peer_address,
   run_command, set_peer, set_peer_behavior, start_command, wait, write_file,
@@ -972,6 +973,38 @@ test "a dangerous reading with no usable age calls at once, and a safe one close
   expect urgencies() == [true, true] and percents_rung() == [90.0, 90.0]
   expect output.log.count("the sensor is silent") == 1
     and output.log.count("the sensor is back") == 1
+}
+
+// Has the service give 10% and then 50%, with this JSON as the age of both.
+fn check_age(age: Str, is_number: Bool) {
+  output = output_after(paper_with(danger_limits).replace("0.1", "1"), timeline => {
+    Peers.set_sensor("paper", FakeResponse { body: "\{\"age_seconds\": {age}, \"percent\": 10\}" })
+    wait(1.5s)
+    timeline.expect_calls([("ann", 0s)])
+    expect urgencies() == [true] and percents_rung() == [10.0]
+    if is_number { return }
+
+    // The bad reading counts as new, so a safe one from before it is no recovery either.
+    Peers.set_sensor("paper", reading(50.0, age_seconds: 10))
+    wait(1s)
+    Peers.set_sensor("paper", FakeResponse { body: "\{\"age_seconds\": {age}, \"percent\": 50\}" })
+    wait(2s)
+  })
+
+  expect output.report.starts_with("Open alarms: 1\n") and Peers.ringing() == "ann"
+  if not is_number {
+    expect output.log.count("the sensor is silent") == 2
+    expect output.report.ends_with("Warning: the sensor in paper is silent\n")
+  }
+}
+
+test "no age hides danger, and one that isn't a number never shows a recovery" (age: json.Sample) {
+  set_time_limit(120s)
+  check_age(age.tree().json(), is_number: age.tree() is :number(_))
+}
+
+test "an age in quotes or too large for a float is no age" {
+  check_age(each(`"0"`, `"NaN"`, `"Infinity"`, `"-Infinity"`, "1e999", "-1e999"), is_number: false)
 }
 
 test "a sensor that says NaN is silent, and doesn't replace the last reading in a call" {
