@@ -1,7 +1,8 @@
 # Notes
 
 ## Open questions
-None.
+- **Should a reply with a bare `NaN` for its age count?** Python writes one, but it isn't JSON. So today
+  the whole reply is unreadable and is silence, even at 90%, and the log says why. `"NaN"` in quotes counts.
 
 ## What must always hold
 1. When a room is too damp or too dry, we're called in the listed order, and the calls go on until
@@ -18,8 +19,8 @@ None.
 6. A stalled call is retried, doesn't ring me twice, and doesn't hold up another room. Nor does a log
    that nobody reads hold up any.
 7. After a shutdown no call is placed, and the report lists every alarm that's still open.
-8. A dangerous reading is never kept quiet by a delay, or by the acknowledgment of a call that wasn't
-   urgent.
+8. A dangerous reading is never kept quiet by a delay, by a missing age, or by the acknowledgment of a
+   call that wasn't urgent.
 9. No run of relapses or silence stretches a delay or a hold beyond its setting.
 10. The pager hears nothing of an alarm that spends its whole life delayed or held.
 11. With `settle_seconds`, an alarm that isn't delayed closes only on a safe measurement made at least
@@ -41,8 +42,8 @@ None.
   safe one counts only if it's fresh, its age isn't negative, and it was measured after the last bad
   one.
 - A bad reading from before a recovery reopens the alarm. Doubt favors the artworks.
-- A sensor reply that lacks either number is silence, whatever the other one says. So is one whose
-  percentage is "NaN" or "Infinity". An age like that only makes the reading stale.
+- A sensor reply whose percentage is missing, isn't a number, or is "NaN" or "Infinity" is silence.
+- An age in quotes, even "3" or "Infinity", isn't a number. Nor is one that's too large for a float.
 - Swinging from too damp to too dry with no safe reading between is the same alarm.
 - The grace period runs from the reading that showed the recovery.
 - A recovery keeps only what's left of a person's own time, and none of a resumed call's extra wait.

@@ -124,6 +124,9 @@ measuring or is silent, the alarm stays open and its calls go on until it's back
 | Pager: `GET /alarms/ID` | `{"acknowledged_by": "ann"}` once any of the alarm's calls is acknowledged, and null or a blank name there until then. 404 if it has had no calls |
 | Pager: `DELETE /alarms/ID` | 2xx, even for an unknown ID. It stops the alarm's calls, and the service must refuse any later PUT for that ID, since one may still be on its way |
 
+If a reading's age is negative, missing, null or not a number, the sensor is logged and reported as
+silent. Out of range, the reading still counts, as measured when it arrived. In range, it closes nothing.
+
 Each spell out of range has a new ID, and gets another if its calls start again after one was tried.
 src/services.tests has fakes of both services.
 
@@ -198,7 +201,7 @@ writer is outside it, and does block if standard error can't be opened as a stre
 - that a hold is counted from the moment that the worker sees the acknowledgment
 - that the worker acts when a delay or a hold ends, and when an episode turns urgent
 - that a room recovers within a poll of its first safe measurement after `settle_seconds`
-- how paths and JSON are spelled, and that every valid reply is read
+- how paths and JSON are spelled, and that every valid reply is read, whatever it has for an age
 - that the configured poll interval and timeout are used, and that each room has a random prefix
 - that a retry doesn't ring twice, and that rooms don't hold each other up
 - that earlier cancellations don't hold up the latest, and that a room keeps to five connections

@@ -22,6 +22,9 @@ pub data Reading {
   received_at: MonotonicTime,
 }
 
+// The age of a reading that came with no usable one. It counts as any other negative age does.
+pub const unknown_age = -forever
+
 pub type Verdict = safe | out_of_range | unknown
 
 // The measurement was made between these two times.

@@ -1,7 +1,7 @@
 // The sensor service's client. README.md describes the service.
 import json { Json }
 import web
-import ./humidity { Measured, Reading }
+import ./humidity { Measured, Reading, unknown_age }
 import ./timing
 
 pub type Sensors { api: web.Client }
@@ -11,17 +11,26 @@ pub fn Sensors.new(url: Url, timeout: Duration) -> Sensors {
   Sensors { api: web.Client { site: web.site(url), timeout } }
 }
 
-data Measurement is Json { percent: Measured, age_seconds: F64 }
+// No age may cost us the reading, which could be out of range. So any JSON will do for it, or none.
+data Measurement is Json { percent: Measured, age_seconds: json.RawJson? }
 
-// An age that's too large for a Duration mustn't cost us the reading, which may be out of range.
-fn age_of(seconds: F64) -> Duration {
-  claim if Duration.from_float_seconds(seconds) is some(age) {
+// JSON's "NaN" and "Infinity" are read as floats, but aren't numbers.
+fn seconds_in(age: json.RawJson?) -> F64? {
+  seconds = try json.try_decode<F64>((try age).text())
+  if seconds.is_finite() { seconds } else { none }
+}
+
+fn age_of(given: F64?) -> Duration {
+  claim if given is not some(seconds) {
+    result < 0s
+  } else if Duration.from_float_seconds(seconds) is some(age) {
     result == age
   } else {
     result.abs() == forever
   }
 
-  Duration.from_float_seconds(seconds) else if seconds < 0.0 { -forever } else { forever }
+  seconds = given else return unknown_age
+  Duration.from_float_seconds(seconds) else if seconds < 0.0 { unknown_age } else { forever }
 }
 
 fn reading_path(room_name: Str) -> Url { "/humidity?room={room_name}" }
@@ -40,10 +49,10 @@ pub fn Sensors.read(self, room_name: Str) -> Reading {
   claim if succeeds {
     last web.Client.get_json<Measurement>(_, _) returned measured
       and identical(result.percent, measured.percent)
-      and result.age == age_of(measured.age_seconds)
+      and result.age == age_of(seconds_in(measured.age_seconds))
   }
 
   asked_at = timing.now()
   Measurement { percent, age_seconds } = @api.get_json<Measurement>(reading_path(room_name))
-  Reading { percent, age: age_of(age_seconds), asked_at, received_at: timing.now() }
+  Reading { percent, age: age_of(seconds_in(age_seconds)), asked_at, received_at: timing.now() }
 }

@@ -3,6 +3,7 @@ import tasks
 import uuid
 import ./config { Config, RoomConfig }
 import ./escalation { conservator_at }
+import ./humidity { unknown_age }
 import ./pager { Call, Pager }
 import ./room { Alarm, Change, Retired, Room }
 import ./sensors { Sensors }
@@ -110,6 +111,7 @@ fn Watcher.poll_once(self) -> LogLine? {
   }
 
   if reading.is_fresh(State.snapshot().rules.max_reading_age) { return none }
+  if reading.age == unknown_age { return "its last reading has no usable age" }
   "its last reading is {reading.age} old"
 }
 
