@@ -923,6 +923,67 @@ test "a room with a slow sensor recovers at its first measurement after the coun
   expect output.report == "Open alarms: 0\n"
 }
 
+// ## Damp and dry danger
+
+test "an answer about damp air doesn't hide dangerously dry air, while settling or held" {
+  (setting, canceled_at) = each((settling, 4s), (`"hold_seconds": 30`, 3s))
+  output = output_after(paper_with("{setting}, {danger_limits}"), timeline => {
+    timeline.read_from(0s, 70.0)
+    timeline.acknowledge_at(1s, "ann")
+    timeline.read_from(3s, 50.0)
+    timeline.read_from(4s, 10.0)
+    timeline.acknowledge_at(5s, "ann")
+    timeline.wait_until(25s)
+    timeline.expect_calls([("ann", 0s), ("ann", 4s)])
+    timeline.expect_cancels(ring: 0, [canceled_at])
+    timeline.expect_cancels(ring: 1, [])
+  })
+
+  expect urgencies() == [true, true] and percents_rung() == [70.0, 10.0] and ids_rung() == "A B"
+  expect output.log.count("dangerous on a side that wasn't acknowledged") == 1
+}
+
+test "an answer about damp air is dropped if the room is already dangerously dry" {
+  output = output_after(paper_with(danger_limits), timeline => {
+    timeline.read_from(0s, 70.0)
+    timeline.read_from(2s, 10.0)
+    timeline.wait_until(3s)
+    if each(false, true) { Peers.set_sensor("paper", FakeResponse { status: 404 }) }
+    timeline.acknowledge_at(5s, "ann")
+    timeline.wait_until(17s)
+    timeline.expect_calls([("ann", 0s), ("ann", 5s), ("bo", 15s)])
+    timeline.expect_cancels(ring: 0, [5s])
+  })
+
+  expect urgencies() == [true, true, true] and percents_rung() == [70.0, 10.0, 10.0]
+  expect ids_rung() == "A B B"
+  expect output.log.count("dangerous on a side that wasn't acknowledged") == 1
+}
+
+test "an answer about damp air covers damper air, and dry air that isn't dangerous" {
+  _ = output_after(paper_with(danger_limits), timeline => {
+    timeline.read_from(0s, 70.0)
+    timeline.read_from(2s, each(99.0, 40.0))
+    timeline.acknowledge_at(5s, "ann")
+    timeline.wait_until(17s)
+    timeline.expect_calls([("ann", 0s)])
+    timeline.expect_cancels(ring: 0, [])
+  })
+}
+
+test "a room that swings between both dangers is called about in order, under one id" {
+  _ = output_after(paper_with(danger_limits), timeline => {
+    for second in 0..=22 {
+      timeline.read_from(1s * second, if second % 2 == 0 { 70.0 } else { 10.0 })
+    }
+
+    timeline.expect_calls([("ann", 0s), ("bo", 10s), ("cy", 20s)])
+    timeline.expect_cancels(ring: 0, [])
+  })
+
+  expect urgencies() == [true, true, true] and ids_rung() == "A A A"
+}
+
 // ## Silent sensors
 
 test "the calls go on while a sensor is silent, however it fails" {
