@@ -1487,6 +1487,49 @@ test "with every setting, danger is heard, no alarm is forgotten and no old id r
   }
 }
 
+table Level | percent: F64 {
+  too_dry   | 10.0
+  dry       | 40.0
+  safe      | 50.0
+  damp      | 60.0
+  too_damp  | 70.0
+}
+
+data Swing { level: Level, acknowledges: Bool, outlasts_turn: Bool }
+type Swings = List<Swing> where it.size <= 10
+data SwingingRoom { has_hold: Bool, settles: Bool, refuses_bo: Bool }
+
+test "however a room swings, its danger is being called about, or was answered for that side" (
+  room: SwingingRoom,
+  swings: Swings,
+) {
+  set_time_limit(120s)
+  var settings = "{danger_limits}"
+  if room.has_hold { settings.add(`, "hold_seconds": 30`) }
+  if room.settles { settings.add(", {settling}") }
+  if room.refuses_bo { Peers.refuse_calls_to("bo") }
+
+  _ = output_after(paper_with(settings).replace("0.1", "1"), _ => {
+    for swing in swings {
+      set_humidity("paper", swing.level.percent)
+      wait(if swing.outlasts_turn { 11.5s } else { 1.5s })
+      if swing.acknowledges and Peers.rings.last() is some(ring) { Peers.acknowledge(ring.to) }
+      wait(1.5s)
+      if swing.level is not :too_dry | :too_damp { continue }
+
+      latest = Peers.tries.last() else panic("nobody was called")
+      expect latest.is_urgent
+      if Peers.is_acknowledged(latest) {
+        for call in Peers.tries.filter(call => call.alarm == latest.alarm) {
+          expect (call.percent > 55.0) == (swing.level is :too_damp)
+        }
+      } else {
+        expect not Peers.is_canceled(latest)
+      }
+    }
+  })
+}
+
 type BriefSeconds = Int where 1 <= it <= 4
 data Wobble { damp_seconds: BriefSeconds, safe_seconds: BriefSeconds }
 type Wobbles = List<Wobble> where 1 <= it.size <= 8

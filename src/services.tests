@@ -30,6 +30,7 @@ pub shared type Services {
   pub readonly rings: List<Ring> = [],
   cancellations: List<Cancellation> = [],
   pub readonly attempts: Int = 0,  // requests to place a call, whether or not they rang
+  pub readonly tries: List<Ring> = [],  // what each of those would have rung
   pub readonly alarms_heard_of: Set<Text> = Set(),  // by a request of any kind
 }
 
@@ -74,6 +75,7 @@ pub fn Services.called(self, room: Str) -> Text {
   @rings.filter(ring => ring.room == room).map(ring => ring.to).join(" ")
 }
 
+pub fn Services.is_acknowledged(self, ring: Ring) -> Bool { @acknowledgments.has(ring.alarm) }
 pub fn Services.is_canceled(self, ring: Ring) -> Bool { @canceled.has(ring.alarm) }
 
 // When the service was asked to cancel this ring's alarm.
@@ -126,22 +128,13 @@ fn Services.place_call(edit self, alarm: Str, step: Int, request: PeerRequest) -
   percent = json.parse(request.body).at("percent").float() catch e { panic("{e}") }
   is_urgent = request.body.contains(`"urgent":true`)
   expect is_urgent == request.body.contains(`"urgent":`)
+  call = Ring { alarm, step, room, to: request.text_at("to"), percent, is_urgent, at: request.at }
+  @tries.push(call)
   if @canceled.has(alarm) { return FakeResponse { status: 410 } }
   if @stalled_rooms.has(room) { return FakeResponse { status: 504, delay_ms: 60_000 } }
-  if @refused_names.has(request.text_at("to")) { return FakeResponse { status: 503 } }
+  if @refused_names.has(call.to) { return FakeResponse { status: 503 } }
 
-  if not @rings.any(ring => ring.alarm == alarm and ring.step == step) {
-    @rings.push(Ring {
-      alarm,
-      step,
-      room,
-      to: request.text_at("to"),
-      percent,
-      is_urgent,
-      at: request.at,
-    })
-  }
-
+  if not @rings.any(ring => ring.alarm == alarm and ring.step == step) { @rings.push(call) }
   FakeResponse { status: 204 }
 }
 
