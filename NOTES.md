@@ -7,7 +7,8 @@
 ## What must always hold
 1. When a room is too damp or too dry, we're called in the listed order, and the calls go on until
    one of us acknowledges or the room recovers. Only a delay or a hold puts them off. A room that keeps
-   crossing any of its limits within one episode still gets past someone who doesn't answer.
+   crossing any of its limits within one episode, even both dangers, still gets past someone who doesn't
+   answer.
 2. Once my call is confirmed, I get my time to acknowledge before the next person is called. After a
    quick relapse, that's the time that I had left. But while my call is ringing, the next person isn't
    called until I've had a fifth of the time to acknowledge, at least.
@@ -20,7 +21,7 @@
    that nobody reads hold up any.
 7. After a shutdown no call is placed, and the report lists every alarm that's still open.
 8. A dangerous reading is never kept quiet by a delay, by a missing age, or by the acknowledgment of a
-   call that wasn't urgent.
+   call that wasn't urgent or was about the other side.
 9. No run of relapses or silence stretches a delay or a hold beyond its setting.
 10. The pager hears nothing of an alarm that spends its whole life delayed or held.
 11. With `settle_seconds`, an alarm that isn't delayed closes only on a safe measurement made at least
@@ -34,6 +35,9 @@
 - Silence doesn't start the count again. So after a silence of `settle_seconds` or more, one safe
   measurement is a recovery.
 - A safe reading's age is counted back from when it was asked for, so a slow reply looks older.
+- When an acknowledgment is seen, it's judged by the alarm's last bad reading. If that's dangerous on a
+  side that it doesn't cover, it's dropped at once, even if the sensor is now silent or the room is
+  settling. Danger that a later bad reading had already replaced doesn't drop it.
 - A delay is over at its last instant, even if the first call hasn't gone yet. From then on the alarm
   has to settle.
 - A held alarm has to settle like any other. If its hold lapses meanwhile, the calls start again, and

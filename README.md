@@ -84,6 +84,11 @@ of the last recovery. A new episode inherits nothing.
   *urgent*. If it wasn't already, any delay or acknowledgment is dropped and the calls start again at
   once. It stays urgent until an acknowledgment of an urgent call lapses, and after that only if an
   alarm is open and its last bad reading was dangerous.
+- **Damp and dry.** An acknowledgment of an urgent call covers a side, damp or dry, only if every call
+  tried under its ID gave a percentage on that side. That includes calls that failed, and percentages
+  that weren't dangerous. It keeps that side through a hold's relapses. A dangerous reading on a side
+  that it doesn't cover drops it, and urgent calls start again at once. Until someone has acknowledged,
+  changing sides disturbs no call.
 
 Calls start again at the step reached, with all of its time and attempts. If the alarm has had a call,
 it gets a new ID, and the old one is canceled. The pager hears nothing of an alarm that spends its
@@ -108,11 +113,11 @@ measuring or is silent, the alarm stays open and its calls go on until it's back
 
 ## Limits
 - A silent sensor in a safe room calls nobody. It's only logged, and listed in the report.
-- Without `hold_seconds`, an acknowledgment lasts until the room recovers or the episode turns urgent,
+- Without `hold_seconds`, an acknowledgment lasts until the room recovers or danger drops it,
   however long that takes. It doesn't outlast even a quick relapse. With `settle_seconds`, a room that
   keeps hovering never recovers, so give it a hold too if you want to be reminded.
-- There's one level of danger. Once an urgent call is acknowledged, worse readings call nobody until
-  that lapses.
+- There's one level of danger. Once an urgent call is acknowledged, worse readings on the side
+  that it covers call nobody until that lapses.
 - Alarms don't outlast a restart. A room that's still out of range is called from the top, and calls
   that the earlier run placed are neither followed nor canceled.
 
@@ -157,14 +162,17 @@ decided to place. A *turn* is one conservator's step in the call list.
 
 **Proved, of delays, holds and danger:**
 - An acknowledgment counts only in its own episode. While the alarm is open, it lasts until the hold
-  ends or the episode turns urgent.
+  ends, the episode turns urgent, or there's danger on a side that it doesn't cover.
 - A delay counts just the time that an alarm is open. No run of relapses stretches a delay or a hold.
 - When the worker checks an open alarm's delay or hold, a call comes due exactly if that has run out. No
   reading is needed.
 - A dangerous reading always leaves an urgent alarm that isn't delayed. If the episode wasn't urgent, a
   call is then due, whatever the pager says about earlier calls.
+- While an alarm's last bad reading is dangerous, either urgent calls are under way, or they were
+  acknowledged under an ID whose calls were all about that side. Any other acknowledgment is dropped, at
+  that reading or as it's seen, and a call is then due.
 - No other reading disturbs the calls of an alarm that stays open. An episode stays urgent until an
-  acknowledgment lapses, so crossing a danger limit again doesn't start an unanswered turn over.
+  acknowledgment lapses, so crossing either danger limit again doesn't start an unanswered turn over.
 - Calls that start again go to the same step, with all of its time and attempts. The alarm keeps the
   time that it opened, and gets a new ID exactly if a call had come due under the old one.
 
@@ -183,7 +191,7 @@ decided to place. A *turn* is one conservator's step in the call list.
 - Each time that the worker considers calling, it tries a call exactly if one is due. The room can
   recover just afterward, and keeping that call from ringing is up to the pager.
 - A call has its alarm's ID and step, that step's conservator, and the room's name, range and last bad
-  reading. It's marked urgent exactly when the episode is.
+  reading. It's marked urgent exactly when the episode is. Its side is noted before it's sent.
 - A conservator's time starts only after the pager has confirmed their call.
 - No check for an acknowledgment is begun for an alarm that's delayed or held.
 - An answer goes to the alarm that it was asked about. An acknowledgment is the name that the pager
@@ -199,7 +207,7 @@ writer is outside it, and does block if standard error can't be opened as a stre
   is counted as one
 - that the name, range and call list in a room's requests are its own, and not another room's
 - that a hold is counted from the moment that the worker sees the acknowledgment
-- that the worker acts when a delay or a hold ends, and when an episode turns urgent
+- that the worker acts when a delay or a hold ends, and when danger starts the calls again
 - that a room recovers within a poll of its first safe measurement after `settle_seconds`
 - how paths and JSON are spelled, and that every valid reply is read, whatever it has for an age
 - that the configured poll interval and timeout are used, and that each room has a random prefix

@@ -1,4 +1,5 @@
 // How far an episode has got through the call list. Each step is one conservator's turn.
+import ./humidity { Side }
 
 // A call that keeps failing may have a bad number, so the next person gets a turn after this many.
 pub const max_attempts = 8
@@ -6,8 +7,9 @@ pub const max_attempts = 8
 // An acknowledgment stops the calls, so it has to say who has taken the alarm on.
 pub type Responder = Text where not it.is_blank()
 
-// With no `until`, it lapses at the recovery.
-pub data Acknowledgment { by: Responder, until: MonotonicTime? }
+// With no `until`, it lapses at the recovery. `side` is the one that all of its ID's calls were
+// about, if they agreed.
+pub data Acknowledgment { by: Responder, until: MonotonicTime?, side: Side? = none }
 
 pub type Stage =
   | delayed(until: MonotonicTime)   // the episode's first call has to wait
@@ -82,8 +84,8 @@ table retry_delay(failures: Int) -> Duration {
 pub fn Escalation.ring_time(self) -> Duration { max(@time_left, @time_to_acknowledge / 5) }
 
 // Only `unanswered` ends a wait, so the pager is always asked for a last-moment acknowledgment
-// before another call goes out.
-pub fn Escalation.record(edit self, take event: Event, now: MonotonicTime) {
+// before another call goes out. `side` is what an acknowledgment would cover.
+pub fn Escalation.record(edit self, take event: Event, now: MonotonicTime, side: Side? = none) {
   // Nobody is skipped, and a turn ends only when its time or its attempts have run out.
   claim @step == old @step + if turn_is_over(old self, old event) { 1 } else { 0 }
   claim if @step != old @step { @stage is :due and @failures == 0 }
@@ -130,11 +132,16 @@ pub fn Escalation.record(edit self, take event: Event, now: MonotonicTime) {
 
   claim if @stage is :delayed(_) { self == old self }
 
+  // The side is also that of the first acknowledgment.
+  claim if @stage is :acknowledged(given) {
+    given.side == if old @stage is :acknowledged(first) { first.side } else { side }
+  }
+
   match (@stage, event) {
     (:acknowledged(first), :acknowledged(by)) =>
       @stage = :acknowledged(Acknowledgment { ..first, by })
     (_, :acknowledged(by)) => {
-      @stage = :acknowledged(Acknowledgment { by, until: @hold.map(hold => now + hold) })
+      @stage = :acknowledged(Acknowledgment { by, until: @hold.map(hold => now + hold), side })
     }
     (:due, :call_placed) => @stage = :ringing(now)
     (:due, :call_failed) => {

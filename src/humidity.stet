@@ -44,6 +44,13 @@ pub fn Range.judge(self, reading: Reading, max_age: Duration) -> Verdict {
   if reading.is_fresh(max_age) { :safe } else { :unknown }
 }
 
+pub type Side = damp | dry
+
+// The side that a percentage is on, given that it's out of range.
+pub fn Range.side_of(self, percent: Measured) -> Side {
+  if percent > @high { :damp } else { :dry }
+}
+
 pub fn Danger.includes(self, percent: Measured) -> Bool {
   (@below is some(low) and percent < low) or (@above is some(high) and percent > high)
 }

@@ -21,6 +21,7 @@ must only panic explicitly
 
 // Every call goes through the one function whose claim says when it may.
 claim never uses Pager.place_call except [watcher.Watcher.act_on_alarm]
+claim never uses watcher.State.mark_tried except [watcher.Watcher.act_on_alarm]
 
 // The same goes for every reading, answer, lapse and cancellation.
 claim never uses watcher.State.observe except [watcher.Watcher.poll_once]

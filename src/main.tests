@@ -1510,6 +1510,7 @@ test "however a room swings, its danger is being called about, or was answered f
   if room.refuses_bo { Peers.refuse_calls_to("bo") }
 
   _ = output_after(paper_with(settings).replace("0.1", "1"), _ => {
+    wait(1s)  // The worker is ready for a signal by now.
     for swing in swings {
       set_humidity("paper", swing.level.percent)
       wait(if swing.outlasts_turn { 11.5s } else { 1.5s })

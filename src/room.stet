@@ -3,7 +3,7 @@
 // An episode is a run of alarms, each opening within the grace period of the last recovery. They
 // share one Escalation.
 import ./escalation { Escalation, Event, has_lapsed, is_used_up, starts_again }
-import ./humidity { Danger, Measured, Range, Reading }
+import ./humidity { Danger, Measured, Range, Reading, Side }
 
 pub data Rules {
   range: Range,
@@ -28,6 +28,14 @@ pub data Alarm {
   settling_since: MonotonicTime,  // when that reading arrived
   escalation: Escalation,
   is_paged: Bool,  // whether a call has come due, so that the pager may know this number
+  told: Told = :nothing,
+}
+
+// What the calls that were tried under one number have said. Even one that failed may have rung.
+pub type Told = nothing | only(Side) | both_sides
+
+fn Told.side(self) -> Side? {
+  if self is :only(side) { side } else { none }
 }
 
 // An alarm number that's no longer in use, and whose calls have to be canceled.
@@ -45,11 +53,12 @@ pub type Change =
   | delay_ended
   | hold_lapsed(has_new_number: Bool)
   | turned_urgent(has_new_number: Bool)
+  | uncovered_danger(has_new_number: Bool)  // on a side that the acknowledgment doesn't cover
   | recovered
   | recovered_unpaged
 
 pub fn Change.retires_number(self) -> Bool {
-  self is :recovered | :hold_lapsed(true) | :turned_urgent(true)
+  self is :recovered | :hold_lapsed(true) | :turned_urgent(true) | :uncovered_danger(true)
 }
 
 pub type Room {
@@ -72,23 +81,15 @@ pub type Room {
   }
 
   // Any number that the pager is asked about is marked, so that it will be canceled.
-  claim if @alarm is some(open) {
-    match open.escalation.stage {
-      :due | :retrying(_) | :ringing(_) => open.is_paged
-      :delayed(_) => not open.is_paged
-      :acknowledged(_) => true
-    }
-  }
+  claim if @alarm is some(open) { is_marked(open) }
+
+  // While the last bad reading is dangerous, urgent calls are going on, or were acknowledged for
+  // that side.
+  claim if @alarm is some(open) { not is_unheard(@rules, open.escalation, open.percent) }
 
   // Every turn and every hold is given the configured time, however many relapses there have been.
-  claim if @alarm is some(open) {
-    open.escalation.time_to_acknowledge == @rules.time_to_acknowledge
-      and open.escalation.hold == @rules.hold
-  }
-  claim if @last_recovery is some(kept) {
-    kept.escalation.time_to_acknowledge == @rules.time_to_acknowledge
-      and kept.escalation.hold == @rules.hold
-  }
+  claim if @alarm is some(open) { has_configured_times(@rules, open.escalation) }
+  claim if @last_recovery is some(kept) { has_configured_times(@rules, kept.escalation) }
 
 pub fn Room.new(rules: Rules) -> Room {
   claim identical(result.rules, rules) and result.alarm is none and result.last_recovery is none
@@ -114,24 +115,30 @@ pub fn Room.observe(edit self, reading: Reading) -> Change? {
   // any time that the air needs to settle, and on no other.
   claim if old @alarm is some(was) { (@alarm is none) == shows_recovery(@rules, was, reading) }
 
-  // While an alarm stays open, only the reading that makes it urgent disturbs its calls.
+  // While an alarm stays open, only danger that's unheard disturbs its calls. So until someone has
+  // acknowledged, changing sides doesn't.
   claim if old @alarm is some(was) and @alarm is some(open) {
     open.opened_at == was.opened_at
-      and if is_dangerous(@rules, reading.percent) and not was.escalation.is_urgent {
-        result == :turned_urgent(was.is_paged) and calls_start_again(old self, self)
+      and if is_unheard(@rules, was.escalation, reading.percent) {
+        tells_of_danger(was.escalation, was.is_paged, result) and calls_start_again(old self, self)
       } else {
         result is none
           and open.number == was.number
           and open.is_paged == was.is_paged
+          and open.told == was.told
           and open.escalation == was.escalation
       }
   }
 
-  // Danger is never delayed, and an acknowledgment only keeps it quiet if it was already urgent.
+  // Danger is never delayed, and an acknowledgment only keeps it quiet if it was already urgent,
+  // and for that side.
   claim if is_dangerous(@rules, reading.percent) {
     @alarm is some(open) and open.escalation.is_urgent and match open.escalation.stage {
       :delayed(_) => false
-      :acknowledged(_) => latest_escalation(old self) == open.escalation
+      :acknowledged(given) => {
+        latest_escalation(old self) == open.escalation
+          and is_on(@rules.range, reading.percent, given.side)
+      }
       :due | :retrying(_) | :ringing(_) => true
     }
   }
@@ -174,11 +181,11 @@ pub fn Room.observe(edit self, reading: Reading) -> Change? {
     open.escalation.step == first_step(old self, reading.received_at)
   }
 
-  // It takes up its episode as it was left, unless this reading makes that urgent.
+  // It takes up its episode as it was left, unless this reading's danger is unheard.
   claim if old @alarm is none and @alarm is some(open) {
     start = starting_point(old self, reading.received_at)
-    if is_dangerous(@rules, reading.percent) and not start.is_urgent {
-      result == :turned_urgent(false) and starts_again(start, open.escalation)
+    if is_unheard(@rules, start, reading.percent) {
+      tells_of_danger(start, false, result) and starts_again(start, open.escalation)
     } else {
       open.escalation == start and match start.stage {
         :due => if is_relapse(old self, reading.received_at) {
@@ -212,7 +219,8 @@ pub fn Room.observe(edit self, reading: Reading) -> Change? {
     open.number == old @last_number + 1
       and open.opened_at == reading.received_at
       and open.is_paged == (open.escalation.stage is :due)
-  } else if result != :turned_urgent(true) {
+      and open.told is :nothing
+  } else if result != :turned_urgent(true) and result != :uncovered_danger(true) {
     @last_number == old @last_number
   }
 
@@ -233,6 +241,27 @@ spec fn is_in(range: Range, reading: Reading) -> Bool { range.low <= reading.per
 
 spec fn is_dangerous(rules: Rules, percent: F64) -> Bool {
   percent < (rules.danger.below else percent) or percent > (rules.danger.above else percent)
+}
+
+spec fn is_on(range: Range, percent: F64, side: Side?) -> Bool {
+  side == if percent > range.high { Side.damp } else { Side.dry }
+}
+
+// Whether this is danger that no urgent call is telling of, and that nobody has taken on.
+spec fn is_unheard(rules: Rules, escalation: Escalation, percent: F64) -> Bool {
+  is_dangerous(rules, percent) and match escalation.stage {
+    :delayed(_) => true
+    :due | :retrying(_) | :ringing(_) => not escalation.is_urgent
+    :acknowledged(given) => not (escalation.is_urgent and is_on(rules.range, percent, given.side))
+  }
+}
+
+spec fn tells_of_danger(was: Escalation, has_new_number: Bool, change: Change?) -> Bool {
+  if was.is_urgent {
+    change == :uncovered_danger(has_new_number)
+  } else {
+    change == :turned_urgent(has_new_number)
+  }
 }
 
 spec fn shows_recovery(rules: Rules, alarm: Alarm, reading: Reading) -> Bool {
@@ -294,11 +323,38 @@ spec fn calls_start_again(was: Room, next: Room) -> Bool {
   earlier = was.alarm else return false
   open = next.alarm else return false
   starts_again(earlier.escalation, open.escalation)
+    and open.told is :nothing
     and if earlier.is_paged {
       open.number == earlier.number + 1 and retires(was, next, earlier.number, :replaced)
     } else {
       open.number == earlier.number
     }
+}
+
+// Whether this could be the room's open alarm, but for any danger that it leaves unheard.
+spec fn can_store(room: Room, open: Alarm) -> Bool {
+  room.has_open(open.number)
+    and is_marked(open)
+    and has_configured_times(room.rules, open.escalation)
+}
+
+spec fn is_marked(open: Alarm) -> Bool {
+  match open.escalation.stage {
+    :due | :retrying(_) | :ringing(_) => open.is_paged
+    :delayed(_) => not open.is_paged
+    :acknowledged(_) => true
+  }
+}
+
+spec fn has_configured_times(rules: Rules, escalation: Escalation) -> Bool {
+  escalation.time_to_acknowledge == rules.time_to_acknowledge and escalation.hold == rules.hold
+}
+
+spec fn is_same_spell(was: Alarm, next: Alarm) -> Bool {
+  next.opened_at == was.opened_at
+    and next.last_bad_at == was.last_bad_at
+    and next.settling_since == was.settling_since
+    and identical(next.percent, was.percent)
 }
 
 fn Room.escalation_to_resume(self, now: MonotonicTime) -> Escalation? {
@@ -310,8 +366,15 @@ fn Room.escalation_to_resume(self, now: MonotonicTime) -> Escalation? {
   }
 }
 
-fn Rules.turns_urgent(self, escalation: Escalation, reading: Reading) -> Bool {
-  @danger.includes(reading.percent) and not escalation.is_urgent
+fn Rules.needs_urgent_start(self, escalation: Escalation, percent: Measured) -> Bool {
+  if not @danger.includes(percent) { return false }
+  if not escalation.is_urgent { return true }
+
+  escalation.stage is :acknowledged(given) and given.side != @range.side_of(percent)
+}
+
+fn urgent_start(from: Escalation, has_new_number: Bool) -> Change {
+  if from.is_urgent { :uncovered_danger(has_new_number) } else { :turned_urgent(has_new_number) }
 }
 
 fn Room.observe_bad(edit self, reading: Reading) -> Change? {
@@ -319,19 +382,28 @@ fn Room.observe_bad(edit self, reading: Reading) -> Change? {
   open.last_bad_at = max(open.last_bad_at, reading.latest())
   open.percent = reading.percent
   open.settling_since = reading.received_at
-  @alarm = open
-  if not @rules.turns_urgent(open.escalation, reading) { return none }
+  @update_alarm(open)
+}
 
-  :turned_urgent(@start_again(open, is_urgent: true))
+// Stores a change to the open alarm, and starts urgent calls if it leaves danger unheard.
+fn Room.update_alarm(edit self, take open: Alarm) -> Change? {
+  proved require can_store(self, open)
+
+  if @rules.needs_urgent_start(open.escalation, open.percent) {
+    return urgent_start(open.escalation, @start_again(open, is_urgent: true))
+  }
+
+  @alarm = open
+  none
 }
 
 fn Room.open_alarm(edit self, reading: Reading) -> Change {
   now = reading.received_at
   resumed = @escalation_to_resume(now)
-  var escalation =
+  start =
     resumed else Escalation(@rules.time_to_acknowledge, @rules.hold).delayed_by(@rules.delay, now)
-  turns_urgent = @rules.turns_urgent(escalation, reading)
-  if turns_urgent { escalation = escalation.started_again(is_urgent: true) }
+  is_urgent_start = @rules.needs_urgent_start(start, reading.percent)
+  escalation = if is_urgent_start { start.started_again(is_urgent: true) } else { start }
 
   @last_number += 1
   @alarm = Alarm {
@@ -347,7 +419,7 @@ fn Room.open_alarm(edit self, reading: Reading) -> Change {
   match escalation.stage {
     :delayed(_) => :delayed
     :acknowledged(_) => :held
-    _ if turns_urgent => :turned_urgent(false)
+    _ if is_urgent_start => urgent_start(start, has_new_number: false)
     else => if resumed is none { :opened } else { :resumed }
   }
 }
@@ -401,10 +473,7 @@ pub fn Room.end_quiet(edit self, now: MonotonicTime) -> Change? {
       and old @alarm is some(was)
       and @alarm is some(open)
       and open.escalation.is_urgent == is_dangerous(@rules, was.percent)
-      and open.opened_at == was.opened_at
-      and open.last_bad_at == was.last_bad_at
-      and open.settling_since == was.settling_since
-      and identical(open.percent, was.percent)
+      and is_same_spell(was, open)
   }
 
   claim tells_of_retiring(old self, self, result)
@@ -421,34 +490,81 @@ pub fn Room.end_quiet(edit self, now: MonotonicTime) -> Change? {
 // Starts the open alarm's calls again, and returns whether that took a new number. The pager
 // remembers acknowledgments and the steps that have rung, so a number that it knows won't do.
 fn Room.start_again(edit self, open: Alarm, is_urgent: Bool) -> Bool {
-  proved require @alarm is some(current) and identical(current, open)
+  proved require can_store(self, open) and (is_urgent or not is_dangerous(@rules, open.percent))
 
   if open.is_paged { @last_number += 1 }
   escalation = open.escalation.started_again(is_urgent)
-  @alarm = Alarm { ..open, number: @last_number, escalation, is_paged: true }
+  @alarm = Alarm { ..open, number: @last_number, escalation, is_paged: true, told: :nothing }
   if open.is_paged { @retire(Retired { number: open.number, cause: :replaced }) }
   open.is_paged
 }
 
-// Takes in what came of a request about the alarm with this number.
-pub fn Room.record(edit self, number: Int, take event: Event, now: MonotonicTime) {
-  // A late answer about a number that's been retired changes nothing.
+// Notes that a call giving this percentage is about to be tried under this number.
+pub fn Room.mark_tried(edit self, number: Int, percent: Measured) {
   claim if not (old self).has_open(number) { identical(self, old self) }
-  claim (@alarm is none) == (old @alarm is none) and @last_recovery == old @last_recovery
-
-  // One about the open alarm goes to its escalation, and changes nothing else.
   claim identical(self, Room { ..old self, alarm: @alarm })
+
+  // A number has told of just one side for as long as all of its calls agree.
   claim if old @alarm is some(was) and was.number == number {
     @alarm is some(open)
-      and identical(open, Alarm { ..was, escalation: recorded(was.escalation, old event, now) })
+      and identical(open, Alarm { ..was, told: open.told })
+      and if was.told is :nothing or is_on(@rules.range, percent, was.told.side()) {
+        is_on(@rules.range, percent, open.told.side())
+      } else {
+        open.told is :both_sides
+      }
   }
 
-  if edit @alarm is some(open) and open.number == number { open.escalation.record(event, now) }
+  side = @rules.range.side_of(percent)
+  if edit @alarm is some(open) and open.number == number {
+    open.told = if open.told is :nothing or open.told == :only(side) {
+      :only(side)
+    } else {
+      :both_sides
+    }
+  }
+}
+
+// Takes in what came of a request about the alarm with this number.
+pub fn Room.record(edit self, number: Int, take event: Event, now: MonotonicTime) -> Change? {
+  // A late answer about a number that's been retired changes nothing.
+  claim if not (old self).has_open(number) { result is none and identical(self, old self) }
+  claim (@alarm is none) == (old @alarm is none) and @last_recovery == old @last_recovery
+
+  // One about the open alarm goes to its escalation, and changes nothing else, unless it's an
+  // acknowledgment that would leave the last bad reading's danger unheard.
+  claim if result is none { identical(self, Room { ..old self, alarm: @alarm }) }
+  claim if old @alarm is some(was) and was.number == number {
+    answered = recorded(was.escalation, old event, now, was.told.side())
+    @alarm is some(open)
+      and if is_unheard(@rules, answered, was.percent) {
+        old event is :acknowledged(_)
+          and result == :uncovered_danger(true)
+          and calls_start_again(old self, self)
+          and is_same_spell(was, open)
+      } else {
+        result is none and identical(open, Alarm { ..was, escalation: answered })
+      }
+  }
+
+  claim tells_of_retiring(old self, self, result)
+  claim identical(@rules, old @rules)
+
+  var open = try @alarm
+  if open.number != number { return none }
+
+  open.escalation.record(event, now, open.told.side())
+  @update_alarm(open)
 }
 
 // Lets a claim name what `Escalation.record` does, since it can't call a function that edits.
-fn recorded(take escalation: Escalation, take event: Event, now: MonotonicTime) -> Escalation {
-  escalation.record(event, now)
+fn recorded(
+  take escalation: Escalation,
+  take event: Event,
+  now: MonotonicTime,
+  side: Side?,
+) -> Escalation {
+  escalation.record(event, now, side)
   escalation
 }
 
@@ -508,13 +624,14 @@ pub fn danger_is_heard(
   claim result
 
   _ = room.observe(reading)
-  room.record(number, late_answer, answered_at)
+  _ = room.record(number, late_answer, answered_at)
   room.alarm is some(open) and open.escalation.is_urgent and open.escalation.stage is :due
 }
 
 // All that can happen to an alarm.
 pub type Input =
   | reading(Reading)
+  | call(number: Int, percent: Measured)
   | answer(number: Int, event: Event, at: MonotonicTime)
   | wake(at: MonotonicTime)
 
@@ -533,7 +650,8 @@ pub fn dip_changes_nothing(take room: Room, bad: Reading, later: [Input]) -> Boo
     invariant room.alarm is some(open) and open.settling_since >= bad.received_at
 
     match input {
-      :answer(number, event, at) => room.record(number, event, at)
+      :call(number, percent) => room.mark_tried(number, percent)
+      :answer(number, event, at) => _ = room.record(number, event, at)
       :wake(at) => _ = room.end_quiet(at)
       :reading(reading) => {
         now = reading.received_at

@@ -39,7 +39,7 @@ test "a late acknowledgment of one alarm doesn't silence the next" {
   _ = room.read(70.0, 0s)
   _ = room.read(50.0, 10s)
   _ = room.read(70.0, 20s)
-  room.record(1, :acknowledged("ann"), at(21s))
+  _ = room.record(1, :acknowledged("ann"), at(21s))
   expect room.has_open(2) and room.escalation().stage == :due
 }
 
@@ -47,9 +47,9 @@ test "a late acknowledgment of one alarm doesn't silence the next" {
 fn recovered_at_second_step() -> Room {
   var room = new_room()
   _ = room.read(70.0, 0s)
-  room.record(1, :call_placed, at(0s))
-  room.record(1, :unanswered(at(5m)), at(5m))
-  room.record(1, :call_placed, at(5m))
+  _ = room.record(1, :call_placed, at(0s))
+  _ = room.record(1, :unanswered(at(5m)), at(5m))
+  _ = room.record(1, :call_placed, at(5m))
   expect room.read(50.0, 6m) == :recovered
   room
 }
@@ -70,7 +70,7 @@ test "a later relapse starts from the top, and safe readings don't extend the gr
 test "a relapse after an acknowledgment calls the same step again, with all of its time" {
   var room = recovered_at_second_step()
   _ = room.read(70.0, 7m)
-  room.record(2, :acknowledged("bo"), at(8m))
+  _ = room.record(2, :acknowledged("bo"), at(8m))
   _ = room.read(50.0, 9m)
   expect room.read(70.0, 10m) == :resumed
   escalation = room.escalation()
@@ -85,8 +85,8 @@ test "a room that hovers at its limit still gets past someone who can't be reach
   for spell in 1..=8 {
     start = 2m * spell
     _ = room.read(55.1, start)
-    room.record(spell, outcome, at(start))
-    room.record(spell, :unanswered(at(start + 1m)), at(start + 1m))
+    _ = room.record(spell, outcome, at(start))
+    _ = room.record(spell, :unanswered(at(start + 1m)), at(start + 1m))
     _ = room.read(54.9, start + 1m)
   }
 
@@ -112,7 +112,7 @@ test "any number of delayed spells use up the delay, and none of the first turn"
 fn held_room() -> Room {
   var room = Room(Rules { ..new_room().rules, hold: 30m })
   _ = room.read(60.0, 0s)
-  room.record(1, :acknowledged("ann"), at(1m))
+  _ = room.record(1, :acknowledged("ann"), at(1m))
   room
 }
 
@@ -120,7 +120,7 @@ test "a hold's lapse replaces a number that the pager knows, and answers about i
   var room = held_room()
   expect room.end_quiet(at(31m - 1ms)) is none
   expect room.end_quiet(at(31m)) == :hold_lapsed(true)
-  room.record(1, :acknowledged("ann"), at(31m))
+  _ = room.record(1, :acknowledged("ann"), at(31m))
   expect room.has_open(2) and room.escalation() == Escalation(5m, 30m)
 }
 
@@ -142,9 +142,50 @@ test "urgency outlasts a recovery, unless an acknowledgment lapses there" {
   acknowledges = each(true, false)
   var room = Room(Rules { ..new_room().rules, danger: Danger { above: 65.0 } })
   expect room.read(70.0, 0s) == :turned_urgent(false)
-  if acknowledges { room.record(1, :acknowledged("ann"), at(1m)) }
+  room.mark_tried(1, 70.0)
+  if acknowledges { _ = room.record(1, :acknowledged("ann"), at(1m)) }
   _ = room.read(50.0, 2m)
   expect room.read(60.0, 3m) == :resumed and room.escalation().is_urgent == (not acknowledges)
+}
+
+// Returns an urgent room with a hold, whose calls have given these percentages.
+fn tried_with(percents: [F64]) -> Room {
+  var room = Room(Rules { ..new_room().rules, hold: 30m, danger: danger_of([:damp, :dry]) })
+  _ = room.read(70.0, 0s)
+  for percent in percents {
+    _ = room.read(percent, 0s)
+    room.mark_tried(1, percent)
+  }
+
+  room
+}
+
+test "an acknowledgment covers a side only if every call under its number was on that side" {
+  (first, second, covers_damp, covers_dry) = each(
+    (70.0, 60.0, true, false),
+    (40.0, 10.0, false, true),
+    (70.0, 40.0, false, false),
+    (10.0, 70.0, false, false),
+  )
+  var room = tried_with([first, second])
+  _ = room.read(60.0, 1s)
+  expect room.record(1, :acknowledged("ann"), at(2s)) is none
+
+  is_relapse = each(false, true)
+  if is_relapse { expect room.read(50.0, 3s) == :recovered }
+
+  (percent, is_covered) = each((99.0, covers_damp), (10.0, covers_dry))
+  change = room.read(percent, 4s)
+  expect (change == :uncovered_danger(not is_relapse)) == (not is_covered)
+  expect (room.escalation().stage is :due) == (not is_covered) and room.escalation().is_urgent
+}
+
+test "an acknowledgment is dropped as it's seen just if the last bad reading is uncovered danger" {
+  (percent, is_dropped) = each((10.0, true), (40.0, false), (70.0, false))
+  var room = tried_with([70.0])
+  expect room.read(10.0, 1s) is none and room.read(percent, 2s) is none
+  expect (room.record(1, :acknowledged("ann"), at(3s)) == :uncovered_danger(true)) == is_dropped
+  expect room.has_open(2) == is_dropped
 }
 
 // ## Settling
@@ -192,7 +233,7 @@ test "an alarm has to settle from the instant that its delay runs out, whichever
 test "a held relapse has to settle, and its calls start again if the hold lapses meanwhile" {
   var room = Room(Rules { ..settling_room().rules, hold: 5m })
   _ = room.read(60.0, 0s)
-  room.record(1, :acknowledged("ann"), at(0s))
+  _ = room.record(1, :acknowledged("ann"), at(0s))
   expect room.read(50.0, 2m) == :recovered
   expect room.read(60.0, 4m) == :held
   expect room.read(50.0, 4m + 1s) is none
@@ -209,7 +250,7 @@ type Minute = poll(Air) | silence | acknowledge
 data Extras {
   delay_minutes: Int = 0,
   hold_minutes: Int? = none,
-  dangerous_air: Air? = none,
+  dangerous_air: List<Air> = [],
   settle_minutes: Int? = none,
 }
 
@@ -221,8 +262,10 @@ type Model {
   is_acknowledged: Bool = false,
   is_delayed: Bool = true,
   is_urgent: Bool = false,
-  is_dangerous: Bool = false,  // the last bad reading
-  has_called: Bool = false,    // about the open alarm
+  is_due: Bool = true,
+  last_bad: Air = :safe,
+  calls: List<Air> = [],     // what was said under the open alarm's id
+  answered: List<Air> = [],  // the same, of the id that was acknowledged
   step: Int = 0,
   minutes_used: Int = 0,     // by all of this step's calls
   minutes_ringing: Int = 0,  // by the latest one
@@ -235,6 +278,7 @@ type Model {
 
 fn Model.start_turn(edit self, step: Int) {
   @step = step
+  @is_due = true
   @minutes_used = 0
   @minutes_ringing = 0
 }
@@ -243,11 +287,22 @@ fn Model.start_again(edit self) {
   @start_turn(@step)
   @is_acknowledged = false
   @is_delayed = false
-  if @has_called { @canceled.push(:replaced) }
+  if not @calls.is_empty() { @canceled.push(:replaced) }
+  @calls = []
+}
+
+fn Model.is_dangerous(self) -> Bool { @extras.dangerous_air.has(@last_bad) }
+
+fn Model.heed_danger(edit self) {
+  is_uncovered = @is_acknowledged and not @answered.all(air => air == @last_bad)
+  if @is_dangerous() and (not @is_urgent or is_uncovered) {
+    @is_urgent = true
+    @start_again()
+  }
 }
 
 fn Model.lapse(edit self) {
-  @is_urgent = @is_urgent and @is_open and @is_dangerous
+  @is_urgent = @is_urgent and @is_open and @is_dangerous()
   @start_again()
 }
 
@@ -255,7 +310,10 @@ fn Model.is_calling(self) -> Bool { @is_open and not @is_acknowledged and not @i
 
 fn Model.place_call(edit self) {
   if @minutes_open >= @extras.delay_minutes { @is_delayed = false }
-  if @is_calling() { @has_called = true }
+  if @is_calling() and @is_due {
+    @calls.push(@last_bad)
+    @is_due = false
+  }
 }
 
 fn Model.tick(edit self) {
@@ -280,11 +338,8 @@ fn Model.read_bad(edit self, air: Air) {
 
   @is_open = true
   @minutes_since_bad = 0
-  @is_dangerous = @extras.dangerous_air == air
-  if @is_dangerous and not @is_urgent {
-    @is_urgent = true
-    @start_again()
-  }
+  @last_bad = air
+  @heed_danger()
 }
 
 fn Model.can_recover(self, minutes_old: Int) -> Bool {
@@ -295,8 +350,16 @@ fn Model.can_recover(self, minutes_old: Int) -> Bool {
 }
 
 fn Model.recover(edit self) {
-  if @has_called { @canceled.push(:recovered) }
-  self = Model { ..self, is_open: false, has_called: false, minutes_ringing: 0, minutes_safe: 0 }
+  if not @calls.is_empty() { @canceled.push(:recovered) }
+  self = Model {
+    ..self,
+    is_open: false,
+    is_due: true,
+    calls: [],
+    minutes_ringing: 0,
+    minutes_safe: 0,
+  }
+
   if @is_acknowledged {
     if @extras.hold_minutes is none { @lapse() }
   } else if @minutes_used >= @turn_minutes {
@@ -314,6 +377,8 @@ fn Model.pass(edit self, minute: Minute) {
     :acknowledge if @is_calling() => {
       @is_acknowledged = true
       @minutes_held = 0
+      @answered = @calls
+      @heed_danger()
     }
     else => {}
   }
@@ -335,10 +400,12 @@ test "a room agrees with the model after a recovery near the end of a turn" (
 test "a room agrees with the model under any mix of delay, hold, danger and settling" (
   minutes: List<Minute>,
 ) {
+  dangers: List<List<Air>> = [[], [:damp], [:dry], [:damp, :dry]]
+
   // Going round several times gives holds the time to lapse.
   for delay_minutes in [0, 1, 4] {
     for hold_minutes in [none, some(1), some(3), some(7)] {
-      for dangerous_air in [none, some(Air.damp), some(Air.dry)] {
+      for dangerous_air in dangers {
         for settle_minutes in [none, some(2), some(4)] {
           extras = Extras { delay_minutes, hold_minutes, dangerous_air, settle_minutes }
           compare_with_model(turn_minutes: 3, minutes + minutes + minutes, extras)
@@ -348,10 +415,17 @@ test "a room agrees with the model under any mix of delay, hold, danger and sett
   }
 }
 
-table danger_of(air: Air?) -> Danger {
-  some(:damp) => Danger { above: 65.0 }
-  some(:dry)  => Danger { below: 35.0 }
-  else        => Danger {}
+fn danger_of(airs: [Air]) -> Danger {
+  Danger {
+    below: if airs.has(:dry) { 35.0 } else { none },
+    above: if airs.has(:damp) { 65.0 } else { none },
+  }
+}
+
+fn Room.place_due_call(edit self, now: MonotonicTime) {
+  open = @alarm else return
+  if open.escalation.stage is :due { @mark_tried(open.number, open.percent) }
+  _ = @record(open.number, :call_placed, now)
 }
 
 fn compare_with_model(turn_minutes: Int, minutes: [Minute], extras: Extras = Extras {}) {
@@ -370,9 +444,9 @@ fn compare_with_model(turn_minutes: Int, minutes: [Minute], extras: Extras = Ext
   for index, minute in minutes {
     elapsed = 1m * index
     now = at(elapsed)
-    room.record(room.last_number, :unanswered(now), now)
+    _ = room.record(room.last_number, :unanswered(now), now)
     _ = room.end_quiet(now)
-    room.record(room.last_number, :call_placed, now)
+    room.place_due_call(now)
     match minute {
       :poll(:safe) => _ = room.read(50.0, elapsed)
       :poll(:safe_a_minute_ago) => _ = room.read(50.0, elapsed, age: 1m)
@@ -381,11 +455,11 @@ fn compare_with_model(turn_minutes: Int, minutes: [Minute], extras: Extras = Ext
       :poll(:stale) => _ = room.read(50.0, elapsed, age: 3m)
       :silence => {}
       :acknowledge => if room.alarm is some(open) and open.is_paged {
-        room.record(open.number, :acknowledged("ann"), now)
+        _ = room.record(open.number, :acknowledged("ann"), now)
       }
     }
 
-    room.record(room.last_number, :call_placed, now)
+    room.place_due_call(now)
     model.pass(minute)
     expect (room.alarm is not none) == model.is_open
     expect room.to_cancel.map(retired => retired.cause) == model.canceled

@@ -2,14 +2,22 @@
 import tasks
 import uuid
 import ./config { Config, RoomConfig }
-import ./escalation { conservator_at }
+import ./escalation { Event, conservator_at }
 import ./humidity { unknown_age }
 import ./pager { Call, Pager }
 import ./room { Alarm, Change, Retired, Room }
 import ./sensors { Sensors }
 import ./timing
 
-shared port State = Room { observe, end_quiet, record, mark_canceled, postpone_cancel, snapshot }
+shared port State = Room {
+  observe,
+  end_quiet,
+  mark_tried,
+  record,
+  mark_canceled,
+  postpone_cancel,
+  snapshot,
+}
 
 const cancel_retry_delay = 5s
 
@@ -121,15 +129,16 @@ fn Watcher.wake_tasks(self, change: Change) {
 }
 
 table describe(change: Change) -> LogLine {
-  :opened            => "out of range, so calls start from the top"
-  :resumed           => "out of range again, so calls resume"
-  :delayed           => "out of range, but calls are delayed"
-  :delay_ended       => "still out of range, so calls start from the top"
-  :held              => "out of range again, but held by the acknowledgment"
-  :hold_lapsed(_)    => "the hold has lapsed, so calls start again"
-  :turned_urgent(_)  => "dangerous, so urgent calls start at once"
-  :recovered         => "back in range, so calls are canceled"
-  :recovered_unpaged => "back in range, with no calls to cancel"
+  :opened              => "out of range, so calls start from the top"
+  :resumed             => "out of range again, so calls resume"
+  :delayed             => "out of range, but calls are delayed"
+  :delay_ended         => "still out of range, so calls start from the top"
+  :held                => "out of range again, but held by the acknowledgment"
+  :hold_lapsed(_)      => "the hold has lapsed, so calls start again"
+  :turned_urgent(_)    => "dangerous, so urgent calls start at once"
+  :uncovered_danger(_) => "dangerous on a side that wasn't acknowledged, so urgent calls start again"
+  :recovered           => "back in range, so calls are canceled"
+  :recovered_unpaged   => "back in range, with no calls to cancel"
 }
 
 // ## The calls
@@ -155,6 +164,15 @@ fn Watcher.act_on_alarm(self) {
       and call.high == @settings.high
       and if open.escalation.is_urgent { call.urgent is some(true) } else { call.urgent is none }
   }
+
+  // The room knows what each call says before it can ring, and is told of no other.
+  claim before Pager.place_call(_, id, _, call) {
+    last State.mark_tried(number, percent) returned _
+      and id == @alarm_id(number)
+      and identical(percent, call.percent)
+  }
+
+  claim State.mark_tried.calls.size == Pager.place_call.calls.size
 
   // A call that's due is always tried, and only once before the room is looked at again.
   claim after State.snapshot() returned state {
@@ -227,14 +245,15 @@ fn Watcher.place_call(self, alarm: Alarm) {
     urgent: if alarm.escalation.is_urgent { true } else { none },
   }
 
+  State.mark_tried(alarm.number, call.percent)
   @clients.pager.place_call(@alarm_id(alarm.number), step, call) catch e {
     if tasks.is_canceled() { return }
     Log.line("{name}: the call to {call.to} failed: {e}")
-    return State.record(alarm.number, :call_failed, timing.now())
+    return @record(alarm, :call_failed)
   }
 
   Log.line("{name}: called {call.to}")
-  State.record(alarm.number, :call_placed, timing.now())
+  @record(alarm, :call_placed)
 }
 
 // Waits for one poll interval, or up to `until`, and then asks whether anyone has acknowledged.
@@ -270,9 +289,15 @@ fn Watcher.listen(self, alarm: Alarm, until: MonotonicTime) {
     none  // It's better to call one person too many than to stop escalating.
   }
 
-  by = answer else return State.record(alarm.number, :unanswered(asked_at), timing.now())
+  by = answer else return @record(alarm, :unanswered(asked_at))
   Log.line("{@settings.name}: acknowledged by {by}")
-  State.record(alarm.number, :acknowledged(by), timing.now())
+  @record(alarm, :acknowledged(by))
+}
+
+fn Watcher.record(self, alarm: Alarm, take event: Event) {
+  change = State.record(alarm.number, event, timing.now()) else return
+  @wake_tasks(change)
+  Log.line("{@settings.name}: {describe(change)}")
 }
 
 // ## Canceling calls
