@@ -674,3 +674,46 @@ pub fn dip_changes_nothing(take room: Room, bad: Reading, later: [Input]) -> Boo
 
   room.alarm is not none
 }
+
+// The harm that an answer about one side mustn't do is to hide danger on the other. So once a call
+// has been tried under a number, and whatever happens until another number is acknowledged, danger
+// on the other side from that call always has urgent calls under way. Nothing calls this. It's here
+// to be proved.
+pub fn other_side_is_heard(take room: Room, number: Int, said: Measured, later: [Input]) -> Bool {
+  proved require room.has_open(number) and room.alarm?.escalation.stage is some(:due)
+  proved require room.rules.range.low < room.rules.range.high  // The config refuses any other.
+  claim result
+
+  rules = room.rules
+  was_damp = said > rules.range.high
+  spec other = if was_damp { Side.dry } else { Side.damp }
+  room.mark_tried(number, said)
+  for input in later {
+    invariant identical(room.rules, rules) and room.last_number >= number
+    invariant if room.alarm is some(open) and open.number == number {
+      open.is_paged and open.told is not :nothing and open.told != :only(other)
+    }
+
+    invariant if latest_escalation(room)?.stage is some(:acknowledged(given)) {
+      given.side != other
+    }
+
+    match input {
+      :reading(reading) => _ = room.observe(reading)
+      :call(id, percent) => room.mark_tried(id, percent)
+      :answer(id, :acknowledged(_), _) if id != number => break
+      :answer(id, event, at) => _ = room.record(id, event, at)
+      :wake(at) => _ = room.end_quiet(at)
+    }
+
+    open = room.alarm else continue
+    limit = if was_damp { rules.danger.below } else { rules.danger.above }
+    if limit is some(percent)
+        and (if was_damp { open.percent < percent } else { open.percent > percent }) {
+      is_calling = open.escalation.stage is :due | :retrying(_) | :ringing(_)
+      if not (is_calling and open.escalation.is_urgent) { return false }
+    }
+  }
+
+  true
+}
