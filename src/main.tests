@@ -984,6 +984,57 @@ test "a room that swings between both dangers is called about in order, under on
   expect urgencies() == [true, true, true] and ids_rung() == "A A A"
 }
 
+// ## Urgent calls that fail
+
+fn Timeline.expect_tries(self, name: Str, times: [Duration]) {
+  tries = Peers.tries.filter(call => call.to == name)
+  expect tries.size == times.size
+  for at, time in times { expect @is_near(tries[at].at, time) }
+}
+
+test "a refused number gets three urgent attempts" {
+  Peers.refuse_calls_to("ann", status: 422)
+  _ = output_after(paper_with(danger_limits), timeline => {
+    timeline.read_from(0s, 90.0)
+    timeline.wait_until(15s)
+    timeline.expect_tries("ann", [0s, 2s, 6s])
+    timeline.expect_calls([("bo", 14s)])
+  })
+}
+
+test "danger gives a refused number three more attempts, under a new id" {
+  Peers.refuse_calls_to("ann", status: 422)
+  _ = output_after(paper_with(danger_limits), timeline => {
+    timeline.read_from(0s, 60.0)
+    timeline.read_from(10s, 90.0)
+    timeline.wait_until(25s)
+    timeline.expect_tries("ann", [0s, 2s, 6s, 10s, 12s, 16s])
+    timeline.expect_calls([("bo", 24s)])
+  })
+
+  expect Peers.tries.chunks_by(call => call.alarm).map(calls => calls.size) == [3, 4]
+}
+
+test "a refused number keeps its eight attempts in a room that isn't in danger" {
+  Peers.refuse_calls_to("ann", status: 422)
+  _ = output_after(paper_with(danger_limits).replace("0.1", "5"), timeline => {
+    timeline.read_from(0s, 60.0)
+    timeline.wait_until(243s)
+    timeline.expect_tries("ann", [0s, 2s, 6s, 14s, 30s, 62s, 122s, 182s])
+    timeline.expect_calls([("bo", 242s)])
+  })
+}
+
+test "urgent calls that stall get three attempts too" {
+  Peers.stall_calls("paper")
+  _ = output_after(paper_with(danger_limits), timeline => {
+    timeline.read_from(0s, 90.0)
+    timeline.wait_until(45s)
+    timeline.expect_tries("ann", [0s, 12s, 26s])
+    timeline.expect_tries("bo", [44s])
+  })
+}
+
 // ## Silent sensors
 
 test "the calls go on while a sensor is silent, however it fails" {

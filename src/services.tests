@@ -23,7 +23,7 @@ pub shared type Services {
   sensors: Map<Text, Sensor> = Map(),
   acknowledgments: Map<Text, Text> = Map(),
   stalled_rooms: Set<Text> = Set(),
-  refused_names: Set<Text> = Set(),
+  refusals: Map<Text, Int> = Map(),                // the status for calls to each name
   cancel_replies: Map<Int, FakeResponse> = Map(),  // by the position of the alarm's ring
   check_delay: Duration = 0s,
   canceled: Set<Text> = Set(),
@@ -48,7 +48,9 @@ pub fn Services.set_measurement(edit self, room: Str, percent: F64, at: Moment) 
 // Calls about this room hang, and never ring.
 pub fn Services.stall_calls(edit self, room: Str) { @stalled_rooms.add(room) }
 
-pub fn Services.refuse_calls_to(edit self, name: Str) { @refused_names.add(name) }
+pub fn Services.refuse_calls_to(edit self, name: Str, status: Int = 503) {
+  @refusals[name] = status
+}
 
 // Refuses to cancel the alarms of the rings at these positions in `rings`, and no others.
 pub fn Services.refuse_to_cancel(edit self, positions: [Int]) {
@@ -132,7 +134,7 @@ fn Services.place_call(edit self, alarm: Str, step: Int, request: PeerRequest) -
   @tries.push(call)
   if @canceled.has(alarm) { return FakeResponse { status: 410 } }
   if @stalled_rooms.has(room) { return FakeResponse { status: 504, delay_ms: 60_000 } }
-  if @refused_names.has(call.to) { return FakeResponse { status: 503 } }
+  if @refusals.get(call.to) is some(status) { return FakeResponse { status } }
 
   if not @rings.any(ring => ring.alarm == alarm and ring.step == step) { @rings.push(call) }
   FakeResponse { status: 204 }
