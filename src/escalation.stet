@@ -346,6 +346,23 @@ pub fn spell_makes_headway(
       and (next.failures > start.failures or next.time_left < start.time_left))
 }
 
+// Nor may a bad number hold up an urgent alarm. So whatever the pager answers, the waits after one
+// turn's failed calls add up to 14 seconds at most. Nothing calls this. It's here to be proved.
+pub fn urgent_retries_are_brief(start: Escalation, answers: [(Event, MonotonicTime)]) -> Bool {
+  require start.stage is :due and start.is_urgent
+  claim result
+
+  var escalation = start, waited = 0s
+  for (event, at) in answers {
+    was_due = escalation.stage is :due
+    escalation.record(event, at)
+    if escalation.step != start.step { break }
+    if was_due and escalation.stage is :retrying(until) { waited += until - at }
+  }
+
+  waited <= 14s
+}
+
 // Nor may relapses stretch a delay. Each gap is a recovery and the relapse after it, and however
 // many there are, the call is due, or will be once the spells add up to the delay. Nothing calls
 // this. It's here to be proved.
