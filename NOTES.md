@@ -53,7 +53,7 @@
 - A recovery keeps only what's left of a person's own time, and none of a resumed call's extra wait.
   A room that recovers with that time or the turn's attempts used up resumes at the next step.
 - Danger starts the turn that's under way again, however little of it is left: even in a resumed
-  call's extra wait, or the minute after an eighth failure.
+  call's extra wait, or the wait after its last failure.
 - Until someone acknowledges, there's no limit on how often relapses ring one person.
 - A call that rang but was never confirmed counts as failed, and isn't owed a fifth of the time.
 - A spell that's delayed or held uses none of a turn's time or attempts. Its recovery starts the grace

@@ -34,8 +34,10 @@ If the paging service needs a bearer token, set PAGER_TOKEN. PAGER_URL then has 
 | `timeout_seconds` | 10 | The limit on each request |
 
 A call that fails or stalls is retried after 2, 4, 8, 16, 32, 60 and 60 seconds. A minute after the
-eighth failure, or as soon as the room recovers in that minute, it's the next person's turn. When the
-list runs out, it starts again from the top. NOTES.md has the finer rules.
+eighth failure, or as soon as the room recovers in that minute, it's the next person's turn. In an
+urgent episode, a turn gets three attempts, however they fail. The retries come after 2 and 4 seconds,
+and the wait after the third failure is 8 seconds. When the list runs out, it starts again from the
+top. NOTES.md has the finer rules.
 
 Events are logged to standard error. On SIGTERM, SIGINT or SIGHUP it stops calling, and prints a
 report to standard output:
@@ -149,11 +151,13 @@ decided to place. A *turn* is one conservator's step in the call list.
 - While an alarm settles, a dip into range leaves it as it was, with nothing new to call or cancel.
 
 **Proved, of taking turns:**
-- Nobody is skipped, and a turn ends only once its time or its eight attempts have run out. It then ends
-  at a recovery, or when its last wait is over and a check finds no acknowledgment.
+- Nobody is skipped, and a turn ends only once its time or its attempts have run out. It then ends at
+  a recovery, or when its last wait is over and a check finds no acknowledgment.
 - While an alarm stays open, a confirmed call gets at least a fifth of `acknowledge_seconds` before the
   next turn. A recovery keeps only what's left of the person's own time.
-- The wait that's set after a failed call is at most a minute. A turn never gets a ninth failed attempt.
+- The wait that's set after a failed call is at most a minute. A turn gets eight attempts, or three in
+  an urgent episode. The waits after an urgent turn's failures add up to 14 seconds at most, which leaves
+  out the time that its requests take.
 - A relapse within the grace period resumes the turn, with the time and attempts that were left. It gets
   all of them back if an acknowledgment has lapsed, or if it makes the episode urgent.
 - Any other alarm starts afresh from the top, and inherits no delay, hold or urgency.

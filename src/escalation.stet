@@ -1,9 +1,6 @@
 // How far an episode has got through the call list. Each step is one conservator's turn.
 import ./humidity { Side }
 
-// A call that keeps failing may have a bad number, so the next person gets a turn after this many.
-pub const max_attempts = 8
-
 // An acknowledgment stops the calls, so it has to say who has taken the alarm on.
 pub type Responder = Text where not it.is_blank()
 
@@ -35,10 +32,10 @@ pub type Escalation {
   pub readonly failures: Int = 0,
   pub readonly is_urgent: Bool = false,
 }
-  // However the room comes and goes, nobody's turn gets a ninth attempt, and nobody is called with
-  // no time left to answer.
-  claim 0 <= @failures <= 8
-  claim if @stage is :due | :ringing(_) { @failures < 8 }
+  // However the room comes and goes, nobody's turn gets an attempt too many, and nobody is called
+  // with no time left to answer.
+  claim 0 <= @failures <= attempts_allowed(@is_urgent)
+  claim if @stage is :due | :ringing(_) { @failures < attempts_allowed(@is_urgent) }
   claim if @time_to_acknowledge > 0s { @time_left > 0s }
 
   // Only an episode's first call is delayed, and never an urgent one.
@@ -68,6 +65,15 @@ pub fn conservator_at(step: Size, call_list: [Text]) -> Str {
   require not call_list.is_empty()
 
   call_list[step % call_list.size]
+}
+
+// A call that keeps failing may have a bad number, so the next person gets a turn after this many.
+fn Escalation.max_attempts(self) -> Int {
+  if @is_urgent { 3 } else { 8 }
+}
+
+spec fn attempts_allowed(is_urgent: Bool) -> Int {
+  if is_urgent { 3 } else { 8 }
 }
 
 table retry_delay(failures: Int) -> Duration {
@@ -150,7 +156,7 @@ pub fn Escalation.record(edit self, take event: Event, now: MonotonicTime, side:
     }
     (:ringing(since), :unanswered(as_of)) if as_of >= since + @ring_time() => self = @next_turn()
     (:retrying(until), :unanswered(as_of)) if as_of >= until => {
-      if @failures >= max_attempts { self = @next_turn() } else { @stage = :due }
+      if @failures >= @max_attempts() { self = @next_turn() } else { @stage = :due }
     }
     else => {}
   }
@@ -161,7 +167,8 @@ spec fn turn_is_over(escalation: Escalation, event: Event) -> Bool {
   match escalation.stage {
     :ringing(since) =>
       as_of >= since + escalation.time_left and as_of >= since + escalation.time_to_acknowledge / 5
-    :retrying(until) => as_of >= until and escalation.failures >= 8
+    :retrying(until) =>
+      as_of >= until and escalation.failures >= attempts_allowed(escalation.is_urgent)
     :delayed(_) | :due | :acknowledged(_) => false
   }
 }
@@ -266,15 +273,19 @@ pub spec fn has_lapsed(escalation: Escalation, now: MonotonicTime) -> Bool {
 // Whether a recovery at `now` leaves the turn with no time or no attempts.
 pub spec fn is_used_up(escalation: Escalation, now: MonotonicTime) -> Bool {
   match escalation.stage {
-    :due => escalation.failures == 7
-    :retrying(_) => escalation.failures == 8
+    :due => escalation.failures == attempts_allowed(escalation.is_urgent) - 1
+    :retrying(_) => escalation.failures == attempts_allowed(escalation.is_urgent)
     :ringing(since) => now >= since + escalation.time_left
     :delayed(_) | :acknowledged(_) => false
   }
 }
 
 fn Escalation.due_after(self, failures: Size) -> Escalation {
-  if failures >= max_attempts { @next_turn() } else { Escalation { ..self, stage: :due, failures } }
+  if failures >= @max_attempts() {
+    @next_turn()
+  } else {
+    Escalation { ..self, stage: :due, failures }
+  }
 }
 
 // One harm that relapses mustn't do is to leave someone no time to answer. So however little of a
@@ -354,6 +365,14 @@ pub fn urgent_retries_are_brief(start: Escalation, answers: [(Event, MonotonicTi
 
   var escalation = start, waited = 0s
   for (event, at) in answers {
+    invariant escalation.is_urgent
+    invariant match escalation.failures {
+      0 => waited <= 0s
+      1 => waited <= 2s
+      2 => waited <= 6s
+      else => waited <= 14s
+    }
+
     was_due = escalation.stage is :due
     escalation.record(event, at)
     if escalation.step != start.step { break }

@@ -37,8 +37,8 @@ test "an acknowledgment ends the calls, even between retries" {
     and escalation.stage == :acknowledged(Acknowledgment { by: "ann", until: none })
 }
 
-fn after_failures(count: Int) -> Escalation {
-  var escalation = Escalation(5m)
+fn after_failures(count: Int, is_urgent: Bool = false) -> Escalation {
+  var escalation = Escalation(5m).started_again(is_urgent)
   for _ in 0..count {
     escalation.record(:unanswered(at(1m)), at(0s))
     escalation.record(:call_failed, at(0s))
@@ -51,6 +51,15 @@ test "a recovery ends a turn only if it has no attempts left" {
   (failures, step, carried_over) = each((1, 0, 1), (7, 0, 7), (8, 1, 0))
   resumed = after_failures(failures).paused(at(1s))
   expect resumed.step == step and resumed.failures == carried_over and resumed.time_left == 5m
+}
+
+test "a recovery ends an urgent turn during its third attempt or the wait after it" {
+  (failures, is_retrying, step, carried_over) =
+    each((1, true, 0, 2), (2, false, 0, 2), (2, true, 1, 0), (3, false, 1, 0))
+  var escalation = after_failures(failures, is_urgent: true)
+  if is_retrying { escalation.record(:unanswered(at(1m)), at(1m)) }
+  resumed = escalation.paused(at(1m))
+  expect resumed.step == step and resumed.failures == carried_over and resumed.is_urgent
 }
 
 test "a recovery ends a turn only if it has no time left" {

@@ -1748,11 +1748,18 @@ test "whatever fails, danger gets past an ordinary call's hold, and the old id i
     has_ended = worker.exit_code() is not none
     if has_ended { worker = start_command("held") }
     wait(90s)
-    if not has_ended {
+
+    // Three failures end ann's turn, though one of those calls may have reached her.
+    is_passed_over = worker.stderr().count("the call to ann failed") == 3
+    if is_passed_over {
+      has_reached_ann = Peers.tries.any(call => call.to == "ann" and call.is_urgent)
+      expect Peers.ringing() == if has_reached_ann { "ann bo cy" } else { "bo cy" }
+      expect Peers.rings.all(ring => ring.is_urgent == (not Peers.is_canceled(ring)))
+    } else if not has_ended {
       expect Peers.ringing() == "ann bo" and urgencies() == [false, true, true]
     }
 
-    expect stop(worker).contains("urgent, waiting for bo")
+    expect stop(worker).contains("urgent, waiting for {if is_passed_over { "cy" } else { "bo" }}")
   })
 }
 
