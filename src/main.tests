@@ -772,6 +772,31 @@ test "a bad setting for a room is refused by name, before any request" {
   })
 }
 
+fn timed_paper(poll: Str, grace: Str, room_settings: Str) -> Text {
+  paper_with(room_settings)
+    .replace(`"poll_seconds": 0.1`, "\"poll_seconds\": {poll}")
+    .replace(`"grace_seconds": 20`, "\"grace_seconds\": {grace}")
+}
+
+test "a delay with a grace period of less than two polls is refused, before any request" {
+  (poll, grace, delay) = each(("0.15", "0.1", "3"), ("15", "0", "300"), ("15", "29.9", "300"))
+  with_services(() => {
+    write_file("bad", timed_paper(poll, grace, "\"delay_seconds\": {delay}"))
+    since = checkpoint()
+    worker = start_command("bad")
+    wait(1s)
+    expect worker.exit_code() == 2
+    expect worker.stderr().contains("delay_seconds") and worker.stderr().contains("grace_seconds")
+    expect since.outgoing_calls("GET").is_empty() and Peers.alarms_heard_of.is_empty()
+  })
+}
+
+test "a grace period of two polls is enough for a delay, and any will do without one" {
+  (grace, setting) =
+    each(("30", `"delay_seconds": 300`), ("0", `"delay_seconds": 0`), ("0", danger_limits))
+  expect output_after(timed_paper("15", grace, setting), _ => wait(1s)).report == "Open alarms: 0\n"
+}
+
 // ## Settling
 
 const settling = `"settle_seconds": 5`
