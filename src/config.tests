@@ -1,3 +1,6 @@
+import ./humidity { Reading }
+import ./room { Room }
+
 const paper = `{"name": "paper", "low": 45, "high": 55.5, "call": ["ann"]}`
 
 fn problem(rooms: Str, more: Str = "") -> Text {
@@ -30,4 +33,38 @@ test "a config that couldn't protect a room is refused" {
   }
 
   expect problem(paper, `, "grace_seconds": -1`).contains("can't be negative")
+}
+
+type Tenths = Int where 0 <= it <= 60
+type Polls = Int where 1 <= it <= 20
+
+test "no config that's accepted lets lone safe readings keep a damp room quiet" (
+  poll: Tenths,
+  grace: Tenths,
+  delay: Tenths,
+  damp_polls: Polls,
+  is_slow: Bool,
+) {
+  delayed = paper.replace(`"paper"`, "\"prints\", \"delay_seconds\": {delay}e-1")
+  timings = "\"poll_seconds\": {poll}e-1, \"grace_seconds\": {grace}e-1"
+  config = json.decode_strict<Config>("\{\"rooms\": [{paper}, {delayed}], {timings}\}") catch _ {
+    expect poll == 0 or (delay > 0 and grace < 2 * poll)
+    return
+  }
+
+  // A slow service takes as long to answer as the pause between two polls.
+  round_trip = if is_slow { config.poll_interval } else { 0s }
+  var room = Room(config.rules_for(config.rooms[1]))
+  var now = MonotonicTime.distant_past() + 1h, time_damp = 0s, polls = 0
+  while time_damp <= 100ms * delay {
+    polls += 1
+    is_damp = polls % (damp_polls + 1) != 0
+    percent = if is_damp { 64.0 } else { 50.0 }
+    _ = room.observe(Reading { percent, age: 0s, asked_at: now - round_trip, received_at: now })
+    now += config.poll_interval + round_trip
+    _ = room.end_quiet(now)
+    if is_damp { time_damp += config.poll_interval + round_trip }
+  }
+
+  expect room.alarm is some(open) and open.escalation.stage is :due
 }
