@@ -59,6 +59,8 @@
 - A spell that's delayed or held uses none of a turn's time or attempts. Its recovery starts the grace
   period afresh, like any other.
 - An alarm's last bad reading is the last to arrive, even if another was measured later.
+- The limit on `grace_seconds` with a delay applies to the defaults too, and doesn't allow for a sensor
+  that measures less often than it's polled, or a service that's slower than `poll_seconds`.
 - A setting that's `null` is refused. To do without one, leave it out.
 - A recovery makes no last check for an acknowledgment, so one given since the last check isn't seen.
 - An acknowledgment from someone whose turn has passed still counts. The alarm then stays open, with

@@ -30,7 +30,7 @@ If the paging service needs a bearer token, set PAGER_TOKEN. PAGER_URL then has 
 | `poll_seconds` | 15 | The pause between a room's readings, and between checks for an acknowledgment |
 | `max_reading_age_seconds` | 120 | A sensor whose last reading is older than this is silent |
 | `acknowledge_seconds` | 300 | How long each conservator has, from when their call is confirmed. A quick relapse gives them what was left, or a fifth of this if that's longer |
-| `grace_seconds` | 600 | A relapse up to this long after a recovery resumes at the step reached |
+| `grace_seconds` | 600 | A relapse up to this long after a recovery resumes at the step reached. If any room has a delay above 0, this has to be at least twice `poll_seconds` |
 | `timeout_seconds` | 10 | The limit on each request |
 
 A call that fails or stalls is retried after 2, 4, 8, 16, 32, 60 and 60 seconds. A minute after the
@@ -78,7 +78,9 @@ The settings apply to an *episode*: a run of spells out of range, each starting 
 of the last recovery. A new episode inherits nothing.
 
 - **The delay.** An episode's first call goes once its alarms have been open for `delay_seconds` in
-  all, even if the sensor has fallen silent. Later calls aren't delayed.
+  all, even if the sensor has fallen silent. Later calls aren't delayed. A recovery that lasts longer
+  than the grace period starts the delay afresh. So if any room has a delay above 0, a config whose
+  `grace_seconds` is less than twice `poll_seconds` is refused.
 - **The hold.** An acknowledgment lapses `hold_seconds` after the worker sees it, or without that
   setting, at the recovery. Until then, a relapse calls nobody. When it lapses, the calls start again
   if an alarm is open, and otherwise at the next relapse.
@@ -214,6 +216,8 @@ writer is outside it, and does block if standard error can't be opened as a stre
 - that the worker acts when a delay or a hold ends, and when danger starts the calls again
 - that a room recovers within a poll of its first safe measurement after `settle_seconds`
 - how paths and JSON are spelled, and that every valid reply is read, whatever it has for an age
+- that no accepted timings let lone safe readings keep a delayed room quiet, so long as the sensor
+  service answers within `poll_seconds`
 - that the configured poll interval and timeout are used, and that each room has a random prefix
 - that a retry doesn't ring twice, and that rooms don't hold each other up
 - that earlier cancellations don't hold up the latest, and that a room keeps to five connections

@@ -44,7 +44,10 @@ pub data Config {
   request_timeout: Interval = 10s,
 }
   where not rooms.is_empty(), "needs at least one room",
-    has_distinct_names(rooms), "two rooms have the same name"
+    has_distinct_names(rooms), "two rooms have the same name",
+    // Otherwise one safe reading could end an episode, and a delay might never run out.
+    grace_period >= poll_interval * 2 or rooms.all(each_room => each_room.delay == 0s),
+    "with delay_seconds, grace_seconds has to be at least twice poll_seconds"
 
 pub Config is Json {
   poll_interval as "poll_seconds"

@@ -552,7 +552,7 @@ test "an episode's spells add up to its delay, and later calls aren't delayed" {
 }
 
 test "a delay ends on time between two polls" {
-  _ = output_after(paper_with(all_settings).replace("0.1", "15"), timeline => {
+  _ = output_after(timed_paper(poll: "15", grace: "30", all_settings), timeline => {
     timeline.read_from(1s, 60.0)
     timeline.wait_until(20s)
     timeline.expect_calls([("ann", 19s)])
