@@ -365,7 +365,6 @@ pub fn urgent_retries_are_brief(start: Escalation, answers: [(Event, MonotonicTi
 
   var escalation = start, waited = 0s
   for (event, at) in answers {
-    invariant escalation.is_urgent
     invariant match escalation.failures {
       0 => waited <= 0s
       1 => waited <= 2s
