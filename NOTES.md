@@ -3,6 +3,9 @@
 ## Open questions
 - **Should a reply with a bare `NaN` for its age count?** Python writes one, but it isn't JSON. So today
   the whole reply is unreadable and is silence, even at 90%, and the log says why. `"NaN"` in quotes counts.
+- **Should danger that came and went before an acknowledgment drop it?** Say ann is called about 70%, the
+  room reads 10% and then 40%, and then she answers. Today only the last bad reading is judged, as at a
+  hold's lapse. So nobody is called until the room is dangerously dry again.
 
 ## What must always hold
 1. When a room is too damp or too dry, we're called in the listed order, and the calls go on until
@@ -37,7 +40,7 @@
 - A safe reading's age is counted back from when it was asked for, so a slow reply looks older.
 - When an acknowledgment is seen, it's judged by the alarm's last bad reading. If that's dangerous on a
   side that it doesn't cover, it's dropped at once, even if the sensor is now silent or the room is
-  settling. Danger that a later bad reading had already replaced doesn't drop it.
+  settling.
 - A delay is over at its last instant, even if the first call hasn't gone yet. From then on the alarm
   has to settle.
 - A held alarm has to settle like any other. If its hold lapses meanwhile, the calls start again, and

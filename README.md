@@ -36,8 +36,8 @@ If the paging service needs a bearer token, set PAGER_TOKEN. PAGER_URL then has 
 A call that fails or stalls is retried after 2, 4, 8, 16, 32, 60 and 60 seconds. A minute after the
 eighth failure, or as soon as the room recovers in that minute, it's the next person's turn. In an
 urgent episode, a turn gets three attempts, however they fail. The retries come after 2 and 4 seconds,
-and the wait after the third failure is 8 seconds. When the list runs out, it starts again from the
-top. NOTES.md has the finer rules.
+and the next turn 8 seconds after the third failure, or as soon as the room recovers in that wait. When
+the list runs out, it starts again from the top. NOTES.md has the finer rules.
 
 Events are logged to standard error. On SIGTERM, SIGINT or SIGHUP it stops calling, and prints a
 report to standard output:
@@ -161,7 +161,8 @@ decided to place. A *turn* is one conservator's step in the call list.
   an urgent episode. The waits after an urgent turn's failures add up to 14 seconds at most, which leaves
   out the time that its requests take.
 - A relapse within the grace period resumes the turn, with the time and attempts that were left. It gets
-  all of them back if an acknowledgment has lapsed, or if it makes the episode urgent.
+  all of them back if an acknowledgment has lapsed, or if its danger drops one or makes the episode
+  urgent.
 - Any other alarm starts afresh from the top, and inherits no delay, hold or urgency.
 - Once a call is due, a spell that nobody acknowledges ends the turn or uses up some of it. Turning
   urgent gives that back. How many spells it takes to reach the next person isn't proved.
@@ -216,6 +217,7 @@ writer is outside it, and does block if standard error can't be opened as a stre
 - that the worker acts when a delay or a hold ends, and when danger starts the calls again
 - that a room recovers within a poll of its first safe measurement after `settle_seconds`
 - how paths and JSON are spelled, and that every valid reply is read, whatever it has for an age
+- which ages count as numbers, and that a sensor with no usable age is logged and reported as silent
 - that no accepted timings let lone safe readings keep a delayed room quiet, so long as the sensor
   service answers within `poll_seconds`
 - that the configured poll interval and timeout are used, and that each room has a random prefix

@@ -1,4 +1,7 @@
 # Reviews
+Each review describes the program at the commit that it names. Since then, the owner has settled the
+first review's gaps 3 and 6, the missing age in 1 and the other side's danger in 2, and the second
+review's gaps 1 and 2. README.md and NOTES.md say what holds today. The rest stay as they are.
 
 ## 2027-01-06, at f6f067c
 **No bug found.** Everything was tried on the built program, against fake services over real sockets.
