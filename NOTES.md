@@ -2,7 +2,8 @@
 
 ## Open questions
 - **Should a reply with a bare `NaN` for its age count?** Python writes one, but it isn't JSON. So today
-  the whole reply is unreadable and is silence, even at 90%, and the log says why. `"NaN"` in quotes counts.
+  the whole reply is unreadable and is silence, even at 90%, and the log says why. With `"NaN"` in
+  quotes, the reading counts.
 - **Should danger that came and went before an acknowledgment drop it?** Say ann is called about 70%, the
   room reads 10% and then 40%, and then she answers. Today only the last bad reading is judged, as at a
   hold's lapse. So nobody is called until the room is dangerously dry again.
