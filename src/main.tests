@@ -74,12 +74,12 @@ fn set_humidity(room: Str, percent: F64) { Peers.set_sensor(room, reading(percen
 test "conservators are called in order, a minute apart, and then from the top again" {
   _ = report_after(_ => {
     wait(30s)
-    expect Peers.attempts == 0
+    expect Peers.tries.size == 0
 
     since = checkpoint()
     set_humidity("paper", each(30.5, 70.5))
     wait(200s)
-    expect Peers.called("paper") == "ann bo cy ann" and Peers.attempts == 4
+    expect Peers.called("paper") == "ann bo cy ann" and Peers.tries.size == 4
     for i in 1..4 {
       expect 60s <= Peers.rings[i].at - Peers.rings[i - 1].at < 61s
     }
@@ -190,7 +190,7 @@ test "a stalled call is retried, and doesn't hold up another room" {
     set_humidity("oil & wood", 70.0)
     wait(66s)
     expect Peers.called("oil & wood") == "di ed"
-    expect Peers.called("paper") == "" and Peers.attempts == 2 + 4
+    expect Peers.called("paper") == "" and Peers.tries.size == 2 + 4
   })
 }
 
@@ -201,9 +201,9 @@ test "a stalled call is given up at the configured timeout, and retried 2 second
     set_humidity("paper", 70.0)
     worker = start_command("brief")
     wait(4900ms)
-    expect Peers.attempts == 1
+    expect Peers.tries.size == 1
     wait(200ms)
-    expect Peers.attempts == 2
+    expect Peers.tries.size == 2
     _ = stop(worker)
   })
 }
@@ -215,7 +215,7 @@ test "a call whose reply is lost is retried without ringing twice" {
     wait(15s)
     set_peer("pager", :ok)
     wait(30s)
-    expect Peers.called("paper") == "ann" and Peers.attempts == 4
+    expect Peers.called("paper") == "ann" and Peers.tries.size == 4
   })
 }
 
@@ -256,7 +256,7 @@ test "a call that reaches the service after the recovery doesn't ring" {
     set_peer("pager", :ok)
     set_humidity("paper", 50.0)
     wait(30s)
-    expect Peers.attempts == 1 and Peers.rings.is_empty()
+    expect Peers.tries.size == 1 and Peers.rings.is_empty()
   })
 }
 
@@ -345,10 +345,10 @@ test "a room that's damp for 45 seconds of each minute gets past a number that's
     worker = start_command("defaults")
     wait(1s)
     hover(damp_for: 45s, safe_for: 15s, spells: 4)
-    expect Peers.called("paper") == "" and Peers.attempts == 8
+    expect Peers.called("paper") == "" and Peers.tries.size == 8
 
     hover(damp_for: 45s, safe_for: 15s, spells: 1)
-    expect Peers.called("paper") == "bo" and Peers.attempts == 9
+    expect Peers.called("paper") == "bo" and Peers.tries.size == 9
     _ = stop(worker)
   })
 }
@@ -745,7 +745,7 @@ test "an urgent call doesn't wait for an ordinary one that's still on its way, w
     timeline.expect_calls([("ann", 2s)])
   })
 
-  expect urgencies() == [true] and Peers.attempts == 2 and Peers.alarms_heard_of.size == 2
+  expect urgencies() == [true] and Peers.tries.size == 2 and Peers.alarms_heard_of.size == 2
 }
 
 test "a bad setting for a room is refused by name, before any request" {

@@ -29,8 +29,7 @@ pub shared type Services {
   canceled: Set<Text> = Set(),
   pub readonly rings: List<Ring> = [],
   cancellations: List<Cancellation> = [],
-  pub readonly attempts: Int = 0,  // requests to place a call, whether or not they rang
-  pub readonly tries: List<Ring> = [],  // what each of those would have rung
+  pub readonly tries: List<Ring> = [],  // each request to place a call, whether or not it rang
   pub readonly alarms_heard_of: Set<Text> = Set(),  // by a request of any kind
 }
 
@@ -125,7 +124,6 @@ pub Services is Peers {
 }
 
 fn Services.place_call(edit self, alarm: Str, step: Int, request: PeerRequest) -> FakeResponse {
-  @attempts += 1
   room = request.text_at("room")
   percent = json.parse(request.body).at("percent").float() catch e { panic("{e}") }
   is_urgent = request.body.contains(`"urgent":true`)
