@@ -1,15 +1,19 @@
+import ./config_files { ConfigFile, RoomEntry, paper }
 import ./humidity { Reading }
 import ./room { Room }
 
-const paper = `{"name": "paper", "low": 45, "high": 55.5, "call": ["ann"]}`
+const defaults = ConfigFile { rooms: [paper] }
 
-fn problem(rooms: Str, more: Str = "") -> Text {
-  _ = json.decode_strict<Config>("\{\"rooms\": [{rooms}]{more}\}") catch e { return "{e}" }
+fn problem(file: ConfigFile) -> Text {
+  _ = json.decode_strict<Config>(file.json()) catch e { return "{e}" }
   "none"
 }
 
+fn room_problem(entry: RoomEntry) -> Text { problem(ConfigFile { rooms: [entry] }) }
+
 test "timings have defaults, and can be set in seconds" {
-  config = json.decode_strict<Config>("\{\"rooms\": [{paper}], \"grace_seconds\": 1.5\}")
+  file = ConfigFile { rooms: [RoomEntry { ..paper, high: 55.5 }], grace_seconds: 1.5 }
+  config = json.decode_strict<Config>(file.json())
   expect config.poll_interval == 15s and config.request_timeout == 10s
   expect config.rules_for(config.rooms[0]) == Rules {
     range: Range { low: 45.0, high: 55.5 },
@@ -20,19 +24,24 @@ test "timings have defaults, and can be set in seconds" {
 }
 
 test "a config that couldn't protect a room is refused" {
-  expect problem(paper) == "none"
-  expect problem("").contains("needs at least one room")
-  expect problem("{paper}, {paper}").contains("two rooms have the same name")
-  expect problem(paper.replace("paper", " ")).contains("can't be blank")
-  expect problem(paper.replace("45", "60")).contains("low has to be below high")
-  expect problem(paper.replace("55.5", "101")).contains("must be from 0 to 100")
-  expect problem(paper.replace(`"ann"`, "")).contains("needs at least one conservator")
-  expect problem(paper.replace("ann", "")).contains("can't have a blank name")
-  for setting in ["poll", "max_reading_age", "acknowledge", "timeout"] {
-    expect problem(paper, ", \"{setting}_seconds\": 0").contains("must be more than 0")
+  expect problem(defaults) == "none"
+  expect problem(ConfigFile { rooms: [] }).contains("needs at least one room")
+  expect problem(ConfigFile { rooms: [paper, paper] }).contains("two rooms have the same name")
+  expect room_problem(RoomEntry { ..paper, name: " " }).contains("can't be blank")
+  expect room_problem(RoomEntry { ..paper, low: 60.0 }).contains("low has to be below high")
+  expect room_problem(RoomEntry { ..paper, high: 101.0 }).contains("must be from 0 to 100")
+  expect room_problem(RoomEntry { ..paper, call: [] }).contains("needs at least one conservator")
+  expect room_problem(RoomEntry { ..paper, call: [""] }).contains("can't have a blank name")
+  for file in [
+    ConfigFile { ..defaults, poll_seconds: 0.0 },
+    ConfigFile { ..defaults, max_reading_age_seconds: 0.0 },
+    ConfigFile { ..defaults, acknowledge_seconds: 0.0 },
+    ConfigFile { ..defaults, timeout_seconds: 0.0 },
+  ] {
+    expect problem(file).contains("must be more than 0")
   }
 
-  expect problem(paper, `, "grace_seconds": -1`).contains("can't be negative")
+  expect problem(ConfigFile { ..defaults, grace_seconds: -1.0 }).contains("can't be negative")
 }
 
 type Tenths = Int where 0 <= it <= 60
@@ -45,9 +54,13 @@ test "no config that's accepted lets lone safe readings keep a damp room quiet" 
   damp_polls: Polls,
   is_slow: Bool,
 ) {
-  delayed = paper.replace(`"paper"`, "\"prints\", \"delay_seconds\": {delay}e-1")
-  timings = "\"poll_seconds\": {poll}e-1, \"grace_seconds\": {grace}e-1"
-  config = json.decode_strict<Config>("\{\"rooms\": [{paper}, {delayed}], {timings}\}") catch _ {
+  file = ConfigFile {
+    rooms: [paper, RoomEntry { ..paper, name: "prints", delay_seconds: F64(delay) / 10.0 }],
+    poll_seconds: F64(poll) / 10.0,
+    grace_seconds: F64(grace) / 10.0,
+  }
+
+  config = json.decode_strict<Config>(file.json()) catch _ {
     expect poll == 0 or (delay > 0 and grace < 2 * poll)
     return
   }

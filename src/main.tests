@@ -4,22 +4,10 @@ import server/scenarios {
   Behavior, FakeResponse, HostProcess, OutgoingCall, PeerResponse, Peers, checkpoint, peer_address,
   run_command, set_peer, set_peer_behavior, start_command, wait, write_file,
 }
+import ./config_files { ConfigFile, RoomEntry, brisk, paper, paper_with_danger, two_rooms }
 import ./services { Services, reading }
 
 with scenarios, Peers = Services()
-
-const two_rooms = """
-  \{
-    "poll_seconds": 5, "acknowledge_seconds": 60, "grace_seconds": 120,
-    "rooms": [
-      \{"name": "paper", "low": 45, "high": 55, "call": ["ann", "bo", "cy"]\},
-      \{"name": "oil & wood", "low": 40, "high": 60, "call": ["di", "ed"]\}
-    ]
-  \}
-  """
-
-const default_timings =
-  `{"rooms": [{"name": "paper", "low": 45, "high": 55, "call": ["ann", "bo"]}]}`
 
 fn with_services(scene: fn()) {
   variables: [Str] = [
@@ -27,8 +15,12 @@ fn with_services(scene: fn()) {
     "PAGER_URL={peer_address("pager")}",
     "PAGER_TOKEN=placeholder-token",
   ]
-  files: [(Str, [u8])] = [("rooms", two_rooms.bytes), ("defaults", default_timings.bytes)]
-  scenarios.run(main, autostart: false, settings: variables, files: files, scene)
+  scenarios.run(main, autostart: false, settings: variables, scene)
+}
+
+fn start_worker(config: ConfigFile) -> HostProcess {
+  write_file("config", config.json())
+  start_command("config")
 }
 
 // Runs the worker for the length of a story, stops it, and returns its report.
@@ -36,7 +28,7 @@ fn report_after(story: fn(HostProcess)) -> Text {
   var printed = ""
   with_services(() => {
     since = checkpoint()
-    worker = start_command("rooms")
+    worker = start_worker(two_rooms())
     wait(1s)
     story(worker)
     printed = name_alarms(stop(worker), since.outgoing_calls("PUT"))
@@ -119,9 +111,8 @@ test "a reading that's out of range calls someone, however odd its value or its 
 test "a room's name reaches both services as it's written" {
   name = each("..", "a/b?c=d#e", "50%20+", "dépôt 2", " padded ")
   with_services(() => {
-    write_file("odd", default_timings.replace("paper", name))
     set_humidity(name, 70.0)
-    worker = start_command("odd")
+    worker = start_worker(ConfigFile { rooms: [RoomEntry { ..paper, name }] })
     wait(1s)
     expect Peers.called(name) == "ann"
     _ = stop(worker)
@@ -196,10 +187,9 @@ test "a stalled call is retried, and doesn't hold up another room" {
 
 test "a stalled call is given up at the configured timeout, and retried 2 seconds later" {
   with_services(() => {
-    write_file("brief", default_timings.replace(`{"rooms"`, `{"timeout_seconds": 3, "rooms"`))
     Peers.stall_calls("paper")
     set_humidity("paper", 70.0)
-    worker = start_command("brief")
+    worker = start_worker(ConfigFile { rooms: [paper], timeout_seconds: 3.0 })
     wait(4900ms)
     expect Peers.tries.size == 1
     wait(200ms)
@@ -342,7 +332,7 @@ fn hover(damp_for: Duration, safe_for: Duration, spells: Int) {
 test "a room that's damp for 45 seconds of each minute gets past a number that's refused" {
   with_services(() => {
     Peers.refuse_calls_to("ann")
-    worker = start_command("defaults")
+    worker = start_worker(ConfigFile { rooms: [paper] })
     wait(1s)
     hover(damp_for: 45s, safe_for: 15s, spells: 4)
     expect Peers.called("paper") == "" and Peers.tries.size == 8
@@ -378,13 +368,6 @@ test "a hovering room moves on when each spell ends before its stalled call time
 
 // ## Quick relapses, to the second
 
-const brisk_timings = """
-  \{
-    "poll_seconds": 0.1, "acknowledge_seconds": 10,
-    "rooms": [\{"name": "paper", "low": 45, "high": 55, "call": ["ann", "bo", "cy"]\}]
-  \}
-  """
-
 const a_few_polls = 300ms
 
 // Tells a story in times since the worker started.
@@ -392,11 +375,10 @@ type Timeline { start: Moment }
 
 data Output { report: Text = "", log: Text = "" }
 
-fn output_after(config_text: Str, story: fn(Timeline)) -> Output {
+fn output_after(config: ConfigFile, story: fn(Timeline)) -> Output {
   var output = Output {}
   with_services(() => {
-    write_file("brisk", config_text)
-    worker = start_command("brisk")
+    worker = start_worker(config)
     story(Timeline { start: Clock.now() })
     output = Output { report: stop(worker), log: worker.stderr() }
   })
@@ -404,7 +386,7 @@ fn output_after(config_text: Str, story: fn(Timeline)) -> Output {
   output
 }
 
-fn brisk_report_after(story: fn(Timeline)) -> Text { output_after(brisk_timings, story).report }
+fn brisk_report_after(story: fn(Timeline)) -> Text { output_after(brisk(), story).report }
 
 fn Timeline.wait_until(self, time: Duration) { wait(max(@start + time - Clock.now(), 0s)) }
 
@@ -498,13 +480,7 @@ test "a recovery doesn't carry over the extra wait" {
 
 // ## Delays, holds and danger
 
-const all_settings = `"delay_seconds": 4, "hold_seconds": 30, "danger_low": 35, "danger_high": 65`
-
-fn paper_with(room_settings: Str) -> Text {
-  brisk_timings
-    .replace(`"rooms"`, `"grace_seconds": 20, "rooms"`)
-    .replace(`"call"`, "{room_settings}, \"call\"")
-}
+const delayed_and_held = RoomEntry { ..paper_with_danger, delay_seconds: 4.0, hold_seconds: 30.0 }
 
 fn Timeline.read_from(self, time: Duration, percent: F64) {
   @wait_until(time)
@@ -517,7 +493,7 @@ fn Timeline.spell(self, from: Duration, to: Duration, percent: F64 = 60.0) {
 }
 
 test "the pager hears nothing of a delayed alarm, and a new episode has a whole delay" {
-  output = output_after(paper_with(all_settings), timeline => {
+  output = output_after(brisk(delayed_and_held), timeline => {
     timeline.spell(0s, 3s)
     timeline.read_from(25s, 60.0)
     timeline.wait_until(28s)
@@ -540,7 +516,7 @@ test "the pager hears nothing of a delayed alarm, and a new episode has a whole 
 }
 
 test "an episode's spells add up to its delay, and later calls aren't delayed" {
-  _ = output_after(paper_with(all_settings), timeline => {
+  _ = output_after(brisk(delayed_and_held), timeline => {
     timeline.spell(0s, 3s)
     timeline.spell(5s, 8s)
     timeline.read_from(10s, 60.0)
@@ -552,7 +528,8 @@ test "an episode's spells add up to its delay, and later calls aren't delayed" {
 }
 
 test "a delay ends on time between two polls" {
-  _ = output_after(timed_paper(poll: "15", grace: "30", all_settings), timeline => {
+  config = ConfigFile { ..brisk(delayed_and_held), poll_seconds: 15.0, grace_seconds: 30.0 }
+  _ = output_after(config, timeline => {
     timeline.read_from(1s, 60.0)
     timeline.wait_until(20s)
     timeline.expect_calls([("ann", 19s)])
@@ -580,7 +557,7 @@ fn Timeline.acknowledge_at(self, time: Duration, name: Str) {
 }
 
 test "a delay and a hold both end while the sensor is silent" {
-  output = output_after(paper_with(all_settings), timeline => {
+  output = output_after(brisk(delayed_and_held), timeline => {
     timeline.read_from(0s, 60.0)
     timeline.wait_until(1s)
     Peers.set_sensor("paper", FakeResponse { delay_ms: 60_000 })
@@ -596,7 +573,7 @@ test "a delay and a hold both end while the sensor is silent" {
 }
 
 test "relapses are held without stretching the hold, and the next one after it calls" {
-  output = output_after(paper_with(all_settings), timeline => {
+  output = output_after(brisk(delayed_and_held), timeline => {
     timeline.read_from(0s, 60.0)
     timeline.acknowledge_at(6s, "ann")
     timeline.read_from(8s, 50.0)
@@ -616,7 +593,7 @@ test "relapses are held without stretching the hold, and the next one after it c
 
 test "a held relapse is reported as acknowledged, and leaves a cancellation's retries alone" {
   Peers.refuse_to_cancel([0])
-  output = output_after(paper_with(all_settings), timeline => {
+  output = output_after(brisk(delayed_and_held), timeline => {
     timeline.read_from(0s, 60.0)
     timeline.acknowledge_at(6s, "ann")
     timeline.read_from(8s, 50.0)
@@ -631,7 +608,7 @@ test "a held relapse is reported as acknowledged, and leaves a cancellation's re
 
 test "replaced and recovered ids hold up no call, and are reported in order of age" {
   for ring in 0..4 { Peers.set_cancel_reply(ring, CancelReply.stalls.response()) }
-  output = output_after(paper_with(`"hold_seconds": 1`), timeline => {
+  output = output_after(brisk(RoomEntry { ..paper, hold_seconds: 1.0 }), timeline => {
     for start in [0s, 4s] {
       timeline.read_from(start, 60.0)
       timeline.acknowledge_at(start + 1s, "ann")
@@ -659,7 +636,7 @@ test "replaced and recovered ids hold up no call, and are reported in order of a
 fn urgencies() -> List<Bool> { Peers.rings.map(ring => ring.is_urgent) }
 
 test "danger ends a delay and an ordinary hold, and urgency lapses with its acknowledgment" {
-  output = output_after(paper_with(all_settings), timeline => {
+  output = output_after(brisk(delayed_and_held), timeline => {
     timeline.read_from(0s, 65.0)
     timeline.read_from(2s, 65.1)
     timeline.acknowledge_at(3s, "ann")
@@ -678,7 +655,7 @@ test "danger ends a delay and an ordinary hold, and urgency lapses with its ackn
 }
 
 test "a room that keeps crossing a danger limit starts again once, and then gets past bo" {
-  _ = output_after(paper_with(all_settings), timeline => {
+  _ = output_after(brisk(delayed_and_held), timeline => {
     timeline.read_from(0s, 60.0)
     for second in 16..=37 {
       timeline.read_from(1s * second, if second % 2 == 0 { 70.0 } else { 60.0 })
@@ -693,7 +670,7 @@ test "a room that keeps crossing a danger limit starts again once, and then gets
 
 test "the report has an urgent alarm's latest id, and the one that couldn't be canceled" {
   Peers.refuse_to_cancel([0, 1, 2])
-  output = output_after(paper_with(all_settings), timeline => {
+  output = output_after(brisk(delayed_and_held), timeline => {
     timeline.read_from(0s, 60.0)
     timeline.acknowledge_at(6s, "ann")
     timeline.read_from(12s, 70.0)
@@ -714,7 +691,7 @@ test "the report has an urgent alarm's latest id, and the one that couldn't be c
 test "a danger limit can be the end of the range, and says nothing of the other side" {
   (percent, time, is_urgent) = each((44.9, 0s, true), (99.0, 4s, false))
   age_seconds = each(0, 100_000)
-  _ = output_after(paper_with(`"delay_seconds": 4, "danger_low": 45`), timeline => {
+  _ = output_after(brisk(RoomEntry { ..paper, delay_seconds: 4.0, danger_low: 45.0 }), timeline => {
     Peers.set_sensor("paper", reading(percent, age_seconds))
     timeline.wait_until(5s)
     timeline.expect_calls([("ann", time)])
@@ -724,7 +701,7 @@ test "a danger limit can be the end of the range, and says nothing of the other 
 }
 
 test "an ordinary call's acknowledgment that's on its way back doesn't quiet the urgent ones" {
-  _ = output_after(paper_with(`"danger_high": 65`), timeline => {
+  _ = output_after(brisk(RoomEntry { ..paper, danger_high: 65.0 }), timeline => {
     timeline.read_from(0s, 60.0)
     timeline.acknowledge_at(1s, "ann")
     Peers.delay_checks(3s)
@@ -736,7 +713,7 @@ test "an ordinary call's acknowledgment that's on its way back doesn't quiet the
 }
 
 test "an urgent call doesn't wait for an ordinary one that's still on its way, which never rings" {
-  _ = output_after(paper_with(`"danger_high": 65`), timeline => {
+  _ = output_after(brisk(RoomEntry { ..paper, danger_high: 65.0 }), timeline => {
     set_peer("pager", :slow(5s))
     timeline.read_from(0s, 60.0)
     timeline.read_from(2s, 70.0)
@@ -764,7 +741,8 @@ test "a bad setting for a room is refused by name, before any request" {
     ("danger_high", "101"),
   )
   with_services(() => {
-    write_file("bad", paper_with("\"{setting}\": {value}"))
+    room = `"name": "paper", "low": 45, "high": 55, "call": ["ann"]`
+    write_file("bad", "\{\"rooms\": [\{{room}, \"{setting}\": {value}\}]\}")
     since = checkpoint()
     result = run_command("bad")
     expect result.exit_code == 2 and result.stderr.contains(setting)
@@ -772,18 +750,13 @@ test "a bad setting for a room is refused by name, before any request" {
   })
 }
 
-fn timed_paper(poll: Str, grace: Str, room_settings: Str) -> Text {
-  paper_with(room_settings)
-    .replace(`"poll_seconds": 0.1`, "\"poll_seconds\": {poll}")
-    .replace(`"grace_seconds": 20`, "\"grace_seconds\": {grace}")
-}
-
 test "a delay with a grace period of less than two polls is refused, before any request" {
-  (poll, grace, delay) = each(("0.15", "0.1", "3"), ("15", "0", "300"), ("15", "29.9", "300"))
+  (poll_seconds, grace_seconds, delay_seconds) =
+    each((0.15, 0.1, 3.0), (15.0, 0.0, 300.0), (15.0, 29.9, 300.0))
+  room = RoomEntry { ..paper, delay_seconds }
   with_services(() => {
-    write_file("bad", timed_paper(poll, grace, "\"delay_seconds\": {delay}"))
     since = checkpoint()
-    worker = start_command("bad")
+    worker = start_worker(ConfigFile { rooms: [room], poll_seconds, grace_seconds })
     wait(1s)
     expect worker.exit_code() == 2
     expect worker.stderr().contains("delay_seconds") and worker.stderr().contains("grace_seconds")
@@ -792,20 +765,22 @@ test "a delay with a grace period of less than two polls is refused, before any 
 }
 
 test "a grace period of two polls is enough for a delay, and any will do without one" {
-  (grace, setting) =
-    each(("30", `"delay_seconds": 300`), ("0", `"delay_seconds": 0`), ("0", danger_limits))
-  expect output_after(timed_paper("15", grace, setting), _ => wait(1s)).report == "Open alarms: 0\n"
+  (grace_seconds, room) = each(
+    (30.0, RoomEntry { ..paper, delay_seconds: 300.0 }),
+    (0.0, RoomEntry { ..paper, delay_seconds: 0.0 }),
+    (0.0, paper_with_danger),
+  )
+  config = ConfigFile { rooms: [room], poll_seconds: 15.0, grace_seconds }
+  expect output_after(config, _ => wait(1s)).report == "Open alarms: 0\n"
 }
 
 // ## Settling
 
-const settling = `"settle_seconds": 5`
-
-fn settling_paper_with(room_settings: Str) -> Text { paper_with("{settling}, {room_settings}") }
+const settling = RoomEntry { ..paper, settle_seconds: 5.0 }
 
 test "a room recovers once it has settled, or without that setting at its first safe reading" {
-  (config_text, recovery) = each((paper_with(settling), 7s), ("{brisk_timings}", 2s))
-  output = output_after(config_text, timeline => {
+  (room, recovery) = each((settling, 7s), (paper, 2s))
+  output = output_after(brisk(room), timeline => {
     timeline.spell(0s, 2s)
     timeline.wait_until(9s)
     timeline.expect_calls([("ann", 0s)])
@@ -816,7 +791,7 @@ test "a room recovers once it has settled, or without that setting at its first 
 }
 
 test "a room that keeps dipping into range is called about in order, under one id" {
-  _ = output_after(paper_with(settling), timeline => {
+  _ = output_after(brisk(settling), timeline => {
     for second in 0..25 by 3 { timeline.spell(1s * second, 1s * second + 1s) }
     timeline.expect_calls([("ann", 0s), ("bo", 10s), ("cy", 20s)])
     timeline.expect_cancels(ring: 0, [])
@@ -826,7 +801,7 @@ test "a room that keeps dipping into range is called about in order, under one i
 }
 
 test "while a room settles, its calls go on, and they and the report give its last bad reading" {
-  output = output_after(paper_with(settling), timeline => {
+  output = output_after(brisk(settling), timeline => {
     since = checkpoint()
     timeline.spell(0s, 7s)
     timeline.wait_until(11s)
@@ -843,7 +818,7 @@ test "while a room settles, its calls go on, and they and the report give its la
 }
 
 test "a turn runs on while a room settles, and the grace period starts when it has" {
-  _ = output_after(paper_with(settling), timeline => {
+  _ = output_after(brisk(settling), timeline => {
     timeline.spell(0s, 7s)
     timeline.read_from(30s, 60.0)
     timeline.wait_until(39s)
@@ -855,7 +830,7 @@ test "a turn runs on while a room settles, and the grace period starts when it h
 }
 
 test "an acknowledgment with no hold outlasts a dip, and lapses once the room has settled" {
-  _ = output_after(paper_with(settling), timeline => {
+  _ = output_after(brisk(settling), timeline => {
     timeline.read_from(0s, 60.0)
     timeline.acknowledge_at(1s, "ann")
     timeline.read_from(3s, 50.0)
@@ -870,7 +845,7 @@ test "an acknowledgment with no hold outlasts a dip, and lapses once the room ha
 }
 
 test "an alarm only has to settle once its delay is over" {
-  _ = output_after(settling_paper_with(`"delay_seconds": 4`), timeline => {
+  _ = output_after(brisk(RoomEntry { ..settling, delay_seconds: 4.0 }), timeline => {
     timeline.spell(0s, 3s)
     timeline.spell(6s, 9s)
     timeline.wait_until(20s)
@@ -882,7 +857,7 @@ test "an alarm only has to settle once its delay is over" {
 }
 
 test "danger in a room that's settling replaces its id at once, and starts the count again" {
-  _ = output_after(settling_paper_with(`"danger_high": 65`), timeline => {
+  _ = output_after(brisk(RoomEntry { ..settling, danger_high: 65.0 }), timeline => {
     timeline.spell(0s, 2s)
     timeline.spell(4s, 5s, percent: 70.0)
     timeline.wait_until(15s)
@@ -901,7 +876,7 @@ test "a room whose sensor is silent when the count runs out recovers only at a s
     reading(50.0, age_seconds: 121),
   )
   silent_from = each(2s, 4s)  // with no safe reading before it, or with some
-  _ = output_after(paper_with(settling), timeline => {
+  _ = output_after(brisk(settling), timeline => {
     timeline.spell(0s, 2s)
     timeline.wait_until(silent_from)
     Peers.set_sensor("paper", silence)
@@ -912,8 +887,6 @@ test "a room whose sensor is silent when the count runs out recovers only at a s
   })
 }
 
-const danger_limits = `"danger_low": 35, "danger_high": 65`
-
 fn Timeline.measure_at(self, time: Duration, percent: F64) {
   @wait_until(time)
   Peers.set_measurement("paper", percent, Clock.now())
@@ -921,7 +894,7 @@ fn Timeline.measure_at(self, time: Duration, percent: F64) {
 
 test "a sensor that dies after one safe measurement doesn't close a settling alarm" {
   (damp_until, measured_at) = each((2s, 2s), (1s, 1.5s))
-  output = output_after(settling_paper_with(danger_limits), timeline => {
+  output = output_after(brisk(RoomEntry { ..paper_with_danger, settle_seconds: 5.0 }), timeline => {
     timeline.spell(0s, damp_until)
     timeline.measure_at(measured_at, 50.0)
     timeline.wait_until(12s)
@@ -937,7 +910,7 @@ test "a sensor that dies after one safe measurement doesn't close a settling ala
 }
 
 test "a room with a slow sensor recovers at its first measurement after the count has run out" {
-  output = output_after(settling_paper_with(danger_limits), timeline => {
+  output = output_after(brisk(RoomEntry { ..paper_with_danger, settle_seconds: 5.0 }), timeline => {
     timeline.read_from(0s, 60.0)
     for time in [2s, 5s, 8s, 11s] { timeline.measure_at(time, 50.0) }
     timeline.wait_until(12s)
@@ -951,8 +924,11 @@ test "a room with a slow sensor recovers at its first measurement after the coun
 // ## Damp and dry danger
 
 test "an answer about damp air doesn't hide dangerously dry air, while settling or held" {
-  (setting, canceled_at) = each((settling, 4s), (`"hold_seconds": 30`, 3s))
-  output = output_after(paper_with("{setting}, {danger_limits}"), timeline => {
+  (room, canceled_at) = each(
+    (RoomEntry { ..paper_with_danger, settle_seconds: 5.0 }, 4s),
+    (RoomEntry { ..paper_with_danger, hold_seconds: 30.0 }, 3s),
+  )
+  output = output_after(brisk(room), timeline => {
     timeline.read_from(0s, 70.0)
     timeline.acknowledge_at(1s, "ann")
     timeline.read_from(3s, 50.0)
@@ -969,7 +945,7 @@ test "an answer about damp air doesn't hide dangerously dry air, while settling 
 }
 
 test "an answer about damp air is dropped if the room is already dangerously dry" {
-  output = output_after(paper_with(danger_limits), timeline => {
+  output = output_after(brisk(paper_with_danger), timeline => {
     timeline.read_from(0s, 70.0)
     timeline.read_from(2s, 10.0)
     timeline.wait_until(3s)
@@ -986,7 +962,7 @@ test "an answer about damp air is dropped if the room is already dangerously dry
 }
 
 test "an answer about damp air covers damper air, and dry air that isn't dangerous" {
-  _ = output_after(paper_with(danger_limits), timeline => {
+  _ = output_after(brisk(paper_with_danger), timeline => {
     timeline.read_from(0s, 70.0)
     timeline.read_from(2s, each(99.0, 40.0))
     timeline.acknowledge_at(5s, "ann")
@@ -997,7 +973,7 @@ test "an answer about damp air covers damper air, and dry air that isn't dangero
 }
 
 test "a room that swings between both dangers is called about in order, under one id" {
-  _ = output_after(paper_with(danger_limits), timeline => {
+  _ = output_after(brisk(paper_with_danger), timeline => {
     for second in 0..=22 {
       timeline.read_from(1s * second, if second % 2 == 0 { 70.0 } else { 10.0 })
     }
@@ -1019,7 +995,7 @@ fn Timeline.expect_tries(self, name: Str, times: [Duration]) {
 
 test "a refused number gets three urgent attempts" {
   Peers.refuse_calls_to("ann", status: 422)
-  _ = output_after(paper_with(danger_limits), timeline => {
+  _ = output_after(brisk(paper_with_danger), timeline => {
     timeline.read_from(0s, 90.0)
     timeline.wait_until(15s)
     timeline.expect_tries("ann", [0s, 2s, 6s])
@@ -1029,7 +1005,7 @@ test "a refused number gets three urgent attempts" {
 
 test "danger gives a refused number three more attempts, under a new id" {
   Peers.refuse_calls_to("ann", status: 422)
-  _ = output_after(paper_with(danger_limits), timeline => {
+  _ = output_after(brisk(paper_with_danger), timeline => {
     timeline.read_from(0s, 60.0)
     timeline.read_from(10s, 90.0)
     timeline.wait_until(25s)
@@ -1042,7 +1018,7 @@ test "danger gives a refused number three more attempts, under a new id" {
 
 test "a refused number keeps its eight attempts in a room that isn't in danger" {
   Peers.refuse_calls_to("ann", status: 422)
-  _ = output_after(paper_with(danger_limits).replace("0.1", "5"), timeline => {
+  _ = output_after(brisk(paper_with_danger, poll_seconds: 5.0), timeline => {
     timeline.read_from(0s, 60.0)
     timeline.wait_until(243s)
     timeline.expect_tries("ann", [0s, 2s, 6s, 14s, 30s, 62s, 122s, 182s])
@@ -1052,7 +1028,7 @@ test "a refused number keeps its eight attempts in a room that isn't in danger" 
 
 test "urgent calls that stall get three attempts too" {
   Peers.stall_calls("paper")
-  _ = output_after(paper_with(danger_limits), timeline => {
+  _ = output_after(brisk(paper_with_danger), timeline => {
     timeline.read_from(0s, 90.0)
     timeline.wait_until(45s)
     timeline.expect_tries("ann", [0s, 12s, 26s])
@@ -1097,7 +1073,7 @@ fn percents_rung() -> List<F64> { Peers.rings.map(ring => ring.percent) }
 
 test "a dangerous reading with no usable age calls at once, and a safe one closes nothing" {
   age = each(`, "age_seconds": null`, "", `, "age_seconds": "unknown"`)
-  output = output_after(paper_with(danger_limits), timeline => {
+  output = output_after(brisk(paper_with_danger), timeline => {
     Peers.set_sensor("paper", FakeResponse { body: "\{\"percent\": 90{age}\}" })
     timeline.wait_until(2s)
     Peers.set_sensor("paper", FakeResponse { body: `{"percent": 50}` })
@@ -1114,7 +1090,7 @@ test "a dangerous reading with no usable age calls at once, and a safe one close
 
 // Has the service give 10% and then 50%, with this JSON as the age of both.
 fn check_age(age: Str, is_number: Bool) {
-  output = output_after(paper_with(danger_limits).replace("0.1", "1"), timeline => {
+  output = output_after(brisk(paper_with_danger, poll_seconds: 1.0), timeline => {
     Peers.set_sensor("paper", FakeResponse { body: "\{\"age_seconds\": {age}, \"percent\": 10\}" })
     wait(1.5s)
     timeline.expect_calls([("ann", 0s)])
@@ -1193,12 +1169,17 @@ test "a slow safe reading from before the last bad one isn't recovery" {
 
 test "a sensor is polled, waited for and trusted for as long as the config says" {
   (age_seconds, delay_ms, is_silent) = each((30, 0, true), (25, 2900, false), (0, 3100, true))
+  config = ConfigFile {
+    rooms: [paper],
+    poll_seconds: 40.0,
+    timeout_seconds: 3.0,
+    max_reading_age_seconds: 29.0,
+  }
+
   with_services(() => {
-    timings = `{"poll_seconds": 40, "timeout_seconds": 3, "max_reading_age_seconds": 29, "rooms"`
-    write_file("timed", default_timings.replace(`{"rooms"`, timings))
     Peers.set_sensor("paper", FakeResponse { ..reading(50.0, age_seconds), delay_ms })
     since = checkpoint()
-    worker = start_command("timed")
+    worker = start_worker(config)
     wait(100s)
     expect since.outgoing_calls("GET").size == 3
     expect stop(worker).contains("the sensor in paper is silent") == is_silent
@@ -1383,7 +1364,7 @@ test "a shutdown in mid-call places no more, and leaves an open alarm's calls al
 
 test "each stop signal gets a report" {
   with_services(() => {
-    worker = start_command("rooms")
+    worker = start_worker(two_rooms())
     wait(1s)
     worker.signal(each(:term, :int, :hup))
     expect worker.wait_for_exit(1s) == 0 and worker.stdout() == "Open alarms: 0\n"
@@ -1410,7 +1391,7 @@ test "the log has every event in order, up to those of the shutdown itself" {
 
 test "a report that can't be written is an error" {
   with_services(() => {
-    worker = start_command("rooms")
+    worker = start_worker(two_rooms())
     wait(1s)
     worker.close_output()
     worker.signal(:term)
@@ -1422,7 +1403,10 @@ test "a missing or misspelled config stops the worker from starting" {
   with_services(() => {
     expect run_command("nowhere").exit_code == 2
 
-    write_file("typo", two_rooms.replace("grace_seconds", "grace_second"))
+    write_file(
+      "typo",
+      json.object().put("rooms", two_rooms().rooms).put("grace_second", 120).finish(),
+    )
     result = run_command("typo")
     expect result.exit_code == 2 and result.stderr.contains("grace_second")
   })
@@ -1536,7 +1520,7 @@ test "with every setting, danger is heard, no alarm is forgotten and no old id r
   scenes: Scenes,
 ) {
   set_time_limit(120s)
-  _ = output_after(paper_with(all_settings).replace("0.1", "1"), _ => {
+  _ = output_after(brisk(delayed_and_held, poll_seconds: 1.0), _ => {
     for scene in scenes {
       set_humidity("paper", scene.air.percent)
       wait(1.5s)
@@ -1580,12 +1564,15 @@ test "however a room swings, its danger is being called about, or was answered f
   swings: Swings,
 ) {
   set_time_limit(120s)
-  var settings = "{danger_limits}"
-  if room.has_hold { settings.add(`, "hold_seconds": 30`) }
-  if room.settles { settings.add(", {settling}") }
+  entry = RoomEntry {
+    ..paper_with_danger,
+    hold_seconds: if room.has_hold { 30.0 } else { none },
+    settle_seconds: if room.settles { 5.0 } else { none },
+  }
+
   if room.refuses_bo { Peers.refuse_calls_to("bo") }
 
-  _ = output_after(paper_with(settings).replace("0.1", "1"), _ => {
+  _ = output_after(brisk(entry, poll_seconds: 1.0), _ => {
     wait(1s)  // The worker is ready for a signal by now.
     for swing in swings {
       set_humidity("paper", swing.level.percent)
@@ -1617,7 +1604,7 @@ test "however a room dips before it settles, it gets the calls of one that staye
   set_time_limit(120s)
 
   // The half second keeps the recovery away from the end of a turn.
-  _ = output_after(paper_with(`"settle_seconds": 4.5`), timeline => {
+  _ = output_after(brisk(RoomEntry { ..paper, settle_seconds: 4.5 }), timeline => {
     var time = 0s, recovery = 0s
     for wobble in wobbles {
       dip = time + 1s * wobble.damp_seconds
@@ -1718,7 +1705,7 @@ test "a shutdown cancels all that the pager will, whatever it does about the res
 test "whatever fails, recovered rooms go quiet and the rest are called in order" {
   set_time_limit(120s)
   with_services(() => {
-    var worker = start_command("rooms")
+    var worker = start_worker(two_rooms())
     wait(1s)
     set_humidity("paper", 70.0)
     set_humidity("oil & wood", 70.0)
@@ -1740,7 +1727,7 @@ test "whatever fails, recovered rooms go quiet and the rest are called in order"
 
       wait(1m)
       (paper_calls, oil_calls) = (Peers.called("paper"), Peers.called("oil & wood"))
-      worker = start_command("rooms")
+      worker = start_worker(two_rooms())
       wait(100s)
       expect Peers.called("paper") == paper_calls
       expect Peers.called("oil & wood") == "{oil_calls} di ed".trim()
@@ -1756,9 +1743,9 @@ test "whatever fails, recovered rooms go quiet and the rest are called in order"
 
 test "whatever fails, danger gets past an ordinary call's hold, and the old id is canceled" {
   set_time_limit(120s)
+  config = two_rooms(RoomEntry { ..paper, hold_seconds: 3600.0, danger_high: 65.0 })
   with_services(() => {
-    write_file("held", two_rooms.replace("55,", `55, "hold_seconds": 3600, "danger_high": 65,`))
-    var worker = start_command("held")
+    var worker = start_worker(config)
     set_humidity("paper", 60.0)
     wait(6s)
     Peers.acknowledge("ann")
@@ -1771,7 +1758,7 @@ test "whatever fails, danger gets past an ordinary call's hold, and the old id i
 
     // A run that's been killed leaves its calls as they were, and the next starts from the top.
     has_ended = worker.exit_code() is not none
-    if has_ended { worker = start_command("held") }
+    if has_ended { worker = start_worker(config) }
     wait(90s)
 
     // Three failures end ann's turn, though one of those calls may have reached her.
@@ -1791,8 +1778,7 @@ test "whatever fails, danger gets past an ordinary call's hold, and the old id i
 test "whatever fails, a dip cancels no call and rings nobody again" {
   set_time_limit(120s)
   with_services(() => {
-    write_file("settling", two_rooms.replace("55,", `55, "settle_seconds": 90,`))
-    worker = start_command("settling")
+    worker = start_worker(two_rooms(RoomEntry { ..paper, settle_seconds: 90.0 }))
     timeline = Timeline { start: Clock.now() }
     timeline.damp(0s, 1s)
 
