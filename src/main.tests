@@ -390,26 +390,59 @@ fn brisk_report_after(story: fn(Timeline)) -> Text { output_after(brisk(), story
 
 fn Timeline.wait_until(self, time: Duration) { wait(max(@start + time - Clock.now(), 0s)) }
 
-fn Timeline.damp_from(self, time: Duration) {
+fn Timeline.read_from(self, time: Duration, percent: F64) {
   @wait_until(time)
-  set_humidity("paper", 70.0)
+  set_humidity("paper", percent)
 }
 
-fn Timeline.damp(self, from: Duration, to: Duration) {
-  @damp_from(from)
-  @wait_until(to)
-  set_humidity("paper", 50.0)
+fn Timeline.spell(self, from: Duration, to: Duration, percent: F64 = 60.0) {
+  @read_from(from, percent)
+  @read_from(to, 50.0)
+}
+
+fn Timeline.measure_at(self, time: Duration, percent: F64) {
+  @wait_until(time)
+  Peers.set_measurement("paper", percent, Clock.now())
+}
+
+fn Timeline.acknowledge_at(self, time: Duration, name: Str) {
+  @wait_until(time)
+  Peers.acknowledge(name)
 }
 
 fn Timeline.is_near(self, moment: Moment, time: Duration) -> Bool {
   (moment - @start - time).abs() <= a_few_polls
 }
 
+fn Timeline.expect_times(self, moments: [Moment], times: [Duration]) {
+  expect moments.size == times.size
+  for at, time in times { expect @is_near(moments[at], time) }
+}
+
+// Expects exactly these people to have been rung so far, at these times.
+fn Timeline.expect_calls(self, expected: [(Str, Duration)]) {
+  expect Peers.called("paper") == expected.map(((name, _)) => "{name}").join(" ")
+  @expect_times(Peers.rings.map(ring => ring.at), expected.map(((_, time)) => time))
+}
+
+// Expects the requests to call this person, whether or not they rang.
+fn Timeline.expect_tries(self, name: Str, times: [Duration]) {
+  @expect_times(Peers.tries.filter(call => call.to == name).map(call => call.at), times)
+}
+
+// Expects the requests to cancel the alarm of the ring at this position.
+fn Timeline.expect_cancels(self, ring: Int, times: [Duration]) {
+  @expect_times(Peers.cancel_times(Peers.rings[ring]), times)
+}
+
+fn urgencies() -> List<Bool> { Peers.rings.map(ring => ring.is_urgent) }
+fn percents_rung() -> List<F64> { Peers.rings.map(ring => ring.percent) }
+
 test "a recovery is canceled at once, while the pager stalls on an earlier one or refuses it" {
   Peers.set_cancel_reply(0, FakeResponse { status: 500, delay_ms: each(60_000, 0) })
   printed = brisk_report_after(timeline => {
-    timeline.damp(0s, 1s)
-    timeline.damp(2s, 3s)
+    timeline.spell(0s, 1s)
+    timeline.spell(2s, 3s)
     timeline.wait_until(10s)
     expect Peers.rings.map(ring => Peers.is_canceled(ring)) == [false, true]
     expect timeline.is_near(Peers.cancel_times(Peers.rings[1])[0], 3s)
@@ -433,15 +466,10 @@ test "an earlier cancellation gets its retry while a room keeps adding ones that
   })
 }
 
-fn Timeline.expect_calls(self, expected: [(Str, Duration)]) {
-  expect Peers.called("paper") == expected.map(((name, _)) => "{name}").join(" ")
-  for at, (_, time) in expected { expect @is_near(Peers.rings[at].at, time) }
-}
-
 test "a resumed call with little time left gets a fifth of the time to acknowledge" {
   _ = brisk_report_after(timeline => {
-    timeline.damp(0s, 9.5s)
-    timeline.damp_from(11s)
+    timeline.spell(0s, 9.5s)
+    timeline.read_from(11s, 60.0)
     timeline.wait_until(25s)
     timeline.expect_calls([("ann", 0s), ("ann", 11s), ("bo", 13s), ("cy", 23s)])
   })
@@ -449,8 +477,8 @@ test "a resumed call with little time left gets a fifth of the time to acknowled
 
 test "an acknowledgment in a resumed call's extra wait stops the calls" {
   _ = brisk_report_after(timeline => {
-    timeline.damp(0s, 9.5s)
-    timeline.damp_from(11s)
+    timeline.spell(0s, 9.5s)
+    timeline.read_from(11s, 60.0)
     timeline.wait_until(12.5s)
     Peers.acknowledge("ann")
     timeline.wait_until(25s)
@@ -460,8 +488,8 @@ test "an acknowledgment in a resumed call's extra wait stops the calls" {
 
 test "a resumed call with over a fifth of its time left gets just that" {
   _ = brisk_report_after(timeline => {
-    timeline.damp(0s, 4s)
-    timeline.damp_from(6s)
+    timeline.spell(0s, 4s)
+    timeline.read_from(6s, 60.0)
     timeline.wait_until(15s)
     timeline.expect_calls([("ann", 0s), ("ann", 6s), ("bo", 12s)])
   })
@@ -469,10 +497,10 @@ test "a resumed call with over a fifth of its time left gets just that" {
 
 test "a recovery doesn't carry over the extra wait" {
   _ = brisk_report_after(timeline => {
-    timeline.damp(0s, 8.5s)
-    timeline.damp(10s, 11s)
-    timeline.damp(12s, 13s)
-    timeline.damp_from(14s)
+    timeline.spell(0s, 8.5s)
+    timeline.spell(10s, 11s)
+    timeline.spell(12s, 13s)
+    timeline.read_from(14s, 60.0)
     timeline.wait_until(25s)
     timeline.expect_calls([("ann", 0s), ("ann", 10s), ("ann", 12s), ("bo", 14s), ("cy", 24s)])
   })
@@ -481,16 +509,6 @@ test "a recovery doesn't carry over the extra wait" {
 // ## Delays, holds and danger
 
 const delayed_and_held = RoomEntry { ..paper_with_danger, delay_seconds: 4.0, hold_seconds: 30.0 }
-
-fn Timeline.read_from(self, time: Duration, percent: F64) {
-  @wait_until(time)
-  set_humidity("paper", percent)
-}
-
-fn Timeline.spell(self, from: Duration, to: Duration, percent: F64 = 60.0) {
-  @read_from(from, percent)
-  @read_from(to, 50.0)
-}
 
 test "the pager hears nothing of a delayed alarm, and a new episode has a whole delay" {
   output = output_after(brisk(delayed_and_held), timeline => {
@@ -543,17 +561,6 @@ fn ids_rung() -> Text {
   Peers.rings
     .map(ring => ["A", "B", "C"][ids.find(ring.alarm) else panic("it was listed")])
     .join(" ")
-}
-
-fn Timeline.expect_cancels(self, ring: Int, times: [Duration]) {
-  tries = Peers.cancel_times(Peers.rings[ring])
-  expect tries.size == times.size
-  for at, time in times { expect @is_near(tries[at], time) }
-}
-
-fn Timeline.acknowledge_at(self, time: Duration, name: Str) {
-  @wait_until(time)
-  Peers.acknowledge(name)
 }
 
 test "a delay and a hold both end while the sensor is silent" {
@@ -632,8 +639,6 @@ test "replaced and recovered ids hold up no call, and are reported in order of a
 
     """
 }
-
-fn urgencies() -> List<Bool> { Peers.rings.map(ring => ring.is_urgent) }
 
 test "danger ends a delay and an ordinary hold, and urgency lapses with its acknowledgment" {
   output = output_after(brisk(delayed_and_held), timeline => {
@@ -887,11 +892,6 @@ test "a room whose sensor is silent when the count runs out recovers only at a s
   })
 }
 
-fn Timeline.measure_at(self, time: Duration, percent: F64) {
-  @wait_until(time)
-  Peers.set_measurement("paper", percent, Clock.now())
-}
-
 test "a sensor that dies after one safe measurement doesn't close a settling alarm" {
   (damp_until, measured_at) = each((2s, 2s), (1s, 1.5s))
   output = output_after(brisk(RoomEntry { ..paper_with_danger, settle_seconds: 5.0 }), timeline => {
@@ -987,12 +987,6 @@ test "a room that swings between both dangers is called about in order, under on
 
 // ## Urgent calls that fail
 
-fn Timeline.expect_tries(self, name: Str, times: [Duration]) {
-  tries = Peers.tries.filter(call => call.to == name)
-  expect tries.size == times.size
-  for at, time in times { expect @is_near(tries[at].at, time) }
-}
-
 test "a refused number gets three urgent attempts" {
   Peers.refuse_calls_to("ann", status: 422)
   _ = output_after(brisk(paper_with_danger), timeline => {
@@ -1068,8 +1062,6 @@ test "the calls go on while a sensor is silent, however it fails" {
 
     """
 }
-
-fn percents_rung() -> List<F64> { Peers.rings.map(ring => ring.percent) }
 
 test "a dangerous reading with no usable age calls at once, and a safe one closes nothing" {
   age = each(`, "age_seconds": null`, "", `, "age_seconds": "unknown"`)
@@ -1306,16 +1298,16 @@ test "the report gives the pager's id for each alarm that's left ringing" {
   Peers.set_cancel_reply(0, FakeResponse { status: 500 })
   Peers.set_cancel_reply(1, FakeResponse { status: 500 })
   printed = brisk_report_after(timeline => {
-    timeline.damp(0s, 1s)
-    timeline.damp(2s, 3s)
-    timeline.damp_from(4s)
+    timeline.spell(0s, 1s)
+    timeline.spell(2s, 3s)
+    timeline.read_from(4s, 60.0)
     timeline.wait_until(5s)
   })
 
   [a, b, c] = Peers.rings else panic("there weren't three calls")
   expect printed == """
     Open alarms: 1
-    - paper: 70% (safe is 45% to 55%), open for 0 min, waiting for ann (alarm {c.alarm})
+    - paper: 60% (safe is 45% to 55%), open for 0 min, waiting for ann (alarm {c.alarm})
     Warning: paper recovered, but its calls couldn't be canceled (alarm {a.alarm})
     Warning: paper recovered, but its calls couldn't be canceled (alarm {b.alarm})
 
@@ -1507,13 +1499,17 @@ test "whatever the air and the pager do, the calls and the report keep the rules
   expect not printed.contains("couldn't be canceled")
 }
 
-table Air   | percent: F64 {
+table Level | percent: F64 {
+  too_dry   | 10.0
+  dry       | 40.0
   safe      | 50.0
   damp      | 60.0
-  dangerous | 70.0
+  too_damp  | 70.0
 }
 
-data Scene { air: Air, acknowledges: Bool, is_long: Bool }
+fn Level.is_dangerous(self) -> Bool { self is :too_dry | :too_damp }
+
+data Scene { level: Level, acknowledges: Bool, is_long: Bool }
 type Scenes = List<Scene> where it.size <= 10
 
 test "with every setting, danger is heard, no alarm is forgotten and no old id rings on" (
@@ -1522,14 +1518,14 @@ test "with every setting, danger is heard, no alarm is forgotten and no old id r
   set_time_limit(120s)
   _ = output_after(brisk(delayed_and_held, poll_seconds: 1.0), _ => {
     for scene in scenes {
-      set_humidity("paper", scene.air.percent)
+      set_humidity("paper", scene.level.percent)
       wait(1.5s)
-      if scene.air is :dangerous { expect urgencies().last() == true }
+      if scene.level.is_dangerous() { expect urgencies().last() == true }
 
       rings_before = Peers.rings.size
       if scene.acknowledges and Peers.rings.last() is some(ring) { Peers.acknowledge(ring.to) }
       wait(if scene.is_long { 32s } else { 1.5s })
-      if scene.air is :safe {
+      if scene.level is :safe {
         expect Peers.rings.size == rings_before and Peers.ringing() == ""
       } else if scene.is_long {
         expect Peers.rings.size > rings_before
@@ -1545,14 +1541,6 @@ test "with every setting, danger is heard, no alarm is forgotten and no old id r
   for ring in Peers.rings {
     expect Peers.rings.all(other => other.alarm != ring.alarm or other.is_urgent == ring.is_urgent)
   }
-}
-
-table Level | percent: F64 {
-  too_dry   | 10.0
-  dry       | 40.0
-  safe      | 50.0
-  damp      | 60.0
-  too_damp  | 70.0
 }
 
 data Swing { level: Level, acknowledges: Bool, outlasts_turn: Bool }
@@ -1579,7 +1567,7 @@ test "however a room swings, its danger is being called about, or was answered f
       wait(if swing.outlasts_turn { 11.5s } else { 1.5s })
       if swing.acknowledges and Peers.rings.last() is some(ring) { Peers.acknowledge(ring.to) }
       wait(1.5s)
-      if swing.level is not :too_dry | :too_damp { continue }
+      if not swing.level.is_dangerous() { continue }
 
       latest = Peers.tries.last() else panic("nobody was called")
       expect latest.is_urgent
@@ -1647,7 +1635,7 @@ test "a recovery is canceled and retried on time, whatever becomes of earlier on
     for at, spell in spells {
       Peers.set_cancel_reply(at, spell.reply.response())
       recovery = time + 1s
-      timeline.damp(time, recovery)
+      timeline.spell(time, recovery)
       time = recovery + if at == spells.size - 1 { 16s } else { 1s * spell.safe_seconds }
       timeline.wait_until(time)
 
@@ -1780,10 +1768,10 @@ test "whatever fails, a dip cancels no call and rings nobody again" {
   with_services(() => {
     worker = start_worker(two_rooms(RoomEntry { ..paper, settle_seconds: 90.0 }))
     timeline = Timeline { start: Clock.now() }
-    timeline.damp(0s, 1s)
+    timeline.spell(0s, 1s)
 
     simulate(() => {
-      timeline.damp(7s, 13s)
+      timeline.spell(7s, 13s)
       wait(6s)
     })
 
