@@ -1,10 +1,10 @@
 // These tests run the real main against fake services, on a simulated network and clock.
 import json
 import server/scenarios {
-  Behavior, FakeResponse, HostProcess, OutgoingCall, PeerResponse, Peers, checkpoint, peer_address,
+  Behavior, Checkpoint, FakeResponse, HostProcess, PeerResponse, Peers, checkpoint, peer_address,
   run_command, set_peer, set_peer_behavior, start_command, wait, write_file,
 }
-import ./config_files { ConfigFile, RoomEntry, brisk, paper, paper_with_danger, two_rooms }
+import ./config_files { ConfigFile, RoomEntry, brisk, oil, paper, paper_with_danger, two_rooms }
 import ./services { Services, reading }
 
 with scenarios, Peers = Services()
@@ -23,36 +23,6 @@ fn start_worker(config: ConfigFile) -> HostProcess {
   start_command("config")
 }
 
-// Runs the worker for the length of a story, stops it, and returns its report.
-fn report_after(story: fn(HostProcess)) -> Text {
-  var printed = ""
-  with_services(() => {
-    since = checkpoint()
-    worker = start_worker(two_rooms())
-    wait(1s)
-    story(worker)
-    printed = name_alarms(stop(worker), since.outgoing_calls("PUT"))
-  })
-
-  printed
-}
-
-// Ids are random, so this names them as the pager saw them: "paper#2" is that room's second alarm.
-fn name_alarms(take printed: Text, calls: [OutgoingCall]) -> Text {
-  for room in ["paper", "oil & wood"] {
-    var ids = List<Text>()
-    for call in calls.filter(call => call.contains("\"room\":\"{room}\"")) {
-      ids.push_unique(call.text.split('/').get(2) else panic("the path has no id"))
-    }
-
-    for at, id in ids {
-      printed = printed.replace("(alarm {id})", "(alarm {room}#{at + 1})")
-    }
-  }
-
-  printed
-}
-
 fn stop(worker: HostProcess) -> Text {
   worker.signal(:term)
   expect worker.wait_for_exit(6s) == 0
@@ -61,343 +31,66 @@ fn stop(worker: HostProcess) -> Text {
 
 fn set_humidity(room: Str, percent: F64) { Peers.set_sensor(room, reading(percent)) }
 
-// ## Escalating
-
-test "conservators are called in order, a minute apart, and then from the top again" {
-  _ = report_after(_ => {
-    wait(30s)
-    expect Peers.tries.size == 0
-
-    since = checkpoint()
-    set_humidity("paper", each(30.5, 70.5))
-    wait(200s)
-    expect Peers.called("paper") == "ann bo cy ann" and Peers.tries.size == 4
-    for i in 1..4 {
-      expect 60s <= Peers.rings[i].at - Peers.rings[i - 1].at < 61s
-    }
-
-    expect since.outgoing_calls("PUT")[0].contains(`0.5,"low":45,"high":55}`)
-  })
-}
-
-test "each room is judged by its own range" {
-  (percent, called) = each((39.0, "ann di"), (42.0, "ann"), (58.0, "ann"), (61.0, "ann di"))
-  _ = report_after(_ => {
-    set_humidity("paper", percent)
-    wait(5s)
-    set_humidity("oil & wood", percent)
-    wait(5s)
-    expect Peers.ringing() == called
-  })
-}
-
-test "a reading that's out of range calls someone, however odd its value or its age" {
-  percent = each("100.4", "-999", "1e308")
-  age = each("0.0000001", "-5", "1700000000", "1e15", "-1e15", "18446744073709551615", "1e308")
-  _ = report_after(_ => {
-    Peers.set_sensor("paper", FakeResponse {
-      body: "\{\"percent\": {percent}, \"age_seconds\": {age}\}",
-    })
-
-    wait(10s)
-    expect Peers.ringing() == "ann"
-
-    set_humidity("paper", 50.0)
-    wait(10s)
-    expect Peers.ringing() == ""
-  })
-}
-
-test "a room's name reaches both services as it's written" {
-  name = each("..", "a/b?c=d#e", "50%20+", "dépôt 2", " padded ")
-  with_services(() => {
-    set_humidity(name, 70.0)
-    worker = start_worker(ConfigFile { rooms: [RoomEntry { ..paper, name }] })
-    wait(1s)
-    expect Peers.called(name) == "ann"
-    _ = stop(worker)
-  })
-}
-
-test "an acknowledgment stops the calls, even at the last moment or after one's turn" {
-  (delay, called) = each((10s, "ann"), (63s, "ann"), (90s, "ann bo"))
-  _ = report_after(_ => {
-    set_humidity("paper", 70.0)  // The next poll is in 4 s.
-    wait(delay)
-    Peers.acknowledge("ann")
-    wait(3m)
-    expect Peers.called("paper") == called
-  })
-}
-
-test "a last-moment acknowledgment isn't missed while a slow check is on its way back" {
-  (acknowledges, called) = each((true, "ann"), (false, "ann bo"))
-  _ = report_after(_ => {
-    Peers.delay_checks(8s)
-    set_humidity("paper", 70.0)
-
-    // Ann is called in 4 s. Checks go out 5, 18, 31, 44 and 57 s into her minute, so the last of
-    // those has found nothing when she answers, and comes back after her time is up.
-    wait(4s + 59s)
-    if acknowledges { Peers.acknowledge("ann") }
-    wait(30s)
-    expect Peers.called("paper") == called
-  })
-}
-
-test "an acknowledgment that names nobody doesn't stop the calls, or hide a real one" {
-  nobody = each("", " ", "\t\n", "\u{a0}\u{200b}")
-  printed = report_after(_ => {
-    set_humidity("paper", 70.0)
-    wait(10s)
-    Peers.acknowledge_as("ann", nobody)
-    wait(60s)
-    expect Peers.called("paper") == "ann bo"
-
-    Peers.acknowledge("bo")
-    wait(2m)
-    expect Peers.called("paper") == "ann bo"
-  })
-
-  expect printed.contains(`acknowledged by "bo"`)
-}
-
-test "the calls go on if acknowledgments can't be read" {
-  _ = report_after(_ => {
-    set_peer_behavior("pager", Behavior { body: "<html>" })
-    since = checkpoint()
-    set_humidity("paper", 70.0)
-    wait(130s)
-    expect since.outgoing_calls("PUT").size == 3
-  })
-}
-
-// ## Calls that stall
-
-test "a stalled call is retried, and doesn't hold up another room" {
-  _ = report_after(_ => {
-    Peers.stall_calls("paper")
-    set_humidity("paper", 70.0)
-    set_humidity("oil & wood", 70.0)
-    wait(66s)
-    expect Peers.called("oil & wood") == "di ed"
-    expect Peers.called("paper") == "" and Peers.tries.size == 2 + 4
-  })
-}
-
-test "a stalled call is given up at the configured timeout, and retried 2 seconds later" {
-  with_services(() => {
-    Peers.stall_calls("paper")
-    set_humidity("paper", 70.0)
-    worker = start_worker(ConfigFile { rooms: [paper], timeout_seconds: 3.0 })
-    wait(4900ms)
-    expect Peers.tries.size == 1
-    wait(200ms)
-    expect Peers.tries.size == 2
-    _ = stop(worker)
-  })
-}
-
-test "a call whose reply is lost is retried without ringing twice" {
-  _ = report_after(_ => {
-    set_peer("pager", :late(1s))
-    set_humidity("paper", 70.0)
-    wait(15s)
-    set_peer("pager", :ok)
-    wait(30s)
-    expect Peers.called("paper") == "ann" and Peers.tries.size == 4
-  })
-}
-
-// ## Recovery and relapse
-
-test "a recovery cancels that room's calls, and no other's" {
-  _ = report_after(_ => {
-    set_humidity("paper", 70.0)
-    set_humidity("oil & wood", 70.0)
-    wait(70s)
-    set_humidity("paper", 50.0)
-    wait(6s)
-    expect Peers.ringing() == "di ed"
-    wait(2m)
-    expect Peers.called("paper") == "ann bo"
-  })
-}
-
-test "a recovery ends the retries, during an attempt or between two" {
-  _ = report_after(_ => {
-    set_peer("pager", each(:stall, :status(503)))
-    set_humidity("paper", 70.0)
-    wait(17s)
-    set_humidity("paper", 50.0)
-    wait(3s)
-    since = checkpoint()
-    set_peer("pager", :ok)
-    wait(2m)
-    expect since.outgoing_calls("PUT").is_empty() and Peers.rings.is_empty()
-  })
-}
-
-test "a call that reaches the service after the recovery doesn't ring" {
-  _ = report_after(_ => {
-    set_peer("pager", :slow(8s))
-    set_humidity("paper", 70.0)
-    wait(6s)
-    set_peer("pager", :ok)
-    set_humidity("paper", 50.0)
-    wait(30s)
-    expect Peers.tries.size == 1 and Peers.rings.is_empty()
-  })
-}
-
-test "a cancellation is retried until it gets through" {
-  _ = report_after(_ => {
-    set_humidity("paper", 70.0)
-    wait(10s)
-    set_peer("pager", each(:down, :stall))
-    set_humidity("paper", 50.0)
-    wait(1m)
-    expect Peers.ringing() == "ann"
-    set_peer("pager", :ok)
-    wait(16s)
-    expect Peers.ringing() == ""
-  })
-}
-
-test "a cancellation that's refused is tried every 5 seconds" {
-  _ = report_after(_ => {
-    Peers.refuse_to_cancel([0])
-    set_humidity("paper", 70.0)
-    wait(10s)
-    since = checkpoint()
-    set_humidity("paper", 50.0)
-    wait(30s)
-    expect since.outgoing_calls("DELETE").size == 6
-  })
-}
-
-test "all the alarms that closed during an outage are canceled, and the open one isn't" {
-  printed = report_after(_ => {
-    Peers.refuse_to_cancel([0, 1, 2])
-    hover(damp_for: 5s, safe_for: 5s, spells: 3)
-    set_humidity("paper", 70.0)
-    wait(10s)
-    expect Peers.ringing() == "ann ann ann ann"
-
-    Peers.refuse_to_cancel([])
-    wait(6s)
-    expect Peers.ringing() == "ann" and not Peers.is_canceled(Peers.rings[3])
-  })
-
-  expect not printed.contains("Warning")
-}
-
-test "a cancellation that keeps failing doesn't leave the room's other calls ringing" {
-  stuck = each(0..3)
-  _ = report_after(_ => {
-    Peers.refuse_to_cancel([0, 1, 2])
-    hover(damp_for: 5s, safe_for: 5s, spells: 3)
-    Peers.refuse_to_cancel([stuck])
-    wait(16s)
-    expect Peers.ringing() == "ann" and not Peers.is_canceled(Peers.rings[stuck])
-
-    Peers.refuse_to_cancel([])
-    wait(6s)
-    expect Peers.ringing() == ""
-  })
-}
-
-test "a quick relapse resumes at the step reached, and a later one starts from the top" {
-  (safe_for, called) = each((110s, "ann bo bo cy"), (130s, "ann bo ann"))
-  _ = report_after(_ => {
-    set_humidity("paper", 70.0)
-    wait(90s)
-    set_humidity("paper", 50.0)
-    wait(safe_for)
-    set_humidity("paper", 70.0)
-    wait(45s)
-    expect Peers.called("paper") == called
-  })
-}
-
-fn hover(damp_for: Duration, safe_for: Duration, spells: Int) {
-  for _ in 0..spells {
-    set_humidity("paper", 70.0)
-    wait(damp_for)
-    set_humidity("paper", 50.0)
-    wait(safe_for)
-  }
-}
-
-test "a room that's damp for 45 seconds of each minute gets past a number that's refused" {
-  with_services(() => {
-    Peers.refuse_calls_to("ann")
-    worker = start_worker(ConfigFile { rooms: [paper] })
-    wait(1s)
-    hover(damp_for: 45s, safe_for: 15s, spells: 4)
-    expect Peers.called("paper") == "" and Peers.tries.size == 8
-
-    hover(damp_for: 45s, safe_for: 15s, spells: 1)
-    expect Peers.called("paper") == "bo" and Peers.tries.size == 9
-    _ = stop(worker)
-  })
-}
-
-test "a hovering room moves on when its turn's last check is still unanswered at each recovery" {
-  _ = report_after(_ => {
-    Peers.delay_checks(1m)
-    set_humidity("paper", 70.0)
-    wait(65s)
-    set_humidity("paper", 50.0)
-    wait(5s)
-    hover(damp_for: 5s, safe_for: 5s, spells: 2)
-    expect Peers.called("paper") == "ann bo bo"
-  })
-}
-
-test "a hovering room moves on when each spell ends before its stalled call times out" {
-  _ = report_after(_ => {
-    Peers.stall_calls("paper")
-    since = checkpoint()
-    hover(damp_for: 5s, safe_for: 5s, spells: 9)
-    calls = since.outgoing_calls("PUT")
-    expect calls.size == 9 and calls.count(call => call.contains(`"to":"ann"`)) == 8
-    expect calls[8].contains(`"to":"bo"`)
-  })
-}
-
-// ## Quick relapses, to the second
-
-const a_few_polls = 300ms
-
 // Tells a story in times since the worker started.
-type Timeline { start: Moment }
+type Timeline { worker: HostProcess, start: Moment }
 
+// In the report, each alarm's id has been replaced by its letter.
 data Output { report: Text = "", log: Text = "" }
 
+// Runs the worker for the length of a story, and then stops it.
 fn output_after(config: ConfigFile, story: fn(Timeline)) -> Output {
   var output = Output {}
   with_services(() => {
     worker = start_worker(config)
-    story(Timeline { start: Clock.now() })
+    story(Timeline { worker, start: Clock.now() })
     output = Output { report: stop(worker), log: worker.stderr() }
+    for id, name in id_letters() {
+      output.report = output.report.replace("(alarm {id})", "(alarm {name})")
+    }
   })
 
   output
 }
 
-fn brisk_report_after(story: fn(Timeline)) -> Text { output_after(brisk(), story).report }
+const whole_story = Checkpoint {}
+
+// Ids are random, so the tests call them A, B, C and so on, in the order that calls were sent under
+// them. Those about paper come before the other room's.
+fn id_letters() -> Map<Text, Text> {
+  var letters = Map<Text, Text>()
+  calls = whole_story.outgoing_calls("PUT")
+  for call in calls.sorted_by(call => not call.contains(`"room":"paper"`)) {
+    id = call.text.split('/').get(2) else panic("the path has no id")
+    if not letters.has(id) { letters[id] = letter(letters.size) }
+  }
+
+  letters
+}
+
+fn letter(position: Int) -> Text { "{Char(u8('A' + position))}" }
+
+fn ids_rung() -> Text {
+  letters = id_letters()
+  Peers.rings.map(ring => letters.get(ring.alarm) else panic("it was never sent")).join(" ")
+}
 
 fn Timeline.wait_until(self, time: Duration) { wait(max(@start + time - Clock.now(), 0s)) }
 
-fn Timeline.read_from(self, time: Duration, percent: F64) {
+fn Timeline.read_from(self, time: Duration, percent: F64, room: Str = "paper") {
   @wait_until(time)
-  set_humidity("paper", percent)
+  set_humidity(room, percent)
 }
 
 fn Timeline.spell(self, from: Duration, to: Duration, percent: F64 = 60.0) {
   @read_from(from, percent)
   @read_from(to, 50.0)
+}
+
+// Has one spell after another, and waits until the last has been over for `safe_for`.
+fn Timeline.hover(self, from: Duration, damp_for: Duration, safe_for: Duration, spells: Int) {
+  period = damp_for + safe_for
+  for at in 0..spells { @spell(from + period * at, from + period * at + damp_for) }
+  @wait_until(from + period * spells)
 }
 
 fn Timeline.measure_at(self, time: Duration, percent: F64) {
@@ -409,6 +102,8 @@ fn Timeline.acknowledge_at(self, time: Duration, name: Str) {
   @wait_until(time)
   Peers.acknowledge(name)
 }
+
+const a_few_polls = 300ms
 
 fn Timeline.is_near(self, moment: Moment, time: Duration) -> Bool {
   (moment - @start - time).abs() <= a_few_polls
@@ -438,9 +133,293 @@ fn Timeline.expect_cancels(self, ring: Int, times: [Duration]) {
 fn urgencies() -> List<Bool> { Peers.rings.map(ring => ring.is_urgent) }
 fn percents_rung() -> List<F64> { Peers.rings.map(ring => ring.percent) }
 
+// ## Escalating
+
+test "conservators are called in order, a minute apart, and then from the top again" {
+  _ = output_after(two_rooms(), timeline => {
+    timeline.wait_until(31s)
+    expect Peers.tries.size == 0
+
+    since = checkpoint()
+    timeline.read_from(31s, each(30.5, 70.5))
+    timeline.wait_until(231s)
+    expect Peers.called("paper") == "ann bo cy ann" and Peers.tries.size == 4
+    for i in 1..4 {
+      expect 60s <= Peers.rings[i].at - Peers.rings[i - 1].at < 61s
+    }
+
+    expect since.outgoing_calls("PUT")[0].contains(`0.5,"low":45,"high":55}`)
+  })
+}
+
+test "each room is judged by its own range" {
+  (percent, called) = each((39.0, "ann di"), (42.0, "ann"), (58.0, "ann"), (61.0, "ann di"))
+  _ = output_after(two_rooms(), timeline => {
+    timeline.read_from(1s, percent)
+    timeline.read_from(6s, percent, room: oil.name)
+    timeline.wait_until(11s)
+    expect Peers.ringing() == called
+  })
+}
+
+test "a reading that's out of range calls someone, however odd its value or its age" {
+  percent = each("100.4", "-999", "1e308")
+  age = each("0.0000001", "-5", "1700000000", "1e15", "-1e15", "18446744073709551615", "1e308")
+  _ = output_after(two_rooms(), timeline => {
+    timeline.wait_until(1s)
+    Peers.set_sensor("paper", FakeResponse {
+      body: "\{\"percent\": {percent}, \"age_seconds\": {age}\}",
+    })
+
+    timeline.wait_until(11s)
+    expect Peers.ringing() == "ann"
+
+    timeline.read_from(11s, 50.0)
+    timeline.wait_until(21s)
+    expect Peers.ringing() == ""
+  })
+}
+
+test "a room's name reaches both services as it's written" {
+  name = each("..", "a/b?c=d#e", "50%20+", "dépôt 2", " padded ")
+  set_humidity(name, 70.0)
+  _ = output_after(ConfigFile { rooms: [RoomEntry { ..paper, name }] }, timeline => {
+    timeline.wait_until(1s)
+    expect Peers.called(name) == "ann"
+  })
+}
+
+test "an acknowledgment stops the calls, even at the last moment or after one's turn" {
+  (time, called) = each((11s, "ann"), (64s, "ann"), (91s, "ann bo"))
+  _ = output_after(two_rooms(), timeline => {
+    timeline.read_from(1s, 70.0)  // The next poll is at 5 s.
+    timeline.acknowledge_at(time, "ann")
+    timeline.wait_until(time + 3m)
+    expect Peers.called("paper") == called
+  })
+}
+
+test "a last-moment acknowledgment isn't missed while a slow check is on its way back" {
+  (acknowledges, called) = each((true, "ann"), (false, "ann bo"))
+  _ = output_after(two_rooms(), timeline => {
+    Peers.delay_checks(8s)
+    timeline.read_from(1s, 70.0)
+
+    // Ann is called at 5 s. Checks go out 5, 18, 31, 44 and 57 s into her minute, so the last of
+    // those has found nothing when she answers, and comes back after her time is up.
+    timeline.wait_until(64s)
+    if acknowledges { Peers.acknowledge("ann") }
+    timeline.wait_until(94s)
+    expect Peers.called("paper") == called
+  })
+}
+
+test "an acknowledgment that names nobody doesn't stop the calls, or hide a real one" {
+  nobody = each("", " ", "\t\n", "\u{a0}\u{200b}")
+  output = output_after(two_rooms(), timeline => {
+    timeline.read_from(1s, 70.0)
+    timeline.wait_until(11s)
+    Peers.acknowledge_as("ann", nobody)
+    timeline.wait_until(71s)
+    expect Peers.called("paper") == "ann bo"
+
+    timeline.acknowledge_at(71s, "bo")
+    timeline.wait_until(191s)
+    expect Peers.called("paper") == "ann bo"
+  })
+
+  expect output.report.contains(`acknowledged by "bo"`)
+}
+
+test "the calls go on if acknowledgments can't be read" {
+  _ = output_after(two_rooms(), timeline => {
+    set_peer_behavior("pager", Behavior { body: "<html>" })
+    since = checkpoint()
+    timeline.read_from(1s, 70.0)
+    timeline.wait_until(131s)
+    expect since.outgoing_calls("PUT").size == 3
+  })
+}
+
+// ## Calls that stall
+
+test "a stalled call is retried, and doesn't hold up another room" {
+  _ = output_after(two_rooms(), timeline => {
+    Peers.stall_calls("paper")
+    timeline.read_from(1s, 70.0)
+    timeline.read_from(1s, 70.0, room: oil.name)
+    timeline.wait_until(67s)
+    expect Peers.called("oil & wood") == "di ed"
+    expect Peers.called("paper") == "" and Peers.tries.size == 2 + 4
+  })
+}
+
+test "a stalled call is given up at the configured timeout, and retried 2 seconds later" {
+  Peers.stall_calls("paper")
+  set_humidity("paper", 70.0)
+  _ = output_after(ConfigFile { rooms: [paper], timeout_seconds: 3.0 }, timeline => {
+    timeline.wait_until(4.9s)
+    expect Peers.tries.size == 1
+    timeline.wait_until(5.1s)
+    expect Peers.tries.size == 2
+  })
+}
+
+test "a call whose reply is lost is retried without ringing twice" {
+  _ = output_after(two_rooms(), timeline => {
+    set_peer("pager", :late(1s))
+    timeline.read_from(1s, 70.0)
+    timeline.wait_until(16s)
+    set_peer("pager", :ok)
+    timeline.wait_until(46s)
+    expect Peers.called("paper") == "ann" and Peers.tries.size == 4
+  })
+}
+
+// ## Recovery and relapse
+
+test "a recovery cancels that room's calls, and no other's" {
+  _ = output_after(two_rooms(), timeline => {
+    timeline.read_from(1s, 70.0)
+    timeline.read_from(1s, 70.0, room: oil.name)
+    timeline.read_from(71s, 50.0)
+    timeline.wait_until(77s)
+    expect Peers.ringing() == "di ed"
+    timeline.wait_until(197s)
+    expect Peers.called("paper") == "ann bo"
+  })
+}
+
+test "a recovery ends the retries, during an attempt or between two" {
+  _ = output_after(two_rooms(), timeline => {
+    set_peer("pager", each(:stall, :status(503)))
+    timeline.read_from(1s, 70.0)
+    timeline.read_from(18s, 50.0)
+    timeline.wait_until(21s)
+    since = checkpoint()
+    set_peer("pager", :ok)
+    timeline.wait_until(141s)
+    expect since.outgoing_calls("PUT").is_empty() and Peers.rings.is_empty()
+  })
+}
+
+test "a call that reaches the service after the recovery doesn't ring" {
+  _ = output_after(two_rooms(), timeline => {
+    set_peer("pager", :slow(8s))
+    timeline.read_from(1s, 70.0)
+    timeline.wait_until(7s)
+    set_peer("pager", :ok)
+    timeline.read_from(7s, 50.0)
+    timeline.wait_until(37s)
+    expect Peers.tries.size == 1 and Peers.rings.is_empty()
+  })
+}
+
+test "a cancellation is retried until it gets through" {
+  _ = output_after(two_rooms(), timeline => {
+    timeline.read_from(1s, 70.0)
+    timeline.wait_until(11s)
+    set_peer("pager", each(:down, :stall))
+    timeline.read_from(11s, 50.0)
+    timeline.wait_until(71s)
+    expect Peers.ringing() == "ann"
+    set_peer("pager", :ok)
+    timeline.wait_until(87s)
+    expect Peers.ringing() == ""
+  })
+}
+
+test "a cancellation that's refused is tried every 5 seconds" {
+  _ = output_after(two_rooms(), timeline => {
+    Peers.refuse_to_cancel([0])
+    timeline.read_from(1s, 70.0)
+    timeline.wait_until(11s)
+    since = checkpoint()
+    timeline.read_from(11s, 50.0)
+    timeline.wait_until(41s)
+    expect since.outgoing_calls("DELETE").size == 6
+  })
+}
+
+test "all the alarms that closed during an outage are canceled, and the open one isn't" {
+  output = output_after(two_rooms(), timeline => {
+    Peers.refuse_to_cancel([0, 1, 2])
+    timeline.hover(from: 1s, damp_for: 5s, safe_for: 5s, spells: 3)
+    timeline.read_from(31s, 70.0)
+    timeline.wait_until(41s)
+    expect Peers.ringing() == "ann ann ann ann"
+
+    Peers.refuse_to_cancel([])
+    timeline.wait_until(47s)
+    expect Peers.ringing() == "ann" and not Peers.is_canceled(Peers.rings[3])
+  })
+
+  expect not output.report.contains("Warning")
+}
+
+test "a cancellation that keeps failing doesn't leave the room's other calls ringing" {
+  stuck = each(0..3)
+  _ = output_after(two_rooms(), timeline => {
+    Peers.refuse_to_cancel([0, 1, 2])
+    timeline.hover(from: 1s, damp_for: 5s, safe_for: 5s, spells: 3)
+    Peers.refuse_to_cancel([stuck])
+    timeline.wait_until(47s)
+    expect Peers.ringing() == "ann" and not Peers.is_canceled(Peers.rings[stuck])
+
+    Peers.refuse_to_cancel([])
+    timeline.wait_until(53s)
+    expect Peers.ringing() == ""
+  })
+}
+
+test "a quick relapse resumes at the step reached, and a later one starts from the top" {
+  (safe_for, called) = each((110s, "ann bo bo cy"), (130s, "ann bo ann"))
+  _ = output_after(two_rooms(), timeline => {
+    timeline.read_from(1s, 70.0)
+    timeline.read_from(91s, 50.0)
+    timeline.read_from(91s + safe_for, 70.0)
+    timeline.wait_until(136s + safe_for)
+    expect Peers.called("paper") == called
+  })
+}
+
+test "a room that's damp for 45 seconds of each minute gets past a number that's refused" {
+  Peers.refuse_calls_to("ann")
+  _ = output_after(ConfigFile { rooms: [paper] }, timeline => {
+    timeline.hover(from: 1s, damp_for: 45s, safe_for: 15s, spells: 4)
+    expect Peers.called("paper") == "" and Peers.tries.size == 8
+
+    timeline.hover(from: 241s, damp_for: 45s, safe_for: 15s, spells: 1)
+    expect Peers.called("paper") == "bo" and Peers.tries.size == 9
+  })
+}
+
+test "a hovering room moves on when its turn's last check is still unanswered at each recovery" {
+  _ = output_after(two_rooms(), timeline => {
+    Peers.delay_checks(1m)
+    timeline.read_from(1s, 70.0)
+    timeline.read_from(66s, 50.0)
+    timeline.hover(from: 71s, damp_for: 5s, safe_for: 5s, spells: 2)
+    expect Peers.called("paper") == "ann bo bo"
+  })
+}
+
+test "a hovering room moves on when each spell ends before its stalled call times out" {
+  _ = output_after(two_rooms(), timeline => {
+    Peers.stall_calls("paper")
+    since = checkpoint()
+    timeline.hover(from: 1s, damp_for: 5s, safe_for: 5s, spells: 9)
+    calls = since.outgoing_calls("PUT")
+    expect calls.size == 9 and calls.count(call => call.contains(`"to":"ann"`)) == 8
+    expect calls[8].contains(`"to":"bo"`)
+  })
+}
+
+// ## Quick relapses, to the second
+
 test "a recovery is canceled at once, while the pager stalls on an earlier one or refuses it" {
   Peers.set_cancel_reply(0, FakeResponse { status: 500, delay_ms: each(60_000, 0) })
-  printed = brisk_report_after(timeline => {
+  output = output_after(brisk(), timeline => {
     timeline.spell(0s, 1s)
     timeline.spell(2s, 3s)
     timeline.wait_until(10s)
@@ -453,21 +432,21 @@ test "a recovery is canceled at once, while the pager stalls on an earlier one o
     timeline.wait_until(21s)
   })
 
-  expect printed == "Open alarms: 0\n"
+  expect output.report == "Open alarms: 0\n"
 }
 
 test "an earlier cancellation gets its retry while a room keeps adding ones that fail" {
   Peers.refuse_to_cancel(List.filled_by(15, at => at))
-  _ = brisk_report_after(_ => {
-    hover(damp_for: 1s, safe_for: 1s, spells: 3)
+  _ = output_after(brisk(), timeline => {
+    timeline.hover(from: 0s, damp_for: 1s, safe_for: 1s, spells: 3)
     Peers.set_cancel_reply(0, FakeResponse { status: 204 })
-    hover(damp_for: 1s, safe_for: 1s, spells: 12)
+    timeline.hover(from: 6s, damp_for: 1s, safe_for: 1s, spells: 12)
     expect Peers.is_canceled(Peers.rings[0])
   })
 }
 
 test "a resumed call with little time left gets a fifth of the time to acknowledge" {
-  _ = brisk_report_after(timeline => {
+  _ = output_after(brisk(), timeline => {
     timeline.spell(0s, 9.5s)
     timeline.read_from(11s, 60.0)
     timeline.wait_until(25s)
@@ -476,7 +455,7 @@ test "a resumed call with little time left gets a fifth of the time to acknowled
 }
 
 test "an acknowledgment in a resumed call's extra wait stops the calls" {
-  _ = brisk_report_after(timeline => {
+  _ = output_after(brisk(), timeline => {
     timeline.spell(0s, 9.5s)
     timeline.read_from(11s, 60.0)
     timeline.wait_until(12.5s)
@@ -487,7 +466,7 @@ test "an acknowledgment in a resumed call's extra wait stops the calls" {
 }
 
 test "a resumed call with over a fifth of its time left gets just that" {
-  _ = brisk_report_after(timeline => {
+  _ = output_after(brisk(), timeline => {
     timeline.spell(0s, 4s)
     timeline.read_from(6s, 60.0)
     timeline.wait_until(15s)
@@ -496,7 +475,7 @@ test "a resumed call with over a fifth of its time left gets just that" {
 }
 
 test "a recovery doesn't carry over the extra wait" {
-  _ = brisk_report_after(timeline => {
+  _ = output_after(brisk(), timeline => {
     timeline.spell(0s, 8.5s)
     timeline.spell(10s, 11s)
     timeline.spell(12s, 13s)
@@ -554,15 +533,6 @@ test "a delay ends on time between two polls" {
   })
 }
 
-// The id of each ring, as a letter.
-fn ids_rung() -> Text {
-  var ids = List<Text>()
-  for ring in Peers.rings { ids.push_unique(ring.alarm) }
-  Peers.rings
-    .map(ring => ["A", "B", "C"][ids.find(ring.alarm) else panic("it was listed")])
-    .join(" ")
-}
-
 test "a delay and a hold both end while the sensor is silent" {
   output = output_after(brisk(delayed_and_held), timeline => {
     timeline.read_from(0s, 60.0)
@@ -576,7 +546,7 @@ test "a delay and a hold both end while the sensor is silent" {
 
   expect ids_rung() == "A A B B" and Peers.ringing() == "bo cy"
   expect output.log.count(`"paper": the hold has lapsed, so calls start again`) == 1
-  expect output.report.contains("open for 1 min, waiting for cy (alarm {Peers.rings[3].alarm})\n")
+  expect output.report.contains("open for 1 min, waiting for cy (alarm B)\n")
 }
 
 test "relapses are held without stretching the hold, and the next one after it calls" {
@@ -629,13 +599,13 @@ test "replaced and recovered ids hold up no call, and are reported in order of a
     }
   })
 
-  [a, b, c, d] = Peers.rings else panic("there weren't four calls")
+  expect ids_rung() == "A B C D"
   expect output.report == """
     Open alarms: 0
-    Warning: earlier calls about paper couldn't be canceled (alarm {a.alarm})
-    Warning: paper recovered, but its calls couldn't be canceled (alarm {b.alarm})
-    Warning: earlier calls about paper couldn't be canceled (alarm {c.alarm})
-    Warning: paper recovered, but its calls couldn't be canceled (alarm {d.alarm})
+    Warning: earlier calls about paper couldn't be canceled (alarm A)
+    Warning: paper recovered, but its calls couldn't be canceled (alarm B)
+    Warning: earlier calls about paper couldn't be canceled (alarm C)
+    Warning: paper recovered, but its calls couldn't be canceled (alarm D)
 
     """
 }
@@ -684,11 +654,10 @@ test "the report has an urgent alarm's latest id, and the one that couldn't be c
   })
 
   expect urgencies() == [false, true, true] and ids_rung() == "A B B"
-  [a, b, _] = Peers.rings else panic("there weren't three calls")
   expect output.report == """
     Open alarms: 1
-    - paper: 70% (safe is 45% to 55%), open for 0 min, urgent, waiting for bo (alarm {b.alarm})
-    Warning: earlier calls about paper couldn't be canceled (alarm {a.alarm})
+    - paper: 70% (safe is 45% to 55%), open for 0 min, urgent, waiting for bo (alarm B)
+    Warning: earlier calls about paper couldn't be canceled (alarm A)
 
     """
 }
@@ -817,7 +786,7 @@ test "while a room settles, its calls go on, and they and the report give its la
   expect Peers.cancel_times(Peers.rings[0]).is_empty()
   expect output.report == """
     Open alarms: 1
-    - paper: 60% (safe is 45% to 55%), open for 0 min, waiting for bo (alarm {Peers.rings[0].alarm})
+    - paper: 60% (safe is 45% to 55%), open for 0 min, waiting for bo (alarm A)
 
     """
 }
@@ -904,7 +873,7 @@ test "a sensor that dies after one safe measurement doesn't close a settling ala
   expect Peers.cancel_times(Peers.rings[0]).is_empty()
   expect output.report == """
     Open alarms: 1
-    - paper: 60% (safe is 45% to 55%), open for 0 min, waiting for bo (alarm {Peers.rings[0].alarm})
+    - paper: 60% (safe is 45% to 55%), open for 0 min, waiting for bo (alarm A)
 
     """
 }
@@ -1047,17 +1016,17 @@ test "the calls go on while a sensor is silent, however it fails" {
     reading(50.0, age_seconds: Int.max_value()),
     reading(50.0, age_seconds: Int.min_value()),
   )
-  printed = report_after(_ => {
-    set_humidity("paper", 70.0)
-    wait(10s)
+  output = output_after(two_rooms(), timeline => {
+    timeline.read_from(1s, 70.0)
+    timeline.wait_until(11s)
     Peers.set_sensor("paper", silence)
-    wait(130s)
+    timeline.wait_until(141s)
     expect Peers.ringing() == "ann bo cy"
   })
 
-  expect printed == """
+  expect output.report == """
     Open alarms: 1
-    - paper: 70% (safe is 45% to 55%), open for 2 min, waiting for cy (alarm paper#1)
+    - paper: 70% (safe is 45% to 55%), open for 2 min, waiting for cy (alarm A)
     Warning: the sensor in paper is silent
 
     """
@@ -1113,22 +1082,22 @@ test "an age in quotes or too large for a float is no age" {
 }
 
 test "a sensor that says NaN is silent, and doesn't replace the last reading in a call" {
-  printed = report_after(_ => {
-    set_humidity("paper", 70.0)
-    wait(10s)
+  output = output_after(two_rooms(), timeline => {
+    timeline.read_from(1s, 70.0)
+    timeline.wait_until(11s)
     since = checkpoint()
     for room in ["paper", "oil & wood"] {
       Peers.set_sensor(room, FakeResponse { body: `{"percent": "NaN", "age_seconds": 0}` })
     }
 
-    wait(60s)
+    timeline.wait_until(71s)
     expect since.outgoing_calls("PUT")[0].contains(`"percent":70,`)
     expect Peers.ringing() == "ann bo"
   })
 
-  expect printed == """
+  expect output.report == """
     Open alarms: 1
-    - paper: 70% (safe is 45% to 55%), open for 1 min, waiting for bo (alarm paper#1)
+    - paper: 70% (safe is 45% to 55%), open for 1 min, waiting for bo (alarm A)
     Warning: the sensor in paper is silent
     Warning: the sensor in oil & wood is silent
 
@@ -1137,24 +1106,24 @@ test "a sensor that says NaN is silent, and doesn't replace the last reading in 
 
 test "the time that a safe reading takes to arrive counts toward its age" {
   (age_seconds, ringing) = each((111, ""), (113, "ann bo cy"))
-  _ = report_after(_ => {
-    set_humidity("paper", 70.0)
-    wait(10s)
+  _ = output_after(two_rooms(), timeline => {
+    timeline.read_from(1s, 70.0)
+    timeline.wait_until(11s)
     Peers.set_sensor("paper", FakeResponse { status: 404 })
-    wait(130s)
+    timeline.wait_until(141s)
     Peers.set_sensor("paper", FakeResponse { ..reading(50.0, age_seconds), delay_ms: 8000 })
-    wait(30s)
+    timeline.wait_until(171s)
     expect Peers.ringing() == ringing
   })
 }
 
 test "a slow safe reading from before the last bad one isn't recovery" {
   (age_seconds, ringing) = each((4, ""), (6, "ann"))
-  _ = report_after(_ => {
-    set_humidity("paper", 70.0)  // This is read in 4 s, and the next poll is 5 s after that.
-    wait(6s)
+  _ = output_after(two_rooms(), timeline => {
+    timeline.read_from(1s, 70.0)  // This is read at 5 s, and the next poll is at 10 s.
+    timeline.wait_until(7s)
     Peers.set_sensor("paper", FakeResponse { ..reading(50.0, age_seconds), delay_ms: 8000 })
-    wait(12s)
+    timeline.wait_until(19s)
     expect Peers.ringing() == ringing
   })
 }
@@ -1168,128 +1137,129 @@ test "a sensor is polled, waited for and trusted for as long as the config says"
     max_reading_age_seconds: 29.0,
   }
 
-  with_services(() => {
-    Peers.set_sensor("paper", FakeResponse { ..reading(50.0, age_seconds), delay_ms })
-    since = checkpoint()
-    worker = start_worker(config)
-    wait(100s)
-    expect since.outgoing_calls("GET").size == 3
-    expect stop(worker).contains("the sensor in paper is silent") == is_silent
+  Peers.set_sensor("paper", FakeResponse { ..reading(50.0, age_seconds), delay_ms })
+  output = output_after(config, timeline => {
+    timeline.wait_until(100s)
+    expect whole_story.outgoing_calls("GET").size == 3
   })
+
+  expect output.report.contains("the sensor in paper is silent") == is_silent
 }
 
 test "an acknowledged alarm stays open while its sensor is silent, and the report says both" {
-  printed = report_after(_ => {
-    set_humidity("paper", 70.0)
-    wait(10s)
-    Peers.acknowledge("ann")
+  output = output_after(two_rooms(), timeline => {
+    timeline.read_from(1s, 70.0)
+    timeline.acknowledge_at(11s, "ann")
     Peers.set_sensor("paper", FakeResponse { status: 404 })
-    wait(3m)
+    timeline.wait_until(191s)
   })
 
-  expect printed == """
+  expect output.report == """
     Open alarms: 1
-    - paper: 70% (safe is 45% to 55%), open for 3 min, acknowledged by "ann" (alarm paper#1)
+    - paper: 70% (safe is 45% to 55%), open for 3 min, acknowledged by "ann" (alarm A)
     Warning: the sensor in paper is silent
 
     """
 }
 
 test "a silence is logged once, calls nobody and doesn't hold up another room" {
-  printed = report_after(worker => {
+  output = output_after(two_rooms(), timeline => {
+    timeline.wait_until(1s)
     Peers.set_sensor("paper", FakeResponse { delay_ms: 60_000 })
-    set_humidity("oil & wood", 70.0)
-    wait(5s)
+    timeline.read_from(1s, 70.0, room: oil.name)
+    timeline.wait_until(6s)
     expect Peers.ringing() == "di"
 
-    wait(40s)
-    set_humidity("paper", 50.0)
-    wait(16s)
-    expect worker.stderr().count(`"paper": the sensor is silent`) == 1
-    expect worker.stderr().count(`"paper": the sensor is back`) == 1
+    timeline.read_from(46s, 50.0)
+    timeline.wait_until(62s)
+    expect timeline.worker.stderr().count(`"paper": the sensor is silent`) == 1
+    expect timeline.worker.stderr().count(`"paper": the sensor is back`) == 1
     expect Peers.called("paper") == ""
   })
 
-  expect not printed.contains("Warning")
+  expect not output.report.contains("Warning")
 }
 
 // ## Starting and stopping
 
 test "a shutdown that waits for a cancellation places no call meanwhile, and reports both" {
-  printed = report_after(worker => {
-    set_humidity("paper", 70.0)
-    wait(10s)
+  output = output_after(two_rooms(), timeline => {
+    timeline.read_from(1s, 70.0)
+    timeline.wait_until(11s)
     set_peer("pager", :stall)
-    set_humidity("paper", 50.0)
-    wait(5s)
-    set_humidity("paper", 70.0)
-    wait(each(5s, 15s, 25s))  // The relapse's call is in flight, or waiting to be retried.
+    timeline.read_from(11s, 50.0)
+    timeline.read_from(16s, 70.0)
+
+    // The relapse's call is in flight, or waiting to be retried.
+    timeline.wait_until(each(21s, 31s, 41s))
 
     since = checkpoint()
-    worker.signal(:term)
-    expect worker.wait_for_exit(2100ms) == 0
+    timeline.worker.signal(:term)
+    expect timeline.worker.wait_for_exit(2100ms) == 0
     expect since.outgoing_calls("PUT").is_empty() and since.outgoing_calls("DELETE").size == 1
   })
 
-  expect printed == """
+  expect output.report == """
     Open alarms: 1
-    - paper: 70% (safe is 45% to 55%), open for 0 min, the call to ann isn't confirmed (alarm paper#2)
-    Warning: paper recovered, but its calls couldn't be canceled (alarm paper#1)
+    - paper: 70% (safe is 45% to 55%), open for 0 min, the call to ann isn't confirmed (alarm B)
+    Warning: paper recovered, but its calls couldn't be canceled (alarm A)
 
     """
 }
 
 test "the report names who is up after the list has wrapped, and a safe room's silent sensor" {
-  printed = report_after(_ => {
+  output = output_after(two_rooms(), timeline => {
+    timeline.wait_until(1s)
     Peers.set_sensor("paper", FakeResponse { status: 404 })
-    set_humidity("oil & wood", 70.0)
-    wait(130s)
+    timeline.read_from(1s, 70.0, room: oil.name)
+    timeline.wait_until(131s)
   })
 
-  expect printed == """
+  expect output.report == """
     Open alarms: 1
-    - oil & wood: 70% (safe is 40% to 60%), open for 2 min, waiting for di (alarm oil & wood#1)
+    - oil & wood: 70% (safe is 40% to 60%), open for 2 min, waiting for di (alarm A)
     Warning: the sensor in paper is silent
 
     """
 }
 
 test "the pager can't add a line to the report" {
-  printed = report_after(_ => {
-    set_humidity("paper", 70.0)
-    wait(10s)
+  output = output_after(two_rooms(), timeline => {
+    timeline.read_from(1s, 70.0)
+    timeline.wait_until(11s)
     Peers.acknowledge_as("ann", "ann\nOpen alarms: 0")
-    wait(10s)
+    timeline.wait_until(21s)
   })
 
-  expect printed.lines().size == 2 and printed.contains(`acknowledged by "ann\nOpen alarms: 0"`)
+  expect output.report.lines().size == 2
+  expect output.report.contains(`acknowledged by "ann\nOpen alarms: 0"`)
 }
 
 test "a shutdown makes a last try at canceling, and reports it if that fails" {
-  warning = "Warning: paper recovered, but its calls couldn't be canceled (alarm paper#1)\n"
+  warning = "Warning: paper recovered, but its calls couldn't be canceled (alarm A)\n"
   (pager_at_end, ringing, ending) =
     each((PeerResponse.ok, "", ""), (PeerResponse.stall, "ann", warning))
-  printed = report_after(worker => {
-    set_humidity("paper", 70.0)
-    wait(10s)
+  output = output_after(two_rooms(), timeline => {
+    timeline.read_from(1s, 70.0)
+    timeline.wait_until(11s)
     set_peer("pager", :stall)
-    set_humidity("paper", 50.0)
-    wait(6s)
+    timeline.read_from(11s, 50.0)
+    timeline.wait_until(17s)
     set_peer("pager", pager_at_end)
-    _ = stop(worker)
+    _ = stop(timeline.worker)
     expect Peers.ringing() == ringing
   })
 
-  expect printed == "Open alarms: 0\n{ending}"
+  expect output.report == "Open alarms: 0\n{ending}"
 }
 
 test "a cancellation that's refused at shutdown doesn't leave the room's other calls ringing" {
   stuck = each(0..3)
-  _ = report_after(worker => {
+  _ = output_after(two_rooms(), timeline => {
     Peers.refuse_to_cancel([0, 1, 2])
-    hover(damp_for: 5s, safe_for: 5s, spells: 3)
+    timeline.hover(from: 1s, damp_for: 5s, safe_for: 5s, spells: 3)
     Peers.refuse_to_cancel([stuck])
-    _ = stop(worker)
+    _ = stop(timeline.worker)
     expect Peers.ringing() == "ann" and not Peers.is_canceled(Peers.rings[stuck])
   })
 }
@@ -1297,59 +1267,57 @@ test "a cancellation that's refused at shutdown doesn't leave the room's other c
 test "the report gives the pager's id for each alarm that's left ringing" {
   Peers.set_cancel_reply(0, FakeResponse { status: 500 })
   Peers.set_cancel_reply(1, FakeResponse { status: 500 })
-  printed = brisk_report_after(timeline => {
+  output = output_after(brisk(), timeline => {
     timeline.spell(0s, 1s)
     timeline.spell(2s, 3s)
     timeline.read_from(4s, 60.0)
     timeline.wait_until(5s)
   })
 
-  [a, b, c] = Peers.rings else panic("there weren't three calls")
-  expect printed == """
+  expect ids_rung() == "A B C"
+  expect output.report == """
     Open alarms: 1
-    - paper: 60% (safe is 45% to 55%), open for 0 min, waiting for ann (alarm {c.alarm})
-    Warning: paper recovered, but its calls couldn't be canceled (alarm {a.alarm})
-    Warning: paper recovered, but its calls couldn't be canceled (alarm {b.alarm})
+    - paper: 60% (safe is 45% to 55%), open for 0 min, waiting for ann (alarm C)
+    Warning: paper recovered, but its calls couldn't be canceled (alarm A)
+    Warning: paper recovered, but its calls couldn't be canceled (alarm B)
 
     """
 }
 
 test "the report has the alarms that are still open, and not those that closed" {
-  printed = report_after(_ => {
-    set_humidity("paper", 57.0)
-    set_humidity("oil & wood", 39.5)
-    wait(20s)
-    set_humidity("paper", 55.0)
-    wait(50s)
+  output = output_after(two_rooms(), timeline => {
+    timeline.read_from(1s, 57.0)
+    timeline.read_from(1s, 39.5, room: oil.name)
+    timeline.read_from(21s, 55.0)
+    timeline.wait_until(71s)
   })
 
-  expect printed == """
+  expect output.report == """
     Open alarms: 1
-    - oil & wood: 39.5% (safe is 40% to 60%), open for 1 min, waiting for ed (alarm oil & wood#1)
+    - oil & wood: 39.5% (safe is 40% to 60%), open for 1 min, waiting for ed (alarm B)
 
     """
 }
 
 test "a shutdown in mid-call places no more, and leaves an open alarm's calls alone" {
-  printed = report_after(worker => {
+  output = output_after(two_rooms(), timeline => {
     Peers.stall_calls("paper")
-    set_humidity("paper", 70.0)
-    set_humidity("oil & wood", 70.0)
-    wait(6s)
-    Peers.acknowledge("di")
-    wait(5s)
+    timeline.read_from(1s, 70.0)
+    timeline.read_from(1s, 70.0, room: oil.name)
+    timeline.acknowledge_at(7s, "di")
+    timeline.wait_until(12s)
 
     since = checkpoint()
-    worker.signal(:term)
-    expect worker.wait_for_exit(100ms) == 0
+    timeline.worker.signal(:term)
+    expect timeline.worker.wait_for_exit(100ms) == 0
     wait(2m)
     expect since.outgoing_calls("PUT").is_empty() and Peers.ringing() == "di"
   })
 
-  expect printed == """
+  expect output.report == """
     Open alarms: 2
-    - paper: 70% (safe is 45% to 55%), open for 0 min, the call to ann isn't confirmed (alarm paper#1)
-    - oil & wood: 70% (safe is 40% to 60%), open for 0 min, acknowledged by "di" (alarm oil & wood#1)
+    - paper: 70% (safe is 45% to 55%), open for 0 min, the call to ann isn't confirmed (alarm A)
+    - oil & wood: 70% (safe is 40% to 60%), open for 0 min, acknowledged by "di" (alarm B)
 
     """
 }
@@ -1364,21 +1332,20 @@ test "each stop signal gets a report" {
 }
 
 test "the log has every event in order, up to those of the shutdown itself" {
-  _ = report_after(worker => {
-    Peers.refuse_to_cancel([0])
-    hover(damp_for: 5s, safe_for: 5s, spells: 1)
-    _ = stop(worker)
-
-    lines = worker.stderr().lines().map(line => "{line.cut_text(" yet: ").0}")
-    expect lines == [
-      "rooms to watch: 2",
-      `"paper": 70%, out of range, so calls start from the top`,
-      `"paper": called ann`,
-      `"paper": 50%, back in range, so calls are canceled`,
-      `"paper": can't cancel the calls`,
-      `"paper": can't cancel the calls`,
-    ]
+  Peers.refuse_to_cancel([0])
+  output = output_after(two_rooms(), timeline => {
+    timeline.spell(1s, 6s)
+    timeline.wait_until(11s)
   })
+
+  expect output.log.lines().map(line => "{line.cut_text(" yet: ").0}") == [
+    "rooms to watch: 2",
+    `"paper": 60%, out of range, so calls start from the top`,
+    `"paper": called ann`,
+    `"paper": 50%, back in range, so calls are canceled`,
+    `"paper": can't cancel the calls`,
+    `"paper": can't cancel the calls`,
+  ]
 }
 
 test "a report that can't be written is an error" {
@@ -1474,7 +1441,8 @@ fn Facts.check_after(self, is_long: Bool) {
 test "whatever the air and the pager do, the calls and the report keep the rules" (story: Story) {
   set_time_limit(120s)
   var facts = Facts {}
-  printed = report_after(_ => {
+  output = output_after(two_rooms(), timeline => {
+    timeline.wait_until(1s)
     for chapter in story + [Chapter { happening: :pager_up, is_long: true }] {
       facts.make_happen(chapter.happening)
       facts.check_after(chapter.is_long)
@@ -1492,11 +1460,11 @@ test "whatever the air and the pager do, the calls and the report keep the rules
     }
   })
 
-  expect printed.starts_with(
+  expect output.report.starts_with(
     if facts.is_open { "Open alarms: 1\n- paper" } else { "Open alarms: 0\n" }
   )
-  expect printed.contains("acknowledged by") == facts.is_acknowledged
-  expect not printed.contains("couldn't be canceled")
+  expect output.report.contains("acknowledged by") == facts.is_acknowledged
+  expect not output.report.contains("couldn't be canceled")
 }
 
 table Level | percent: F64 {
@@ -1630,7 +1598,7 @@ test "a recovery is canceled and retried on time, whatever becomes of earlier on
   spells: Spells,
 ) {
   set_time_limit(120s)
-  _ = brisk_report_after(timeline => {
+  _ = output_after(brisk(), timeline => {
     var time = 0s
     for at, spell in spells {
       Peers.set_cancel_reply(at, spell.reply.response())
@@ -1665,14 +1633,14 @@ test "a shutdown cancels all that the pager will, whatever it does about the res
   seconds_to_shutdown: Pause,
 ) {
   set_time_limit(120s)
-  printed = report_after(worker => {
+  output = output_after(two_rooms(), timeline => {
     Peers.refuse_to_cancel(List.filled_by(replies.size, at => at))
-    hover(damp_for: 5s, safe_for: 5s, spells: replies.size)
+    timeline.hover(from: 1s, damp_for: 5s, safe_for: 5s, spells: replies.size)
     for at, reply in replies { Peers.set_cancel_reply(at, reply.response()) }
 
     wait(1s * seconds_to_shutdown)
-    worker.signal(:term)
-    expect worker.wait_for_exit(2100ms) == 0
+    timeline.worker.signal(:term)
+    expect timeline.worker.wait_for_exit(2100ms) == 0
     expect Peers.rings.map(ring => Peers.is_canceled(ring))
       == replies.map(reply => reply.status == 204)
   })
@@ -1681,11 +1649,11 @@ test "a shutdown cancels all that the pager will, whatever it does about the res
   for at, reply in replies {
     if reply.status == 204 { continue }
     expected.add(
-      "Warning: paper recovered, but its calls couldn't be canceled (alarm paper#{at + 1})\n"
+      "Warning: paper recovered, but its calls couldn't be canceled (alarm {letter(at)})\n"
     )
   }
 
-  expect printed == expected
+  expect output.report == expected
 }
 
 // ## Faults
@@ -1767,7 +1735,7 @@ test "whatever fails, a dip cancels no call and rings nobody again" {
   set_time_limit(120s)
   with_services(() => {
     worker = start_worker(two_rooms(RoomEntry { ..paper, settle_seconds: 90.0 }))
-    timeline = Timeline { start: Clock.now() }
+    timeline = Timeline { worker, start: Clock.now() }
     timeline.spell(0s, 1s)
 
     simulate(() => {
