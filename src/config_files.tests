@@ -29,6 +29,12 @@ pub const paper = RoomEntry { name: "paper", low: 45.0, high: 55.0, call: ["ann"
 pub const oil = RoomEntry { name: "oil & wood", low: 40.0, high: 60.0, call: ["di", "ed"] }
 pub const paper_with_danger = RoomEntry { ..paper, danger_low: 35.0, danger_high: 65.0 }
 
+pub const delayed_and_held = RoomEntry {
+  ..paper_with_danger,
+  delay_seconds: 4.0,
+  hold_seconds: 30.0,
+}
+
 // Polls every 5 seconds, and gives each person a minute.
 pub fn two_rooms(first: RoomEntry = paper) -> ConfigFile {
   ConfigFile {

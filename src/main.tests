@@ -4,134 +4,16 @@ import server/scenarios {
   Behavior, Checkpoint, FakeResponse, HostProcess, PeerResponse, Peers, checkpoint, peer_address,
   run_command, set_peer, set_peer_behavior, start_command, wait, write_file,
 }
-import ./config_files { ConfigFile, RoomEntry, brisk, oil, paper, paper_with_danger, two_rooms }
-import ./services { Services, reading }
+import ./config_files {
+  ConfigFile, RoomEntry, brisk, delayed_and_held, oil, paper, paper_with_danger, two_rooms,
+}
+import ./services { CancelReply, Services, reading }
+import ./stories/timeline {
+  Level, Timeline, ids_rung, letter, output_after, percents_rung, set_humidity, start_worker, stop,
+  urgencies, whole_story, with_services,
+}
 
 with scenarios, Peers = Services()
-
-fn with_services(scene: fn()) {
-  variables: [Str] = [
-    "SENSOR_URL={peer_address("sensors")}",
-    "PAGER_URL={peer_address("pager")}",
-    "PAGER_TOKEN=placeholder-token",
-  ]
-  scenarios.run(main, autostart: false, settings: variables, scene)
-}
-
-fn start_worker(config: ConfigFile) -> HostProcess {
-  write_file("config", config.json())
-  start_command("config")
-}
-
-fn stop(worker: HostProcess) -> Text {
-  worker.signal(:term)
-  expect worker.wait_for_exit(6s) == 0
-  worker.stdout()
-}
-
-fn set_humidity(room: Str, percent: F64) { Peers.set_sensor(room, reading(percent)) }
-
-// Tells a story in times since the worker started.
-type Timeline { worker: HostProcess, start: Moment }
-
-// In the report, each alarm's id has been replaced by its letter.
-data Output { report: Text = "", log: Text = "" }
-
-// Runs the worker for the length of a story, and then stops it.
-fn output_after(config: ConfigFile, story: fn(Timeline)) -> Output {
-  var output = Output {}
-  with_services(() => {
-    worker = start_worker(config)
-    story(Timeline { worker, start: Clock.now() })
-    output = Output { report: stop(worker), log: worker.stderr() }
-    for id, name in id_letters() {
-      output.report = output.report.replace("(alarm {id})", "(alarm {name})")
-    }
-  })
-
-  output
-}
-
-const whole_story = Checkpoint {}
-
-// Ids are random, so the tests call them A, B, C and so on, in the order that calls were sent under
-// them. Those about paper come before the other room's.
-fn id_letters() -> Map<Text, Text> {
-  var letters = Map<Text, Text>()
-  calls = whole_story.outgoing_calls("PUT")
-  for call in calls.sorted_by(call => not call.contains(`"room":"paper"`)) {
-    id = call.text.split('/').get(2) else panic("the path has no id")
-    if not letters.has(id) { letters[id] = letter(letters.size) }
-  }
-
-  letters
-}
-
-fn letter(position: Int) -> Text { "{Char(u8('A' + position))}" }
-
-fn ids_rung() -> Text {
-  letters = id_letters()
-  Peers.rings.map(ring => letters.get(ring.alarm) else panic("it was never sent")).join(" ")
-}
-
-fn Timeline.wait_until(self, time: Duration) { wait(max(@start + time - Clock.now(), 0s)) }
-
-fn Timeline.read_from(self, time: Duration, percent: F64, room: Str = "paper") {
-  @wait_until(time)
-  set_humidity(room, percent)
-}
-
-fn Timeline.spell(self, from: Duration, to: Duration, percent: F64 = 60.0) {
-  @read_from(from, percent)
-  @read_from(to, 50.0)
-}
-
-// Has one spell after another, and waits until the last has been over for `safe_for`.
-fn Timeline.hover(self, from: Duration, damp_for: Duration, safe_for: Duration, spells: Int) {
-  period = damp_for + safe_for
-  for at in 0..spells { @spell(from + period * at, from + period * at + damp_for) }
-  @wait_until(from + period * spells)
-}
-
-fn Timeline.measure_at(self, time: Duration, percent: F64) {
-  @wait_until(time)
-  Peers.set_measurement("paper", percent, Clock.now())
-}
-
-fn Timeline.acknowledge_at(self, time: Duration, name: Str) {
-  @wait_until(time)
-  Peers.acknowledge(name)
-}
-
-const a_few_polls = 300ms
-
-fn Timeline.is_near(self, moment: Moment, time: Duration) -> Bool {
-  (moment - @start - time).abs() <= a_few_polls
-}
-
-fn Timeline.expect_times(self, moments: [Moment], times: [Duration]) {
-  expect moments.size == times.size
-  for at, time in times { expect @is_near(moments[at], time) }
-}
-
-// Expects exactly these people to have been rung so far, at these times.
-fn Timeline.expect_calls(self, expected: [(Str, Duration)]) {
-  expect Peers.called("paper") == expected.map(((name, _)) => "{name}").join(" ")
-  @expect_times(Peers.rings.map(ring => ring.at), expected.map(((_, time)) => time))
-}
-
-// Expects the requests to call this person, whether or not they rang.
-fn Timeline.expect_tries(self, name: Str, times: [Duration]) {
-  @expect_times(Peers.tries.filter(call => call.to == name).map(call => call.at), times)
-}
-
-// Expects the requests to cancel the alarm of the ring at this position.
-fn Timeline.expect_cancels(self, ring: Int, times: [Duration]) {
-  @expect_times(Peers.cancel_times(Peers.rings[ring]), times)
-}
-
-fn urgencies() -> List<Bool> { Peers.rings.map(ring => ring.is_urgent) }
-fn percents_rung() -> List<F64> { Peers.rings.map(ring => ring.percent) }
 
 // ## Escalating
 
@@ -486,8 +368,6 @@ test "a recovery doesn't carry over the extra wait" {
 }
 
 // ## Delays, holds and danger
-
-const delayed_and_held = RoomEntry { ..paper_with_danger, delay_seconds: 4.0, hold_seconds: 30.0 }
 
 test "the pager hears nothing of a delayed alarm, and a new episode has a whole delay" {
   output = output_after(brisk(delayed_and_held), timeline => {
@@ -1467,16 +1347,6 @@ test "whatever the air and the pager do, the calls and the report keep the rules
   expect not output.report.contains("couldn't be canceled")
 }
 
-table Level | percent: F64 {
-  too_dry   | 10.0
-  dry       | 40.0
-  safe      | 50.0
-  damp      | 60.0
-  too_damp  | 70.0
-}
-
-fn Level.is_dangerous(self) -> Bool { self is :too_dry | :too_damp }
-
 data Scene { level: Level, acknowledges: Bool, is_long: Bool }
 type Scenes = List<Scene> where it.size <= 10
 
@@ -1576,18 +1446,6 @@ test "however a room dips before it settles, it gets the calls of one that staye
   })
 
   expect Peers.alarms_heard_of.size == 1
-}
-
-table CancelReply | status: Int | delay_ms: Int {
-  confirms        | 204         | 0
-  confirms_slowly | 204         | 1500
-  refuses         | 503         | 0
-  hangs_up        | 0           | 0
-  stalls          | 504         | 60_000
-}
-
-fn CancelReply.response(self) -> FakeResponse {
-  FakeResponse { status: @status, delay_ms: @delay_ms }
 }
 
 type SafeSeconds = Int where 1 <= it <= 7

@@ -93,6 +93,18 @@ pub fn reading(percent: F64, age_seconds: Int = 0) -> FakeResponse {
   FakeResponse { body: "\{\"percent\": {percent}, \"age_seconds\": {age_seconds}\}" }
 }
 
+pub table CancelReply | status: Int | delay_ms: Int {
+  confirms            | 204         | 0
+  confirms_slowly     | 204         | 1500
+  refuses             | 503         | 0
+  hangs_up            | 0           | 0
+  stalls              | 504         | 60_000
+}
+
+pub fn CancelReply.response(self) -> FakeResponse {
+  FakeResponse { status: @status, delay_ms: @delay_ms }
+}
+
 fn Sensor.reply(self, now: Moment) -> FakeResponse {
   match self {
     :replies(reply) => reply
