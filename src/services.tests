@@ -25,6 +25,7 @@ pub shared type Services {
   stalled_rooms: Set<Text> = Set(),
   refusals: Map<Text, Int> = Map(),                // the status for calls to each name
   cancel_replies: Map<Int, FakeResponse> = Map(),  // by the position of the alarm's ring
+  call_delay: Duration = 0s,
   check_delay: Duration = 0s,
   canceled: Set<Text> = Set(),
   pub readonly rings: List<Ring> = [],
@@ -50,6 +51,11 @@ pub fn Services.stall_calls(edit self, room: Str) { @stalled_rooms.add(room) }
 pub fn Services.refuse_calls_to(edit self, name: Str, status: Int = 503) {
   @refusals[name] = status
 }
+
+pub fn Services.accept_all_calls(edit self) { @refusals = Map() }
+
+// A call rings at once, but takes this long to be confirmed.
+pub fn Services.delay_confirmations(edit self, delay: Duration) { @call_delay = delay }
 
 // Refuses to cancel the alarms of the rings at these positions in `rings`, and no others.
 pub fn Services.refuse_to_cancel(edit self, positions: [Int]) {
@@ -147,7 +153,7 @@ fn Services.place_call(edit self, alarm: Str, step: Int, request: PeerRequest) -
   if @refusals.get(call.to) is some(status) { return FakeResponse { status } }
 
   if not @rings.any(ring => ring.alarm == alarm and ring.step == step) { @rings.push(call) }
-  FakeResponse { status: 204 }
+  FakeResponse { status: 204, delay_ms: @call_delay.ms() }
 }
 
 fn Services.cancel(edit self, alarm: Str, now: Moment) -> FakeResponse {

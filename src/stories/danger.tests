@@ -174,6 +174,38 @@ test "an answer about damp air is dropped if the room is already dangerously dry
   expect output.log.count("dangerous on a side that wasn't acknowledged") == 1
 }
 
+test "an answer covers neither side if a call that was refused was about the other" {
+  Peers.refuse_calls_to("ann")
+  _ = output_after(brisk(paper_with_danger), timeline => {
+    timeline.read_from(0s, 70.0)
+    timeline.read_from(1s, 10.0)
+    Peers.accept_all_calls()
+    timeline.acknowledge_at(4s, "ann")
+    timeline.wait_until(5s)
+    timeline.expect_tries("ann", [0s, 2s, 4s])
+    timeline.expect_calls([("ann", 2s), ("ann", 4s)])
+    timeline.expect_cancels(ring: 0, [4s])
+  })
+
+  expect Peers.tries.map(call => call.percent) == [70.0, 10.0, 10.0]
+  expect urgencies() == [true, true] and ids_rung() == "A B"
+}
+
+test "an answer is judged by the last bad reading alone, and dropped when the danger comes back" {
+  _ = output_after(brisk(paper_with_danger), timeline => {
+    timeline.read_from(0s, 70.0)
+    timeline.read_from(2s, 10.0)
+    timeline.read_from(3s, 40.0)
+    timeline.acknowledge_at(5s, "ann")
+    timeline.read_from(8s, 10.0)
+    timeline.wait_until(9s)
+    timeline.expect_calls([("ann", 0s), ("ann", 8s)])
+    timeline.expect_cancels(ring: 0, [8s])
+  })
+
+  expect urgencies() == [true, true] and percents_rung() == [70.0, 10.0] and ids_rung() == "A B"
+}
+
 test "an answer about damp air covers damper air, and dry air that isn't dangerous" {
   _ = output_after(brisk(paper_with_danger), timeline => {
     timeline.read_from(0s, 70.0)

@@ -1,6 +1,6 @@
 // The settings that keep calls back: `delay_seconds` and `hold_seconds`.
 import server/scenarios { FakeResponse, Peers, wait }
-import ../config_files { ConfigFile, brisk, delayed_and_held }
+import ../config_files { ConfigFile, RoomEntry, brisk, delayed_and_held, paper_with_danger }
 import ../services { Services }
 import ./timeline { Level, ids_rung, output_after, set_humidity, urgencies }
 
@@ -64,6 +64,18 @@ test "a delay and a hold both end while the sensor is silent" {
   expect ids_rung() == "A A B B" and Peers.ringing() == "bo cy"
   expect output.log.count(`"paper": the hold has lapsed, so calls start again`) == 1
   expect output.report.contains("open for 1 min, waiting for cy (alarm B)\n")
+}
+
+test "a hold's reminder goes to the step reached, and not to whoever answered" {
+  _ = output_after(brisk(RoomEntry { ..paper_with_danger, hold_seconds: 5.0 }), timeline => {
+    timeline.read_from(0s, 60.0)
+    timeline.acknowledge_at(12s, "ann")
+    timeline.wait_until(18s)
+    timeline.expect_calls([("ann", 0s), ("bo", 10s), ("bo", 17s)])
+    timeline.expect_cancels(ring: 0, [17s])
+  })
+
+  expect ids_rung() == "A A B"
 }
 
 test "relapses are held without stretching the hold, and the next one after it calls" {

@@ -63,6 +63,20 @@ test "a sensor that says NaN is silent, and doesn't replace the last reading in 
     """
 }
 
+test "a reply with a bare NaN for its age isn't JSON, so it's silence even at 90%" {
+  Peers.set_sensor("paper", FakeResponse { body: `{"percent": 90, "age_seconds": NaN}` })
+  output = output_after(brisk(paper_with_danger), timeline => timeline.wait_until(3s))
+  expect Peers.alarms_heard_of.is_empty()
+  expect output.report == "Open alarms: 0\nWarning: the sensor in paper is silent\n"
+}
+
+test "a sensor isn't reported as silent until its first poll has ended" {
+  (time, warning) = each((9s, ""), (11s, "Warning: the sensor in paper is silent\n"))
+  Peers.set_sensor("paper", FakeResponse { delay_ms: 60_000 })
+  output = output_after(brisk(paper_with_danger), timeline => timeline.wait_until(time))
+  expect output.report == "Open alarms: 0\n{warning}"
+}
+
 test "a sensor is polled, waited for and trusted for as long as the config says" {
   (age_seconds, delay_ms, is_silent) = each((30, 0, true), (25, 2900, false), (0, 3100, true))
   config = ConfigFile {
@@ -182,6 +196,39 @@ test "no age hides danger, and one that isn't a number never shows a recovery" (
 
 test "an age in quotes or too large for a float is no age" {
   check_age(each(`"0"`, `"NaN"`, `"Infinity"`, `"-Infinity"`, "1e999", "-1e999"), is_number: false)
+}
+
+test "a safe reading whose age is just below zero isn't recovery" {
+  output = output_after(brisk(paper_with_danger), timeline => {
+    timeline.read_from(0s, 60.0)
+    timeline.wait_until(2s)
+    Peers.set_sensor("paper", FakeResponse { body: `{"percent": 50, "age_seconds": -0.01}` })
+    timeline.wait_until(12s)
+    timeline.expect_calls([("ann", 0s), ("bo", 10s)])
+  })
+
+  expect Peers.cancel_times(Peers.rings[0]).is_empty()
+  expect output.report == """
+    Open alarms: 1
+    - paper: 60% (safe is 45% to 55%), open for 0 min, waiting for bo (alarm A)
+    Warning: the sensor in paper is silent
+
+    """
+}
+
+test "the log says what's wrong with a silent sensor's age" {
+  (age, problem) = each(
+    ("121", "is 121s old"),
+    ("-5", "is -5s old"),
+    ("-2e9", "is -2000000000s old"),
+    ("1e15", "is 1000000000s old"),
+    ("-1e9", "has no usable age"),
+    ("-1e15", "has no usable age"),
+    ("null", "has no usable age"),
+  )
+  Peers.set_sensor("paper", FakeResponse { body: "\{\"percent\": 50, \"age_seconds\": {age}\}" })
+  output = output_after(brisk(), timeline => timeline.wait_until(1s))
+  expect output.log.ends_with("\"paper\": the sensor is silent: its last reading {problem}\n")
 }
 
 test "the time that a safe reading takes to arrive counts toward its age" {

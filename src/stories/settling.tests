@@ -2,7 +2,9 @@
 import server/scenarios { FakeResponse, Peers, checkpoint, wait }
 import ../config_files { RoomEntry, brisk, paper, paper_with_danger, two_rooms }
 import ../services { Services, reading }
-import ./timeline { Timeline, ids_rung, output_after, start_worker, stop, urgencies, with_services }
+import ./timeline {
+  Timeline, ids_rung, output_after, percents_rung, start_worker, stop, urgencies, with_services,
+}
 
 with scenarios, Peers = Services()
 
@@ -28,6 +30,22 @@ test "a room that keeps dipping into range is called about in order, under one i
   })
 
   expect ids_rung() == "A A A" and Peers.alarms_heard_of.size == 1
+}
+
+test "a dip doesn't interrupt a call that the pager is slow to confirm" {
+  Peers.delay_confirmations(4s)
+  _ = output_after(brisk(RoomEntry { ..paper_with_danger, settle_seconds: 5.0 }), timeline => {
+    timeline.spell(0s, 1s)
+    Peers.delay_confirmations(0s)
+    timeline.spell(2s, 3s)
+    timeline.read_from(4s, 60.0)
+    timeline.wait_until(15s)
+    timeline.expect_tries("ann", [0s])
+    timeline.expect_calls([("ann", 0s), ("bo", 14s)])
+    timeline.expect_cancels(ring: 0, [])
+  })
+
+  expect ids_rung() == "A A" and Peers.alarms_heard_of.size == 1
 }
 
 test "while a room settles, its calls go on, and they and the report give its last bad reading" {
@@ -97,6 +115,22 @@ test "danger in a room that's settling replaces its id at once, and starts the c
   })
 
   expect urgencies() == [false, true] and ids_rung() == "A B"
+}
+
+test "a hold that lapses while a room settles calls urgently about its last bad reading" {
+  room = RoomEntry { ..paper_with_danger, hold_seconds: 3.0, settle_seconds: 5.0 }
+  output = output_after(brisk(room), timeline => {
+    timeline.read_from(0s, 70.0)
+    timeline.acknowledge_at(1s, "ann")
+    timeline.read_from(2s, 50.0)
+    timeline.wait_until(9s)
+    timeline.expect_calls([("ann", 0s), ("ann", 4s)])
+    timeline.expect_cancels(ring: 0, [4s])
+    timeline.expect_cancels(ring: 1, [7s])
+  })
+
+  expect urgencies() == [true, true] and percents_rung() == [70.0, 70.0] and ids_rung() == "A B"
+  expect output.report == "Open alarms: 0\n"
 }
 
 // ## Silent and slow sensors
