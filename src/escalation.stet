@@ -1,7 +1,7 @@
 // How far an episode has got through the call list. Each step is one conservator's turn.
 import ./humidity { Side }
 
-part claims/escalation_harms
+part claims/escalation_terms, claims/escalation_harms
 
 // An acknowledgment stops the calls, so it has to say who has taken the alarm on.
 pub type Responder = Text where not it.is_blank()
@@ -72,10 +72,6 @@ pub fn conservator_at(step: Size, call_list: [Text]) -> Str {
 // A call that keeps failing may have a bad number, so the next person gets a turn after this many.
 fn Escalation.max_attempts(self) -> Int {
   if @is_urgent { 3 } else { 8 }
-}
-
-spec fn attempts_allowed(is_urgent: Bool) -> Int {
-  if is_urgent { 3 } else { 8 }
 }
 
 table retry_delay(failures: Int) -> Duration {
@@ -164,17 +160,6 @@ pub fn Escalation.record(edit self, take event: Event, now: MonotonicTime, side:
   }
 }
 
-spec fn turn_is_over(escalation: Escalation, event: Event) -> Bool {
-  :unanswered(as_of) = event else return false
-  match escalation.stage {
-    :ringing(since) =>
-      as_of >= since + escalation.time_left and as_of >= since + escalation.time_to_acknowledge / 5
-    :retrying(until) =>
-      as_of >= until and escalation.failures >= attempts_allowed(escalation.is_urgent)
-    :delayed(_) | :due | :acknowledged(_) => false
-  }
-}
-
 fn Escalation.next_turn(self) -> Escalation {
   step = Size.of(@step + 1) else panic("no alarm lasts for 2^56 turns")
   Escalation { ..@started_again(@is_urgent), step }
@@ -185,13 +170,6 @@ pub fn Escalation.started_again(self, is_urgent: Bool) -> Escalation {
   claim starts_again(self, result) and result.is_urgent == is_urgent
 
   Escalation { ..self, stage: :due, time_left: @time_to_acknowledge, failures: 0, is_urgent }
-}
-
-pub spec fn starts_again(was: Escalation, next: Escalation) -> Bool {
-  next.stage is :due
-    and next.step == was.step
-    and next.failures == 0
-    and next.time_left == was.time_to_acknowledge
 }
 
 // When the delay or the hold that's keeping the calls back will end.
@@ -260,25 +238,6 @@ pub fn Escalation.resumed(self, paused_at: MonotonicTime, now: MonotonicTime) ->
     :acknowledged(given) if given.until is some(until) and now >= until =>
       @started_again(is_urgent: false)
     else => self
-  }
-}
-
-spec fn is_quiet(escalation: Escalation) -> Bool {
-  escalation.stage is :delayed(_)
-    or (escalation.stage is :acknowledged(_) and escalation.hold is not none)
-}
-
-pub spec fn has_lapsed(escalation: Escalation, now: MonotonicTime) -> Bool {
-  escalation.stage is :acknowledged(given) and given.until is some(until) and until <= now
-}
-
-// Whether a recovery at `now` leaves the turn with no time or no attempts.
-pub spec fn is_used_up(escalation: Escalation, now: MonotonicTime) -> Bool {
-  match escalation.stage {
-    :due => escalation.failures == attempts_allowed(escalation.is_urgent) - 1
-    :retrying(_) => escalation.failures == attempts_allowed(escalation.is_urgent)
-    :ringing(since) => now >= since + escalation.time_left
-    :delayed(_) | :acknowledged(_) => false
   }
 }
 

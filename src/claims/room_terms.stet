@@ -1,0 +1,134 @@
+// The terms that the claims about a room use. None of this runs. Some of it repeats the code on
+// purpose, so that one slip can't change both a rule and the claim that checks it.
+part of room
+
+spec fn is_in(range: Range, reading: Reading) -> Bool { range.low <= reading.percent <= range.high }
+
+spec fn is_dangerous(rules: Rules, percent: F64) -> Bool {
+  percent < (rules.danger.below else percent) or percent > (rules.danger.above else percent)
+}
+
+spec fn is_on(range: Range, percent: F64, side: Side?) -> Bool {
+  side == if percent > range.high { Side.damp } else { Side.dry }
+}
+
+// Whether this is danger that no urgent call is telling of, and that nobody has taken on.
+spec fn is_unheard(rules: Rules, escalation: Escalation, percent: F64) -> Bool {
+  is_dangerous(rules, percent) and match escalation.stage {
+    :delayed(_) => true
+    :due | :retrying(_) | :ringing(_) => not escalation.is_urgent
+    :acknowledged(given) => not (escalation.is_urgent and is_on(rules.range, percent, given.side))
+  }
+}
+
+spec fn tells_of_danger(was: Escalation, has_new_number: Bool, change: Change?) -> Bool {
+  if was.is_urgent {
+    change == :uncovered_danger(has_new_number)
+  } else {
+    change == :turned_urgent(has_new_number)
+  }
+}
+
+spec fn shows_recovery(rules: Rules, alarm: Alarm, reading: Reading) -> Bool {
+  measured_at = reading.asked_at - reading.age
+  is_in(rules.range, reading)
+    and reading.age >= 0s
+    and reading.received_at - measured_at <= rules.max_reading_age
+    and measured_at > alarm.last_bad_at
+    and if rules.settle is some(settle) and not is_delayed(alarm, reading.received_at) {
+      measured_at - alarm.settling_since >= settle
+    } else {
+      true
+    }
+}
+
+spec fn is_delayed(alarm: Alarm, now: MonotonicTime) -> Bool {
+  alarm.escalation.stage is :delayed(until) and now < until
+}
+
+spec fn first_step(room: Room, now: MonotonicTime) -> Int {
+  kept = room.last_recovery else return 0
+  if now - kept.at <= room.rules.grace_period { kept.escalation.step } else { 0 }
+}
+
+spec fn is_relapse(room: Room, now: MonotonicTime) -> Bool {
+  room.last_recovery is some(kept) and now - kept.at <= room.rules.grace_period
+}
+
+spec fn starting_point(room: Room, now: MonotonicTime) -> Escalation {
+  if room.last_recovery is some(kept) and is_relapse(room, now) {
+    kept.escalation.resumed(kept.at, now)
+  } else {
+    Escalation(room.rules.time_to_acknowledge, room.rules.hold).delayed_by(room.rules.delay, now)
+  }
+}
+
+spec fn latest_escalation(room: Room) -> Escalation? {
+  room.alarm?.escalation else room.last_recovery?.escalation
+}
+
+// The number is added to those to cancel, and doesn't wait behind any of them.
+spec fn retires(was: Room, next: Room, number: Int, cause: Cause) -> Bool {
+  next.latest_to_cancel() is some(retired)
+    and retired.number == number
+    and retired.cause == cause
+    and next.to_cancel == was.to_cancel + [retired]
+}
+
+spec fn tells_of_retiring(was: Room, next: Room, change: Change?) -> Bool {
+  if change is some(told) and told.retires_number() {
+    next.to_cancel.size == was.to_cancel.size + 1
+  } else {
+    next.to_cancel == was.to_cancel and next.latest_to_cancel() == was.latest_to_cancel()
+  }
+}
+
+// The open alarm's calls start again, under a new number just if the pager may know the old one.
+spec fn calls_start_again(was: Room, next: Room) -> Bool {
+  earlier = was.alarm else return false
+  open = next.alarm else return false
+  starts_again(earlier.escalation, open.escalation)
+    and open.told is :nothing
+    and if earlier.is_paged {
+      open.number == earlier.number + 1 and retires(was, next, earlier.number, :replaced)
+    } else {
+      open.number == earlier.number
+    }
+}
+
+// Whether this could be the room's open alarm, but for any danger that it leaves unheard.
+spec fn can_store(room: Room, open: Alarm) -> Bool {
+  room.has_open(open.number)
+    and is_marked(open)
+    and has_configured_times(room.rules, open.escalation)
+}
+
+spec fn is_marked(open: Alarm) -> Bool {
+  match open.escalation.stage {
+    :due | :retrying(_) | :ringing(_) => open.is_paged
+    :delayed(_) => not open.is_paged
+    :acknowledged(_) => true
+  }
+}
+
+spec fn has_configured_times(rules: Rules, escalation: Escalation) -> Bool {
+  escalation.time_to_acknowledge == rules.time_to_acknowledge and escalation.hold == rules.hold
+}
+
+spec fn is_same_spell(was: Alarm, next: Alarm) -> Bool {
+  next.opened_at == was.opened_at
+    and next.last_bad_at == was.last_bad_at
+    and next.settling_since == was.settling_since
+    and identical(next.percent, was.percent)
+}
+
+// Lets a claim name what `Escalation.record` does, since it can't call a function that edits.
+fn recorded(
+  take escalation: Escalation,
+  take event: Event,
+  now: MonotonicTime,
+  side: Side?,
+) -> Escalation {
+  escalation.record(event, now, side)
+  escalation
+}
