@@ -25,11 +25,11 @@ pub data Rules {
 pub data Alarm {
   number: Int,
   opened_at: MonotonicTime,
-  last_bad_at: MonotonicTime,     // No reading that was out of range was measured after this.
-  percent: Measured,              // the last reading that was out of range
-  settling_since: MonotonicTime,  // when that reading arrived
+  percent: Measured,                    // the last reading that was out of range
+  last_bad_arrived_at: MonotonicTime,   // when that reading arrived
+  last_bad_measured_by: MonotonicTime,  // No reading that was out of range was measured after this.
   escalation: Escalation,
-  is_paged: Bool,  // whether a call has come due, so that the pager may know this number
+  call_has_come_due: Bool,  // under this number, so that the pager may know it
   told: Told = :nothing,
 }
 
@@ -122,11 +122,12 @@ pub fn Room.observe(edit self, reading: Reading) -> Change? {
   claim if old @alarm is some(was) and @alarm is some(open) {
     open.opened_at == was.opened_at
       and if is_unheard(@rules, was.escalation, reading.percent) {
-        tells_of_danger(was.escalation, was.is_paged, result) and calls_start_again(old self, self)
+        tells_of_danger(was.escalation, was.call_has_come_due, result)
+          and calls_start_again(old self, self)
       } else {
         result is none
           and open.number == was.number
-          and open.is_paged == was.is_paged
+          and open.call_has_come_due == was.call_has_come_due
           and open.told == was.told
           and open.escalation == was.escalation
       }
@@ -150,9 +151,9 @@ pub fn Room.observe(edit self, reading: Reading) -> Change? {
   claim if @alarm is some(open) and not is_in(@rules.range, reading) {
     latest = reading.received_at - max(reading.age, 0s)
     identical(open.percent, reading.percent)
-      and open.settling_since == reading.received_at
-      and open.last_bad_at
-        == if old @alarm is some(was) { max(was.last_bad_at, latest) } else { latest }
+      and open.last_bad_arrived_at == reading.received_at
+      and open.last_bad_measured_by
+        == if old @alarm is some(was) { max(was.last_bad_measured_by, latest) } else { latest }
   }
 
   claim if @alarm is not none and is_in(@rules.range, reading) { identical(self, old self) }
@@ -171,7 +172,7 @@ pub fn Room.observe(edit self, reading: Reading) -> Change? {
 
   // An alarm that closes is put down to have its calls canceled, unless it never had any due.
   claim if old @alarm is some(was) and @alarm is none {
-    if was.is_paged {
+    if was.call_has_come_due {
       result == :recovered and retires(old self, self, was.number, :recovered)
     } else {
       result == :recovered_unpaged
@@ -220,7 +221,7 @@ pub fn Room.observe(edit self, reading: Reading) -> Change? {
   claim if old @alarm is none and @alarm is some(open) {
     open.number == old @last_number + 1
       and open.opened_at == reading.received_at
-      and open.is_paged == (open.escalation.stage is :due)
+      and open.call_has_come_due == (open.escalation.stage is :due)
       and open.told is :nothing
   } else if result != :turned_urgent(true) and result != :uncovered_danger(true) {
     @last_number == old @last_number
@@ -261,9 +262,9 @@ fn urgent_start(from: Escalation, has_new_number: Bool) -> Change {
 
 fn Room.observe_bad(edit self, reading: Reading) -> Change? {
   var open = @alarm else return @open_alarm(reading)
-  open.last_bad_at = max(open.last_bad_at, reading.latest())
+  open.last_bad_measured_by = max(open.last_bad_measured_by, reading.latest())
   open.percent = reading.percent
-  open.settling_since = reading.received_at
+  open.last_bad_arrived_at = reading.received_at
   @update_alarm(open)
 }
 
@@ -291,11 +292,11 @@ fn Room.open_alarm(edit self, reading: Reading) -> Change {
   @alarm = Alarm {
     number: @last_number,
     opened_at: now,
-    last_bad_at: reading.latest(),
+    last_bad_measured_by: reading.latest(),
     percent: reading.percent,
-    settling_since: now,
+    last_bad_arrived_at: now,
     escalation,
-    is_paged: escalation.stage is :due,
+    call_has_come_due: escalation.stage is :due,
   }
 
   match escalation.stage {
@@ -311,21 +312,21 @@ fn Room.open_alarm(edit self, reading: Reading) -> Change {
 fn Rules.is_settling(self, alarm: Alarm, reading: Reading) -> Bool {
   if alarm.escalation.stage is :delayed(until) and reading.received_at < until { return false }
 
-  @settle is some(settle) and reading.earliest() - alarm.settling_since < settle
+  @settle is some(settle) and reading.earliest() - alarm.last_bad_arrived_at < settle
 }
 
 fn Room.observe_safe(edit self, reading: Reading) -> Change? {
   open = try @alarm
 
   // A service that has lost touch with a sensor might fall back on an earlier reading.
-  if reading.earliest() <= open.last_bad_at { return none }
+  if reading.earliest() <= open.last_bad_measured_by { return none }
 
   if @rules.is_settling(open, reading) { return none }
 
   now = reading.received_at
   @last_recovery = Recovery { at: now, escalation: open.escalation.paused(now) }
   @alarm = none
-  if not open.is_paged { return :recovered_unpaged }
+  if not open.call_has_come_due { return :recovered_unpaged }
 
   @retire(Retired { number: open.number, cause: :recovered })
   :recovered
@@ -342,7 +343,7 @@ fn Room.retire(edit self, retired: Retired) {
 // sensor may be silent.
 pub fn Room.end_quiet(edit self, now: MonotonicTime) -> Change? {
   claim if old @alarm is some(was) and has_lapsed(was.escalation, now) {
-    result == :hold_lapsed(was.is_paged)
+    result == :hold_lapsed(was.call_has_come_due)
   } else if old @alarm is some(was) and was.escalation.stage is :delayed(until) and until <= now {
     result == :delay_ended
   } else {
@@ -374,11 +375,18 @@ pub fn Room.end_quiet(edit self, now: MonotonicTime) -> Change? {
 fn Room.start_again(edit self, open: Alarm, is_urgent: Bool) -> Bool {
   proved require can_store(self, open) and (is_urgent or not is_dangerous(@rules, open.percent))
 
-  if open.is_paged { @last_number += 1 }
+  if open.call_has_come_due { @last_number += 1 }
   escalation = open.escalation.started_again(is_urgent)
-  @alarm = Alarm { ..open, number: @last_number, escalation, is_paged: true, told: :nothing }
-  if open.is_paged { @retire(Retired { number: open.number, cause: :replaced }) }
-  open.is_paged
+  @alarm = Alarm {
+    ..open,
+    number: @last_number,
+    escalation,
+    call_has_come_due: true,
+    told: :nothing,
+  }
+
+  if open.call_has_come_due { @retire(Retired { number: open.number, cause: :replaced }) }
+  open.call_has_come_due
 }
 
 // Notes that a call giving this percentage is about to be tried under this number.

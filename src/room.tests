@@ -454,7 +454,7 @@ fn compare_with_model(turn_minutes: Int, minutes: [Minute], extras: Extras = Ext
       :poll(:dry) => _ = room.read(30.0, elapsed)
       :poll(:stale) => _ = room.read(50.0, elapsed, age: 3m)
       :silence => {}
-      :acknowledge => if room.alarm is some(open) and open.is_paged {
+      :acknowledge => if room.alarm is some(open) and open.call_has_come_due {
         _ = room.record(open.number, :acknowledged("ann"), now)
       }
     }

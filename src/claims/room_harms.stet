@@ -22,7 +22,7 @@ pub fn danger_is_heard(
   proved require is_dangerous(room.rules, reading.percent)
   proved require if latest_escalation(room) is some(latest) { not latest.is_urgent }
   proved require number <= room.last_number
-  proved require if room.alarm is some(open) and open.number == number { open.is_paged }
+  proved require if room.alarm is some(open) and open.number == number { open.call_has_come_due }
   claim result
 
   _ = room.observe(reading)
@@ -42,7 +42,7 @@ pub fn dip_changes_nothing(take room: Room, bad: Reading, later: [Input]) -> Boo
   settle = rules.settle else panic("it's required")
   _ = room.observe(bad)
   for input in later {
-    invariant room.alarm is some(open) and open.settling_since >= bad.received_at
+    invariant room.alarm is some(open) and open.last_bad_arrived_at >= bad.received_at
 
     match input {
       :call(number, percent) => room.mark_tried(number, percent)
@@ -85,7 +85,7 @@ pub fn other_side_is_heard(take room: Room, number: Int, said: Measured, later: 
   for input in later {
     invariant identical(room.rules, rules) and room.last_number >= number
     invariant if room.alarm is some(open) and open.number == number {
-      open.is_paged and open.told is not :nothing and open.told != :only(other)
+      open.call_has_come_due and open.told is not :nothing and open.told != :only(other)
     }
 
     invariant if latest_escalation(room)?.stage is some(:acknowledged(given)) {

@@ -34,9 +34,9 @@ spec fn shows_recovery(rules: Rules, alarm: Alarm, reading: Reading) -> Bool {
   is_in(rules.range, reading)
     and reading.age >= 0s
     and reading.received_at - measured_at <= rules.max_reading_age
-    and measured_at > alarm.last_bad_at
+    and measured_at > alarm.last_bad_measured_by
     and if rules.settle is some(settle) and not is_delayed(alarm, reading.received_at) {
-      measured_at - alarm.settling_since >= settle
+      measured_at - alarm.last_bad_arrived_at >= settle
     } else {
       true
     }
@@ -89,7 +89,7 @@ spec fn calls_start_again(was: Room, next: Room) -> Bool {
   open = next.alarm else return false
   starts_again(earlier.escalation, open.escalation)
     and open.told is :nothing
-    and if earlier.is_paged {
+    and if earlier.call_has_come_due {
       open.number == earlier.number + 1 and retires(was, next, earlier.number, :replaced)
     } else {
       open.number == earlier.number
@@ -105,8 +105,8 @@ spec fn can_store(room: Room, open: Alarm) -> Bool {
 
 spec fn is_marked(open: Alarm) -> Bool {
   match open.escalation.stage {
-    :due | :retrying(_) | :ringing(_) => open.is_paged
-    :delayed(_) => not open.is_paged
+    :due | :retrying(_) | :ringing(_) => open.call_has_come_due
+    :delayed(_) => not open.call_has_come_due
     :acknowledged(_) => true
   }
 }
@@ -117,8 +117,8 @@ spec fn has_configured_times(rules: Rules, escalation: Escalation) -> Bool {
 
 spec fn is_same_spell(was: Alarm, next: Alarm) -> Bool {
   next.opened_at == was.opened_at
-    and next.last_bad_at == was.last_bad_at
-    and next.settling_since == was.settling_since
+    and next.last_bad_measured_by == was.last_bad_measured_by
+    and next.last_bad_arrived_at == was.last_bad_arrived_at
     and identical(next.percent, was.percent)
 }
 
