@@ -29,7 +29,7 @@ pub data Alarm {
   last_bad_arrived_at: MonotonicTime,   // when that reading arrived
   last_bad_measured_by: MonotonicTime,  // No reading that was out of range was measured after this.
   escalation: Escalation,
-  call_has_come_due: Bool,  // under this number, so that the pager may know it
+  call_has_come_due: Bool = false,  // under this number, so that the pager may know it
   told: Told = :nothing,
 }
 
@@ -47,21 +47,20 @@ pub type Cause = recovered | replaced
 // What's kept of an alarm that has closed, in case of a relapse.
 pub data Recovery { at: MonotonicTime, escalation: Escalation }
 
-pub type Change =
+// Something that the room's tasks have to act on. If it retires a number, there are calls to
+// cancel.
+pub data Change { kind: ChangeKind, retires_number: Bool = false }
+
+pub type ChangeKind =
   | opened
   | resumed
   | delayed
   | held
   | delay_ended
-  | hold_lapsed(has_new_number: Bool)
-  | turned_urgent(has_new_number: Bool)
-  | uncovered_danger(has_new_number: Bool)  // on a side that the acknowledgment doesn't cover
+  | hold_lapsed
+  | turned_urgent
+  | uncovered_danger  // on a side that the acknowledgment doesn't cover
   | recovered
-  | recovered_unpaged
-
-pub fn Change.retires_number(self) -> Bool {
-  self is :recovered | :hold_lapsed(true) | :turned_urgent(true) | :uncovered_danger(true)
-}
 
 pub type Room {
   pub readonly rules: Rules,
@@ -172,11 +171,8 @@ pub fn Room.observe(edit self, reading: Reading) -> Change? {
 
   // An alarm that closes is put down to have its calls canceled, unless it never had any due.
   claim if old @alarm is some(was) and @alarm is none {
-    if was.call_has_come_due {
-      result == :recovered and retires(old self, self, was.number, :recovered)
-    } else {
-      result == :recovered_unpaged
-    }
+    result == Change { kind: :recovered, retires_number: was.call_has_come_due }
+      and if was.call_has_come_due { retires(old self, self, was.number, :recovered) }
   }
 
   // A new alarm is at that step after a quick relapse, or else at the top.
@@ -192,12 +188,12 @@ pub fn Room.observe(edit self, reading: Reading) -> Change? {
     } else {
       open.escalation == start and match start.stage {
         :due => if is_relapse(old self, reading.received_at) {
-          result == :resumed
+          result == Change { kind: :resumed }
         } else {
-          result == :opened
+          result == Change { kind: :opened }
         }
-        :delayed(_) => result == :delayed
-        :acknowledged(_) => result == :held
+        :delayed(_) => result == Change { kind: :delayed }
+        :acknowledged(_) => result == Change { kind: :held }
         :retrying(_) | :ringing(_) => false
       }
     }
@@ -223,7 +219,7 @@ pub fn Room.observe(edit self, reading: Reading) -> Change? {
       and open.opened_at == reading.received_at
       and open.call_has_come_due == (open.escalation.stage is :due)
       and open.told is :nothing
-  } else if result != :turned_urgent(true) and result != :uncovered_danger(true) {
+  } else if @alarm is none or result?.retires_number != true {
     @last_number == old @last_number
   }
 
@@ -240,70 +236,46 @@ pub fn Room.observe(edit self, reading: Reading) -> Change? {
   }
 }
 
+fn Room.observe_bad(edit self, reading: Reading) -> Change? {
+  var open = @alarm else return @open_alarm(reading)
+  open.percent = reading.percent
+  open.last_bad_arrived_at = reading.received_at
+  open.last_bad_measured_by = max(open.last_bad_measured_by, reading.latest())
+  @store(open)
+}
+
+fn Room.open_alarm(edit self, reading: Reading) -> Change {
+  proved require @alarm is none
+
+  now = reading.received_at
+  resumed = @escalation_to_resume(now)
+  escalation =
+    resumed else Escalation(@rules.time_to_acknowledge, @rules.hold).delayed_by(@rules.delay, now)
+  kind: ChangeKind = match escalation.stage {
+    :delayed(_) => :delayed
+    :acknowledged(_) => :held
+    else => if resumed is none { :opened } else { :resumed }
+  }
+
+  @last_number += 1
+  open = Alarm {
+    number: @last_number,
+    opened_at: now,
+    percent: reading.percent,
+    last_bad_arrived_at: now,
+    last_bad_measured_by: reading.latest(),
+    escalation,
+  }
+
+  @store(open) else Change { kind }
+}
+
 fn Room.escalation_to_resume(self, now: MonotonicTime) -> Escalation? {
   recovery = try @last_recovery
   if now - recovery.at <= @rules.grace_period {
     recovery.escalation.resumed(recovery.at, now)
   } else {
     none
-  }
-}
-
-fn Rules.needs_urgent_start(self, escalation: Escalation, percent: Measured) -> Bool {
-  if not @danger.includes(percent) { return false }
-  if not escalation.is_urgent { return true }
-
-  escalation.stage is :acknowledged(given) and given.side != @range.side_of(percent)
-}
-
-fn urgent_start(from: Escalation, has_new_number: Bool) -> Change {
-  if from.is_urgent { :uncovered_danger(has_new_number) } else { :turned_urgent(has_new_number) }
-}
-
-fn Room.observe_bad(edit self, reading: Reading) -> Change? {
-  var open = @alarm else return @open_alarm(reading)
-  open.last_bad_measured_by = max(open.last_bad_measured_by, reading.latest())
-  open.percent = reading.percent
-  open.last_bad_arrived_at = reading.received_at
-  @update_alarm(open)
-}
-
-// Stores a change to the open alarm, and starts urgent calls if it leaves danger unheard.
-fn Room.update_alarm(edit self, take open: Alarm) -> Change? {
-  proved require can_store(self, open)
-
-  if @rules.needs_urgent_start(open.escalation, open.percent) {
-    return urgent_start(open.escalation, @start_again(open, is_urgent: true))
-  }
-
-  @alarm = open
-  none
-}
-
-fn Room.open_alarm(edit self, reading: Reading) -> Change {
-  now = reading.received_at
-  resumed = @escalation_to_resume(now)
-  start =
-    resumed else Escalation(@rules.time_to_acknowledge, @rules.hold).delayed_by(@rules.delay, now)
-  is_urgent_start = @rules.needs_urgent_start(start, reading.percent)
-  escalation = if is_urgent_start { start.started_again(is_urgent: true) } else { start }
-
-  @last_number += 1
-  @alarm = Alarm {
-    number: @last_number,
-    opened_at: now,
-    last_bad_measured_by: reading.latest(),
-    percent: reading.percent,
-    last_bad_arrived_at: now,
-    escalation,
-    call_has_come_due: escalation.stage is :due,
-  }
-
-  match escalation.stage {
-    :delayed(_) => :delayed
-    :acknowledged(_) => :held
-    _ if is_urgent_start => urgent_start(start, has_new_number: false)
-    else => if resumed is none { :opened } else { :resumed }
   }
 }
 
@@ -326,10 +298,8 @@ fn Room.observe_safe(edit self, reading: Reading) -> Change? {
   now = reading.received_at
   @last_recovery = Recovery { at: now, escalation: open.escalation.paused(now) }
   @alarm = none
-  if not open.call_has_come_due { return :recovered_unpaged }
-
-  @retire(Retired { number: open.number, cause: :recovered })
-  :recovered
+  if open.call_has_come_due { @retire(Retired { number: open.number, cause: :recovered }) }
+  Change { kind: :recovered, retires_number: open.call_has_come_due }
 }
 
 fn Room.retire(edit self, retired: Retired) {
@@ -343,9 +313,9 @@ fn Room.retire(edit self, retired: Retired) {
 // sensor may be silent.
 pub fn Room.end_quiet(edit self, now: MonotonicTime) -> Change? {
   claim if old @alarm is some(was) and has_lapsed(was.escalation, now) {
-    result == :hold_lapsed(was.call_has_come_due)
+    result == Change { kind: :hold_lapsed, retires_number: was.call_has_come_due }
   } else if old @alarm is some(was) and was.escalation.stage is :delayed(until) and until <= now {
-    result == :delay_ended
+    result == Change { kind: :delay_ended }
   } else {
     result is none and identical(self, old self)
   }
@@ -366,27 +336,7 @@ pub fn Room.end_quiet(edit self, now: MonotonicTime) -> Change? {
   until = try open.escalation.quiet_until()
   if now < until { return none }
 
-  has_new_number = @start_again(open, is_urgent: @rules.danger.includes(open.percent))
-  if open.escalation.stage is :delayed(_) { :delay_ended } else { :hold_lapsed(has_new_number) }
-}
-
-// Starts the open alarm's calls again, and returns whether that took a new number. The pager
-// remembers acknowledgments and the steps that have rung, so a number that it knows won't do.
-fn Room.start_again(edit self, open: Alarm, is_urgent: Bool) -> Bool {
-  proved require can_store(self, open) and (is_urgent or not is_dangerous(@rules, open.percent))
-
-  if open.call_has_come_due { @last_number += 1 }
-  escalation = open.escalation.started_again(is_urgent)
-  @alarm = Alarm {
-    ..open,
-    number: @last_number,
-    escalation,
-    call_has_come_due: true,
-    told: :nothing,
-  }
-
-  if open.call_has_come_due { @retire(Retired { number: open.number, cause: :replaced }) }
-  open.call_has_come_due
+  @start_again(open, if open.escalation.stage is :delayed(_) { :delay_ended } else { :hold_lapsed })
 }
 
 // Notes that a call giving this percentage is about to be tried under this number.
@@ -429,7 +379,7 @@ pub fn Room.record(edit self, number: Int, take event: Event, now: MonotonicTime
     @alarm is some(open)
       and if is_unheard(@rules, answered, was.percent) {
         old event is :acknowledged(_)
-          and result == :uncovered_danger(true)
+          and result == Change { kind: :uncovered_danger, retires_number: true }
           and calls_start_again(old self, self)
           and is_same_spell(was, open)
       } else {
@@ -444,7 +394,50 @@ pub fn Room.record(edit self, number: Int, take event: Event, now: MonotonicTime
   if open.number != number { return none }
 
   open.escalation.record(event, now, open.told.side())
-  @update_alarm(open)
+  @store(open)
+}
+
+// ## Starting the calls again
+
+// Makes this the open alarm, and starts its calls again if it would leave danger unheard.
+fn Room.store(edit self, take open: Alarm) -> Change? {
+  proved require can_store(self, open)
+
+  if @rules.leaves_danger_unheard(open) {
+    kind: ChangeKind = if open.escalation.is_urgent { :uncovered_danger } else { :turned_urgent }
+    return @start_again(open, kind)
+  }
+
+  if open.escalation.stage is :due { open.call_has_come_due = true }
+  @alarm = open
+  none
+}
+
+fn Rules.leaves_danger_unheard(self, alarm: Alarm) -> Bool {
+  if not @danger.includes(alarm.percent) { return false }
+  if not alarm.escalation.is_urgent { return true }
+
+  alarm.escalation.stage is :acknowledged(given) and given.side != @range.side_of(alarm.percent)
+}
+
+// Makes a call due at the step reached, which is urgent if the last bad reading was dangerous. The
+// pager remembers acknowledgments and the steps that have rung, so a number that it may know is
+// replaced.
+fn Room.start_again(edit self, open: Alarm, kind: ChangeKind) -> Change {
+  proved require can_store(self, open)
+
+  retires_number = open.call_has_come_due
+  if retires_number { @last_number += 1 }
+  @alarm = Alarm {
+    ..open,
+    number: @last_number,
+    escalation: open.escalation.started_again(is_urgent: @rules.danger.includes(open.percent)),
+    call_has_come_due: true,
+    told: :nothing,
+  }
+
+  if retires_number { @retire(Retired { number: open.number, cause: :replaced }) }
+  Change { kind, retires_number }
 }
 
 // The latest number to be put on the list, until it's canceled.

@@ -11,12 +11,16 @@ fn Room.read(edit self, percent: F64, elapsed: Duration, age: Duration = 0s) -> 
 
 fn Room.escalation(self) -> Escalation { (@alarm else panic("no alarm is open")).escalation }
 
+// A change that leaves no calls to cancel, and one that does.
+fn just(kind: ChangeKind) -> Change { Change { kind } }
+fn retiring(kind: ChangeKind) -> Change { Change { kind, retires_number: true } }
+
 test "an alarm opens when the air is too damp or too dry, and closes when it's safe" {
   var room = new_room()
   expect room.read(50.0, 0s) is none
-  expect room.read(each(30.0, 70.0), 10s) == :opened
+  expect room.read(each(30.0, 70.0), 10s) == just(:opened)
   expect room.read(each(30.0, 70.0), 20s) is none and room.has_open(1)
-  expect room.read(50.0, 30s) == :recovered and room.alarm is none
+  expect room.read(50.0, 30s) == retiring(:recovered) and room.alarm is none
 }
 
 test "a stale reading and one from before the alarm aren't recovery" {
@@ -50,20 +54,20 @@ fn recovered_at_second_step() -> Room {
   _ = room.record(1, :call_placed, at(0s))
   _ = room.record(1, :unanswered(at(5m)), at(5m))
   _ = room.record(1, :call_placed, at(5m))
-  expect room.read(50.0, 6m) == :recovered
+  expect room.read(50.0, 6m) == retiring(:recovered)
   room
 }
 
 test "a relapse up to the end of the grace period resumes, with the time that was left" {
   var room = recovered_at_second_step()
-  expect room.read(each(30.0, 70.0), each(361s, 16m)) == :resumed
+  expect room.read(each(30.0, 70.0), each(361s, 16m)) == just(:resumed)
   expect room.escalation().step == 1 and room.escalation().time_left == 4m
 }
 
 test "a later relapse starts from the top, and safe readings don't extend the grace period" {
   var room = recovered_at_second_step()
   _ = room.read(50.0, 15m)
-  expect room.read(70.0, 16m + 1ms) == :opened
+  expect room.read(70.0, 16m + 1ms) == just(:opened)
   expect room.escalation() == Escalation(5m)
 }
 
@@ -72,7 +76,7 @@ test "a relapse after an acknowledgment calls the same step again, with all of i
   _ = room.read(70.0, 7m)
   _ = room.record(2, :acknowledged("bo"), at(8m))
   _ = room.read(50.0, 9m)
-  expect room.read(70.0, 10m) == :resumed
+  expect room.read(70.0, 10m) == just(:resumed)
   escalation = room.escalation()
   expect escalation.step == 1 and escalation.stage == :due and escalation.time_left == 5m
 }
@@ -99,12 +103,12 @@ test "a room that hovers at its limit still gets past someone who can't be reach
 test "any number of delayed spells use up the delay, and none of the first turn" {
   var room = Room(Rules { ..new_room().rules, delay: 20s })
   for spell in 0..20 {
-    expect room.read(60.0, 1m * spell) == :delayed
+    expect room.read(60.0, 1m * spell) == just(:delayed)
     expect room.end_quiet(at(1m * spell + 999ms)) is none
-    expect room.read(50.0, 1m * spell + 1s) == :recovered_unpaged
+    expect room.read(50.0, 1m * spell + 1s) == just(:recovered)
   }
 
-  expect room.read(60.0, 20m) == :resumed
+  expect room.read(60.0, 20m) == just(:resumed)
   expect room.escalation() == Escalation(5m) and room.to_cancel.is_empty()
 }
 
@@ -119,7 +123,7 @@ fn held_room() -> Room {
 test "a hold's lapse replaces a number that the pager knows, and answers about it don't count" {
   var room = held_room()
   expect room.end_quiet(at(31m - 1ms)) is none
-  expect room.end_quiet(at(31m)) == :hold_lapsed(true)
+  expect room.end_quiet(at(31m)) == retiring(:hold_lapsed)
   _ = room.record(1, :acknowledged("ann"), at(31m))
   expect room.has_open(2) and room.escalation() == Escalation(5m, 30m)
 }
@@ -127,25 +131,25 @@ test "a hold's lapse replaces a number that the pager knows, and answers about i
 test "a held relapse keeps its number when the hold lapses" {
   var room = held_room()
   _ = room.read(50.0, 2m)
-  expect room.read(60.0, 3m) == :held and room.has_open(2)
-  expect room.end_quiet(at(31m)) == :hold_lapsed(false) and room.has_open(2)
-  expect room.read(50.0, 32m) == :recovered
+  expect room.read(60.0, 3m) == just(:held) and room.has_open(2)
+  expect room.end_quiet(at(31m)) == just(:hold_lapsed) and room.has_open(2)
+  expect room.read(50.0, 32m) == retiring(:recovered)
 }
 
 test "a hold doesn't outlast its episode" {
   var room = held_room()
   _ = room.read(50.0, 2m)
-  expect room.read(60.0, 12m + 1ms) == :opened and room.escalation().stage == :due
+  expect room.read(60.0, 12m + 1ms) == just(:opened) and room.escalation().stage == :due
 }
 
 test "urgency outlasts a recovery, unless an acknowledgment lapses there" {
   acknowledges = each(true, false)
   var room = Room(Rules { ..new_room().rules, danger: Danger { above: 65.0 } })
-  expect room.read(70.0, 0s) == :turned_urgent(false)
+  expect room.read(70.0, 0s) == just(:turned_urgent)
   room.mark_tried(1, 70.0)
   if acknowledges { _ = room.record(1, :acknowledged("ann"), at(1m)) }
   _ = room.read(50.0, 2m)
-  expect room.read(60.0, 3m) == :resumed and room.escalation().is_urgent == (not acknowledges)
+  expect room.read(60.0, 3m) == just(:resumed) and room.escalation().is_urgent == (not acknowledges)
 }
 
 // Returns an urgent room with a hold, whose calls have given these percentages.
@@ -172,11 +176,12 @@ test "an acknowledgment covers a side only if every call under its number was on
   expect room.record(1, :acknowledged("ann"), at(2s)) is none
 
   is_relapse = each(false, true)
-  if is_relapse { expect room.read(50.0, 3s) == :recovered }
+  if is_relapse { expect room.read(50.0, 3s) == retiring(:recovered) }
 
   (percent, is_covered) = each((99.0, covers_damp), (10.0, covers_dry))
   change = room.read(percent, 4s)
-  expect (change == :uncovered_danger(not is_relapse)) == (not is_covered)
+  expect (change == Change { kind: :uncovered_danger, retires_number: not is_relapse })
+    == (not is_covered)
   expect (room.escalation().stage is :due) == (not is_covered) and room.escalation().is_urgent
 }
 
@@ -184,7 +189,7 @@ test "an acknowledgment is dropped as it's seen just if the last bad reading is 
   (percent, is_dropped) = each((10.0, true), (40.0, false), (70.0, false))
   var room = tried_with([70.0])
   expect room.read(10.0, 1s) is none and room.read(percent, 2s) is none
-  expect (room.record(1, :acknowledged("ann"), at(3s)) == :uncovered_danger(true)) == is_dropped
+  expect (room.record(1, :acknowledged("ann"), at(3s)) == retiring(:uncovered_danger)) == is_dropped
   expect room.has_open(2) == is_dropped
 }
 
@@ -200,7 +205,7 @@ test "the count runs from when the last bad reading arrived, however old or slow
   age = each(0s, 1h, -1h)
   _ = room.observe(Reading { percent: 30.0, age, asked_at: at(51s), received_at: at(1m) })
   expect room.read(50.0, 3m - 1us) is none and room.has_open(1)
-  expect room.read(50.0, 3m) == :recovered
+  expect room.read(50.0, 3m) == retiring(:recovered)
 }
 
 test "the count runs to when a safe reading was measured, however old or slow it is" {
@@ -209,24 +214,24 @@ test "the count runs to when a safe reading was measured, however old or slow it
   slow = Reading { percent: 50.0, age: 0s, asked_at: at(2m - 1us), received_at: at(130s) }
   expect room.observe(slow) is none
   expect room.read(50.0, 3m, age: 1m + 1us) is none
-  expect room.read(50.0, 3m, age: 1m) == :recovered
+  expect room.read(50.0, 3m, age: 1m) == retiring(:recovered)
   expect room.last_recovery?.at == at(3m)
 }
 
 test "an alarm that's still delayed closes on a measurement that's too early to settle it" {
   var room = settling_room(delay: 20s)
   _ = room.read(60.0, 0s)
-  expect room.read(50.0, 10s, age: 9s) == :recovered_unpaged
+  expect room.read(50.0, 10s, age: 9s) == just(:recovered)
 }
 
 test "an alarm has to settle from the instant that its delay runs out, whichever is seen first" {
   var room = settling_room(delay: 20s)
   _ = room.read(60.0, 0s)
   var still_delayed = copy room
-  expect still_delayed.read(50.0, 20s - 1us) == :recovered_unpaged
+  expect still_delayed.read(50.0, 20s - 1us) == just(:recovered)
 
   expect room.read(50.0, 20s) is none
-  expect room.end_quiet(at(20s)) == :delay_ended
+  expect room.end_quiet(at(20s)) == just(:delay_ended)
   expect room.read(50.0, 20s) is none
 }
 
@@ -234,11 +239,11 @@ test "a held relapse has to settle, and its calls start again if the hold lapses
   var room = Room(Rules { ..settling_room().rules, hold: 5m })
   _ = room.read(60.0, 0s)
   _ = room.record(1, :acknowledged("ann"), at(0s))
-  expect room.read(50.0, 2m) == :recovered
-  expect room.read(60.0, 4m) == :held
+  expect room.read(50.0, 2m) == retiring(:recovered)
+  expect room.read(60.0, 4m) == just(:held)
   expect room.read(50.0, 4m + 1s) is none
-  expect room.end_quiet(at(5m)) == :hold_lapsed(false)
-  expect room.read(50.0, 6m) == :recovered
+  expect room.end_quiet(at(5m)) == just(:hold_lapsed)
+  expect room.read(50.0, 6m) == retiring(:recovered)
 }
 
 // ## A model

@@ -5,7 +5,7 @@ import ./config { Config, RoomConfig }
 import ./escalation { Event, conservator_at }
 import ./humidity { unknown_age }
 import ./pager { Call, Pager }
-import ./room { Alarm, Change, Retired, Room }
+import ./room { Alarm, Change, ChangeKind, Retired, Room }
 import ./sensors { Sensors }
 import ./timing
 
@@ -115,7 +115,7 @@ fn Watcher.poll_once(self) -> LogLine? {
   reading = @clients.sensors.read(@settings.name) catch e { return "{e}" }
   if State.observe(reading) is some(change) {
     @wake_tasks(change)
-    Log.line("{@settings.name}: {reading.percent}%, {describe(change)}")
+    Log.line("{@settings.name}: {reading.percent}%, {describe(change.kind, change.retires_number)}")
   }
 
   if reading.is_fresh(State.snapshot().rules.max_reading_age) { return none }
@@ -125,20 +125,20 @@ fn Watcher.poll_once(self) -> LogLine? {
 
 fn Watcher.wake_tasks(self, change: Change) {
   @changed.wake_all()
-  if change.retires_number() { @id_retired.wake_all() }
+  if change.retires_number { @id_retired.wake_all() }
 }
 
-table describe(change: Change) -> LogLine {
-  :opened              => "out of range, so calls start from the top"
-  :resumed             => "out of range again, so calls resume"
-  :delayed             => "out of range, but calls are delayed"
-  :delay_ended         => "still out of range, so calls start from the top"
-  :held                => "out of range again, but held by the acknowledgment"
-  :hold_lapsed(_)      => "the hold has lapsed, so calls start again"
-  :turned_urgent(_)    => "dangerous, so urgent calls start at once"
-  :uncovered_danger(_) => "dangerous on a side that wasn't acknowledged, so urgent calls start again"
-  :recovered           => "back in range, so calls are canceled"
-  :recovered_unpaged   => "back in range, with no calls to cancel"
+table describe(kind: ChangeKind, retires_number: Bool) -> LogLine {
+  :opened           | _     => "out of range, so calls start from the top"
+  :resumed          | _     => "out of range again, so calls resume"
+  :delayed          | _     => "out of range, but calls are delayed"
+  :delay_ended      | _     => "still out of range, so calls start from the top"
+  :held             | _     => "out of range again, but held by the acknowledgment"
+  :hold_lapsed      | _     => "the hold has lapsed, so calls start again"
+  :turned_urgent    | _     => "dangerous, so urgent calls start at once"
+  :uncovered_danger | _     => "dangerous on a side that wasn't acknowledged, so urgent calls start again"
+  :recovered        | true  => "back in range, so calls are canceled"
+  :recovered        | false => "back in range, with no calls to cancel"
 }
 
 // ## The calls
@@ -218,7 +218,7 @@ fn Watcher.keep_quiet(self, until: MonotonicTime) {
 
   change = State.end_quiet(timing.now()) else return
   @wake_tasks(change)
-  Log.line("{@settings.name}: {describe(change)}")
+  Log.line("{@settings.name}: {describe(change.kind, change.retires_number)}")
 }
 
 fn Watcher.place_call(self, alarm: Alarm) {
@@ -297,7 +297,7 @@ fn Watcher.listen(self, alarm: Alarm, until: MonotonicTime) {
 fn Watcher.record(self, alarm: Alarm, take event: Event) {
   change = State.record(alarm.number, event, timing.now()) else return
   @wake_tasks(change)
-  Log.line("{@settings.name}: {describe(change)}")
+  Log.line("{@settings.name}: {describe(change.kind, change.retires_number)}")
 }
 
 // ## Canceling calls

@@ -59,7 +59,7 @@ pub fn dip_changes_nothing(take room: Room, bad: Reading, later: [Input]) -> Boo
         to_cancel = copy room.to_cancel
         change = room.observe(reading)
         if was.escalation.stage is :delayed(until) and now < until {
-          if change == :recovered_unpaged { return true }
+          if change == Change { kind: :recovered } { return true }
         } else if rules.range.low <= reading.percent <= rules.range.high {
           if change is not none or room.alarm != was or room.to_cancel != to_cancel { return false }
         }

@@ -21,12 +21,9 @@ spec fn is_unheard(rules: Rules, escalation: Escalation, percent: F64) -> Bool {
   }
 }
 
-spec fn tells_of_danger(was: Escalation, has_new_number: Bool, change: Change?) -> Bool {
-  if was.is_urgent {
-    change == :uncovered_danger(has_new_number)
-  } else {
-    change == :turned_urgent(has_new_number)
-  }
+spec fn tells_of_danger(was: Escalation, retires_number: Bool, change: Change?) -> Bool {
+  kind: ChangeKind = if was.is_urgent { :uncovered_danger } else { :turned_urgent }
+  change == Change { kind, retires_number }
 }
 
 spec fn shows_recovery(rules: Rules, alarm: Alarm, reading: Reading) -> Bool {
@@ -76,7 +73,7 @@ spec fn retires(was: Room, next: Room, number: Int, cause: Cause) -> Bool {
 }
 
 spec fn tells_of_retiring(was: Room, next: Room, change: Change?) -> Bool {
-  if change is some(told) and told.retires_number() {
+  if change is some(told) and told.retires_number {
     next.to_cancel.size == was.to_cancel.size + 1
   } else {
     next.to_cancel == was.to_cancel and next.latest_to_cancel() == was.latest_to_cancel()
@@ -96,10 +93,12 @@ spec fn calls_start_again(was: Room, next: Room) -> Bool {
     }
 }
 
-// Whether this could be the room's open alarm, but for any danger that it leaves unheard.
+// Whether this could be the room's open alarm, but for any danger that it leaves unheard, and a
+// first call that it hasn't noted as due.
 spec fn can_store(room: Room, open: Alarm) -> Bool {
-  room.has_open(open.number)
-    and is_marked(open)
+  open.number == room.last_number
+    and every retired in room.to_cancel { retired.number != open.number }
+    and (is_marked(open) or open.escalation.stage is :due)
     and has_configured_times(room.rules, open.escalation)
 }
 
