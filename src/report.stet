@@ -1,7 +1,8 @@
 // The report that's printed at shutdown.
 import json
+import ./cancellations { Retired }
 import ./escalation { Escalation, conservator_at }
-import ./room { Alarm, Retired }
+import ./room { Alarm }
 import ./watcher { Outcome }
 
 pub fn render(outcomes: [Outcome], now: MonotonicTime) -> Text {
@@ -15,10 +16,7 @@ pub fn render(outcomes: [Outcome], now: MonotonicTime) -> Text {
       text.add("Warning: the sensor in {outcome.settings.name} is silent\n")
     }
 
-    // Retries reorder the list, and sorting it puts the oldest first.
-    for retired in outcome.state.to_cancel.sorted_by(waiting => waiting.number) {
-      text.add(uncanceled_line(outcome, retired))
-    }
+    for retired in outcome.state.to_cancel.waiting { text.add(uncanceled_line(outcome, retired)) }
   }
 
   text

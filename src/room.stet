@@ -2,6 +2,7 @@
 //
 // An episode is a run of alarms, each opening within the grace period of the last recovery. They
 // share one Escalation.
+import ./cancellations { Cancellations }
 import ./escalation { Escalation, Event, has_lapsed, is_used_up, starts_again }
 import ./humidity { Danger, Measured, Range, Reading, Side }
 
@@ -40,10 +41,6 @@ fn Told.side(self) -> Side? {
   if self is :only(side) { side } else { none }
 }
 
-// An alarm number that's no longer in use, and whose calls have to be canceled.
-pub data Retired { number: Int, cause: Cause }
-pub type Cause = recovered | replaced
-
 // What's kept of an alarm that has closed, in case of a relapse.
 pub data Recovery { at: MonotonicTime, escalation: Escalation }
 
@@ -67,15 +64,15 @@ pub type Room {
   pub readonly alarm: Alarm? = none,
   pub readonly last_recovery: Recovery? = none,
   pub readonly last_number: Int = 0,
-  pub readonly to_cancel: List<Retired> = [],  // those whose calls may still be ringing
-  last_retired: Retired? = none,               // the latest to be put on that list
+  pub readonly to_cancel: Cancellations = Cancellations(),
 }
   claim @last_number >= 0
 
   // The calls of an open alarm are never waiting to be canceled.
-  claim every retired in @to_cancel { retired.number <= @last_number }
+  claim every retired in @to_cancel.waiting { retired.number <= @last_number }
   claim if @alarm is some(open) {
-    open.number == @last_number and every retired in @to_cancel { retired.number != open.number }
+    open.number == @last_number
+      and every retired in @to_cancel.waiting { retired.number != open.number }
   }
   claim if @last_recovery is some(kept) {
     kept.escalation.stage is :due | :delayed(_) | :acknowledged(_)
@@ -172,7 +169,9 @@ pub fn Room.observe(edit self, reading: Reading) -> Change? {
   // An alarm that closes is put down to have its calls canceled, unless it never had any due.
   claim if old @alarm is some(was) and @alarm is none {
     result == Change { kind: :recovered, retires_number: was.call_has_come_due }
-      and if was.call_has_come_due { retires(old self, self, was.number, :recovered) }
+      and if was.call_has_come_due {
+        cancellations.adds(old @to_cancel, @to_cancel, was.number, :recovered)
+      }
   }
 
   // A new alarm is at that step after a quick relapse, or else at the top.
@@ -298,15 +297,8 @@ fn Room.observe_safe(edit self, reading: Reading) -> Change? {
   now = reading.received_at
   @last_recovery = Recovery { at: now, escalation: open.escalation.paused(now) }
   @alarm = none
-  if open.call_has_come_due { @retire(Retired { number: open.number, cause: :recovered }) }
+  if open.call_has_come_due { @to_cancel.add(open.number, :recovered) }
   Change { kind: :recovered, retires_number: open.call_has_come_due }
-}
-
-fn Room.retire(edit self, retired: Retired) {
-  proved require retired.number <= @last_number and not @has_open(retired.number)
-
-  @to_cancel.push(retired)
-  @last_retired = retired
 }
 
 // Ends the open alarm's delay or hold, if its time has come. This needs no reading, since the
@@ -436,45 +428,22 @@ fn Room.start_again(edit self, open: Alarm, kind: ChangeKind) -> Change {
     told: :nothing,
   }
 
-  if retires_number { @retire(Retired { number: open.number, cause: :replaced }) }
+  if retires_number { @to_cancel.add(open.number, :replaced) }
   Change { kind, retires_number }
 }
 
-// The latest number to be put on the list, until it's canceled.
-pub fn Room.latest_to_cancel(self) -> Retired? {
-  latest = try @last_retired
-  if @to_cancel.has(latest) { latest } else { none }
-}
+// ## Canceling
 
-// Which of the numbers before that one is next in line to be canceled.
-pub fn Room.earlier_to_cancel(self) -> Retired? {
-  // Between them, the two leave no alarm out.
-  claim if result is none {
-    every retired in @to_cancel { @latest_to_cancel() == retired }
-  }
-
-  @to_cancel.last_where(retired => @last_retired != retired)
-}
-
-pub fn Room.mark_canceled(edit self, retired: Retired) {
-  // No other alarm is forgotten, since its calls may still be ringing.
-  claim every other: Retired {
-    @to_cancel.has(other) == ((old @to_cancel).has(other) and other != retired)
-  }
-
+pub fn Room.mark_canceled(edit self, number: Int) {
+  claim cancellations.removes_only(old @to_cancel, @to_cancel, number)
   claim identical(self, Room { ..old self, to_cancel: @to_cancel })
 
-  @to_cancel.retain(other => other != retired)
+  @to_cancel.remove(number)
 }
 
-// Sends an alarm to the back of the line, which is the front of `to_cancel`. Otherwise one that the
-// pager won't cancel would leave all the others ringing.
-pub fn Room.postpone_cancel(edit self, retired: Retired) {
-  claim every other: Retired { @to_cancel.has(other) == (old @to_cancel).has(other) }
-  claim if @to_cancel.has(retired) { @to_cancel[0] == retired }
+pub fn Room.postpone_cancel(edit self, number: Int) {
+  claim cancellations.postpones(old @to_cancel, @to_cancel, number)
   claim identical(self, Room { ..old self, to_cancel: @to_cancel })
 
-  at = @to_cancel.find(retired) else return
-  _ = @to_cancel.remove(at)
-  @to_cancel.insert(0, retired)
+  @to_cancel.postpone(number)
 }

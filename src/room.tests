@@ -1,3 +1,5 @@
+import ./cancellations { Cause }
+
 fn at(elapsed: Duration) -> MonotonicTime { MonotonicTime.distant_past() + 1000h + elapsed }
 
 fn new_room() -> Room {
@@ -109,7 +111,7 @@ test "any number of delayed spells use up the delay, and none of the first turn"
   }
 
   expect room.read(60.0, 20m) == just(:resumed)
-  expect room.escalation() == Escalation(5m) and room.to_cancel.is_empty()
+  expect room.escalation() == Escalation(5m) and room.to_cancel.waiting.is_empty()
 }
 
 // Returns a room whose first call was acknowledged at 1m, and is held until 31m.
@@ -467,7 +469,7 @@ fn compare_with_model(turn_minutes: Int, minutes: [Minute], extras: Extras = Ext
     room.place_due_call(now)
     model.pass(minute)
     expect (room.alarm is not none) == model.is_open
-    expect room.to_cancel.map(retired => retired.cause) == model.canceled
+    expect room.to_cancel.waiting.map(retired => retired.cause) == model.canceled
     if model.is_open {
       expect room.escalation().step == model.step
       expect (room.escalation().stage is :acknowledged(_)) == model.is_acknowledged

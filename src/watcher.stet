@@ -5,7 +5,7 @@ import ./config { Config, RoomConfig }
 import ./escalation { Event, conservator_at }
 import ./humidity { unknown_age }
 import ./pager { Call, Pager }
-import ./room { Alarm, Change, ChangeKind, Retired, Room }
+import ./room { Alarm, Change, ChangeKind, Room }
 import ./sensors { Sensors }
 import ./timing
 
@@ -301,72 +301,69 @@ fn Watcher.record(self, alarm: Alarm, take event: Event) {
 }
 
 // ## Canceling calls
+//
+// cancellations.stet explains how these tasks share the work.
 
-// The latest id to be retired has a task to itself, so that it waits for no earlier one and doesn't
-// delay the next id's calls. The next to be retired takes the task over, even in the middle of a
-// request, which keeps a room to two cancellations at a time however many of them stall.
 fn Watcher.keep_canceling_latest(self) {
   while not tasks.is_canceled() { tasks.cancel_on_wake(@id_retired, () => @cancel_latest()) }
 }
 
 fn Watcher.cancel_latest(self) {
   // An id that's in use is never canceled.
-  claim before Watcher.cancel_alarm(_, retired) {
+  claim before Watcher.cancel_alarm(_, number) {
     last State.snapshot() returned state
-      and state.latest_to_cancel() == retired
-      and not state.has_open(retired.number)
+      and state.to_cancel.latest()?.number == number
+      and not state.has_open(number)
   }
 
   // It's always tried, whatever else is on the list.
   claim after State.snapshot() returned state {
-    if state.latest_to_cancel() is not none { Watcher.cancel_alarm called }
+    if state.to_cancel.latest() is not none { Watcher.cancel_alarm called }
   }
 
-  retired = State.snapshot().latest_to_cancel() else return idle()
-  @cancel_or_back_off(retired)
+  retired = State.snapshot().to_cancel.latest() else return idle()
+  @cancel_or_back_off(retired.number)
 }
 
-// The ids that a later one has overtaken share one task, and take turns.
 fn Watcher.keep_canceling_earlier(self) {
-  claim before Watcher.cancel_alarm(_, retired) {
+  claim before Watcher.cancel_alarm(_, number) {
     last State.snapshot() returned state
-      and state.earlier_to_cancel() == retired
-      and not state.has_open(retired.number)
+      and state.to_cancel.next_earlier()?.number == number
+      and not state.has_open(number)
   }
 
   while not tasks.is_canceled() {
-    match State.snapshot().earlier_to_cancel() {
-      some(retired) => @cancel_or_back_off(retired)
+    match State.snapshot().to_cancel.next_earlier() {
+      some(retired) => @cancel_or_back_off(retired.number)
       none => _ = @id_retired.wait()
     }
   }
 }
 
-fn Watcher.cancel_or_back_off(self, retired: Retired) {
-  if @cancel_alarm(retired) { return }
-  State.postpone_cancel(retired)
+fn Watcher.cancel_or_back_off(self, number: Int) {
+  if @cancel_alarm(number) { return }
+  State.postpone_cancel(number)
   _ = tasks.sleep(cancel_retry_delay)
 }
 
-// A shutdown has no later try, so no cancellation can wait behind one that's slow or stuck.
 fn Watcher.cancel_all_at_once(self) {
-  claim before Watcher.cancel_alarm(_, retired) {
+  claim before Watcher.cancel_alarm(_, number) {
     last State.snapshot() returned state
-      and state.to_cancel.has(retired)
-      and not state.has_open(retired.number)
+      and state.to_cancel.waiting.any(retired => retired.number == number)
+      and not state.has_open(number)
   }
 
-  _ = tasks.map(State.snapshot().to_cancel, retired => @cancel_alarm(retired))
+  _ = tasks.map(State.snapshot().to_cancel.for_shutdown(), retired => @cancel_alarm(retired.number))
 }
 
-fn Watcher.cancel_alarm(self, retired: Retired) -> Bool {
+fn Watcher.cancel_alarm(self, number: Int) -> Bool {
   // The alarm stays on the list until the pager confirms.
-  claim before Pager.cancel_calls(_, id) { id == @alarm_id(retired.number) }
+  claim before Pager.cancel_calls(_, id) { id == @alarm_id(number) }
   claim before State.mark_canceled(marked) {
-    marked == retired and Pager.cancel_calls(_, @alarm_id(retired.number)) returned _
+    marked == number and Pager.cancel_calls(_, @alarm_id(number)) returned _
   }
 
-  @clients.pager.cancel_calls(@alarm_id(retired.number)) catch e {
+  @clients.pager.cancel_calls(@alarm_id(number)) catch e {
     if not tasks.is_canceled() {
       Log.line("{@settings.name}: can't cancel the calls yet: {e}")
     }
@@ -374,6 +371,6 @@ fn Watcher.cancel_alarm(self, retired: Retired) -> Bool {
     return false
   }
 
-  State.mark_canceled(retired)
+  State.mark_canceled(number)
   true
 }

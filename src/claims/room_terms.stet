@@ -64,19 +64,11 @@ spec fn latest_escalation(room: Room) -> Escalation? {
   room.alarm?.escalation else room.last_recovery?.escalation
 }
 
-// The number is added to those to cancel, and doesn't wait behind any of them.
-spec fn retires(was: Room, next: Room, number: Int, cause: Cause) -> Bool {
-  next.latest_to_cancel() is some(retired)
-    and retired.number == number
-    and retired.cause == cause
-    and next.to_cancel == was.to_cancel + [retired]
-}
-
 spec fn tells_of_retiring(was: Room, next: Room, change: Change?) -> Bool {
   if change is some(told) and told.retires_number {
-    next.to_cancel.size == was.to_cancel.size + 1
+    next.to_cancel.waiting.size == was.to_cancel.waiting.size + 1
   } else {
-    next.to_cancel == was.to_cancel and next.latest_to_cancel() == was.latest_to_cancel()
+    next.to_cancel == was.to_cancel
   }
 }
 
@@ -87,7 +79,8 @@ spec fn calls_start_again(was: Room, next: Room) -> Bool {
   starts_again(earlier.escalation, open.escalation)
     and open.told is :nothing
     and if earlier.call_has_come_due {
-      open.number == earlier.number + 1 and retires(was, next, earlier.number, :replaced)
+      open.number == earlier.number + 1
+        and cancellations.adds(was.to_cancel, next.to_cancel, earlier.number, :replaced)
     } else {
       open.number == earlier.number
     }
@@ -97,7 +90,7 @@ spec fn calls_start_again(was: Room, next: Room) -> Bool {
 // first call that it hasn't noted as due.
 spec fn can_store(room: Room, open: Alarm) -> Bool {
   open.number == room.last_number
-    and every retired in room.to_cancel { retired.number != open.number }
+    and every retired in room.to_cancel.waiting { retired.number != open.number }
     and (is_marked(open) or open.escalation.stage is :due)
     and has_configured_times(room.rules, open.escalation)
 }
