@@ -3,7 +3,7 @@ import tasks
 import uuid
 import ./config { Config, RoomConfig }
 import ./escalation { Event, conservator_at }
-import ./humidity { unknown_age }
+import ./humidity { Measured, unknown_age }
 import ./pager { Call, Pager }
 import ./room { Alarm, Change, ChangeKind, Room }
 import ./sensors { Sensors }
@@ -81,6 +81,31 @@ pub proof fn alarm_ids_differ(a: Watcher, first: Int, b: Watcher, second: Int) {
   claim if a.alarm_id(first) == b.alarm_id(second) { a.id == b.id and first == second }
 }
 
+// Wakes the tasks that have to act on a change, and logs it with any reading that caused it.
+fn Watcher.announce(self, change: Change, percent: Measured? = none) {
+  @changed.wake_all()
+  if change.retires_number { @id_retired.wake_all() }
+
+  description = describe(change.kind, change.retires_number)
+  match percent {
+    some(cause) => Log.line("{@settings.name}: {cause}%, {description}")
+    none => Log.line("{@settings.name}: {description}")
+  }
+}
+
+table describe(kind: ChangeKind, retires_number: Bool) -> LogLine {
+  :opened           | _     => "out of range, so calls start from the top"
+  :resumed          | _     => "out of range again, so calls resume"
+  :delayed          | _     => "out of range, but calls are delayed"
+  :delay_ended      | _     => "still out of range, so calls start from the top"
+  :held             | _     => "out of range again, but held by the acknowledgment"
+  :hold_lapsed      | _     => "the hold has lapsed, so calls start again"
+  :turned_urgent    | _     => "dangerous, so urgent calls start at once"
+  :uncovered_danger | _     => "dangerous on a side that wasn't acknowledged, so urgent calls start again"
+  :recovered        | true  => "back in range, so calls are canceled"
+  :recovered        | false => "back in range, with no calls to cancel"
+}
+
 // ## The sensor
 
 // Polls until the task is canceled, and returns whether the sensor was silent by then.
@@ -113,32 +138,11 @@ fn Watcher.poll_once(self) -> LogLine? {
   claim after Sensors.read(_, _) returned _ { State.observe called }
 
   reading = @clients.sensors.read(@settings.name) catch e { return "{e}" }
-  if State.observe(reading) is some(change) {
-    @wake_tasks(change)
-    Log.line("{@settings.name}: {reading.percent}%, {describe(change.kind, change.retires_number)}")
-  }
+  if State.observe(reading) is some(change) { @announce(change, reading.percent) }
 
   if reading.is_fresh(State.snapshot().rules.max_reading_age) { return none }
   if reading.age == unknown_age { return "its last reading has no usable age" }
   "its last reading is {reading.age} old"
-}
-
-fn Watcher.wake_tasks(self, change: Change) {
-  @changed.wake_all()
-  if change.retires_number { @id_retired.wake_all() }
-}
-
-table describe(kind: ChangeKind, retires_number: Bool) -> LogLine {
-  :opened           | _     => "out of range, so calls start from the top"
-  :resumed          | _     => "out of range again, so calls resume"
-  :delayed          | _     => "out of range, but calls are delayed"
-  :delay_ended      | _     => "still out of range, so calls start from the top"
-  :held             | _     => "out of range again, but held by the acknowledgment"
-  :hold_lapsed      | _     => "the hold has lapsed, so calls start again"
-  :turned_urgent    | _     => "dangerous, so urgent calls start at once"
-  :uncovered_danger | _     => "dangerous on a side that wasn't acknowledged, so urgent calls start again"
-  :recovered        | true  => "back in range, so calls are canceled"
-  :recovered        | false => "back in range, with no calls to cancel"
 }
 
 // ## The calls
@@ -216,9 +220,7 @@ fn Watcher.keep_quiet(self, until: MonotonicTime) {
 
   if tasks.sleep(until - timing.now()) is not :woke { return }
 
-  change = State.end_quiet(timing.now()) else return
-  @wake_tasks(change)
-  Log.line("{@settings.name}: {describe(change.kind, change.retires_number)}")
+  if State.end_quiet(timing.now()) is some(change) { @announce(change) }
 }
 
 fn Watcher.place_call(self, alarm: Alarm) {
@@ -295,9 +297,7 @@ fn Watcher.listen(self, alarm: Alarm, until: MonotonicTime) {
 }
 
 fn Watcher.record(self, alarm: Alarm, take event: Event) {
-  change = State.record(alarm.number, event, timing.now()) else return
-  @wake_tasks(change)
-  Log.line("{@settings.name}: {describe(change.kind, change.retires_number)}")
+  if State.record(alarm.number, event, timing.now()) is some(change) { @announce(change) }
 }
 
 // ## Canceling calls
