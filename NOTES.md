@@ -42,6 +42,8 @@
 - A reply whose percentage is missing, isn't a number, or is "NaN" or "Infinity" is silence. So is one
   that isn't JSON, even if only its age is a bare `NaN`.
 - An age in quotes, even "3" or "Infinity", isn't a number. Nor is one that's too large for a float.
+- The log gives a silent sensor's age, even a negative one. It says "no usable age" for one that isn't a
+  number, is below about -36,000 years, or is exactly -1,000,000,000 seconds.
 
 ### Calls and relapses
 - Each retry and each next call waits for a check for an acknowledgment, so a slow check delays it. If

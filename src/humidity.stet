@@ -14,26 +14,28 @@ pub data Range { low: F64, high: F64 }
 pub data Danger { below: F64? = none, above: F64? = none }
 
 // `age` is how old the measurement was when the sensor service answered, which was at some point
-// between `asked_at` and `received_at`.
+// between `asked_at` and `received_at`. It's none if the service gave no usable age.
 pub data Reading {
   percent: Measured,
-  age: Duration,
+  age: Duration?,
   asked_at: MonotonicTime,
   received_at: MonotonicTime,
 }
 
-// The age of a reading that came with no usable one. It counts as any other negative age does.
-pub const unknown_age = -forever
-
 pub type Verdict = safe | out_of_range | unknown
 
-// The measurement was made between these two times.
-pub fn Reading.earliest(self) -> MonotonicTime { @asked_at - @age }
-pub fn Reading.latest(self) -> MonotonicTime { @received_at - max(@age, 0s) }
+// The measurement was made between these two times. A negative age means that some clock is wrong,
+// so it says no more than a missing one: the measurement could be from any time until it arrived.
+pub fn Reading.earliest(self) -> MonotonicTime? {
+  if @age is some(age) and age >= 0s { @asked_at - age } else { none }
+}
 
-// A negative age means that some clock is wrong, so it says nothing of how fresh the reading is.
+pub fn Reading.latest(self) -> MonotonicTime {
+  if @age is some(age) and age >= 0s { @received_at - age } else { @received_at }
+}
+
 pub fn Reading.is_fresh(self, max_age: Duration) -> Bool {
-  @age >= 0s and @received_at - @earliest() <= max_age
+  @earliest() is some(earliest) and @received_at - earliest <= max_age
 }
 
 pub fn Range.judge(self, reading: Reading, max_age: Duration) -> Verdict {

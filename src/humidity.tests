@@ -1,4 +1,4 @@
-fn verdict(percent: F64, age: Duration, round_trip: Duration) -> Verdict {
+fn verdict(percent: F64, age: Duration?, round_trip: Duration) -> Verdict {
   asked_at = MonotonicTime.distant_past() + 10_000h
   reading = Reading { percent, age, asked_at, received_at: asked_at + round_trip }
   Range { low: 45.0, high: 55.0 }.judge(reading, 2m)
@@ -13,10 +13,12 @@ test "a safe reading has to be fresh, counting the time that it took to arrive" 
   expect verdict(50.0, 2m, 0s) == :safe
   expect verdict(50.0, 2m, 1ms) == :unknown
   expect verdict(50.0, each(121s, 1_000_000h, -1s), 0s) == :unknown
+  expect verdict(50.0, none, 0s) == :unknown
 }
 
 test "a reading that's out of range counts at any age" {
   expect verdict(70.0, each(121s, 1_000_000h, -1s), 0s) == :out_of_range
+  expect verdict(70.0, none, 0s) == :out_of_range
 }
 
 test "only a reading beyond a danger limit that's set is dangerous" {

@@ -145,7 +145,7 @@ pub fn Room.observe(edit self, reading: Reading) -> Change? {
   // An alarm keeps the last bad percentage, when it arrived, and the latest time that a bad one
   // could be from.
   claim if @alarm is some(open) and not is_in(@rules.range, reading) {
-    latest = reading.received_at - max(reading.age, 0s)
+    latest = reading.received_at - max(reading.age else 0s, 0s)
     identical(open.percent, reading.percent)
       and open.last_bad_arrived_at == reading.received_at
       and open.last_bad_measured_by
@@ -278,27 +278,29 @@ fn Room.escalation_to_resume(self, now: MonotonicTime) -> Escalation? {
   }
 }
 
-// Whether a safe reading was measured too soon to close the alarm. One that's still delayed needn't
-// settle, or an opened door would use up more of the delay.
-fn Rules.is_settling(self, alarm: Alarm, reading: Reading) -> Bool {
-  if alarm.escalation.stage is :delayed(until) and reading.received_at < until { return false }
-
-  @settle is some(settle) and reading.earliest() - alarm.last_bad_arrived_at < settle
-}
-
 fn Room.observe_safe(edit self, reading: Reading) -> Change? {
   open = try @alarm
-
-  // A service that has lost touch with a sensor might fall back on an earlier reading.
-  if reading.earliest() <= open.last_bad_measured_by { return none }
-
-  if @rules.is_settling(open, reading) { return none }
+  if not @rules.ends_spell(open, reading) { return none }
 
   now = reading.received_at
   @last_recovery = Recovery { at: now, escalation: open.escalation.paused(now) }
   @alarm = none
   if open.call_has_come_due { @to_cancel.add(open.number, :recovered) }
   Change { kind: :recovered, retires_number: open.call_has_come_due }
+}
+
+// Whether a safe reading was surely measured late enough to close the alarm.
+fn Rules.ends_spell(self, alarm: Alarm, reading: Reading) -> Bool {
+  measured_at = reading.earliest() else return false
+
+  // A service that has lost touch with a sensor might fall back on an earlier reading.
+  if measured_at <= alarm.last_bad_measured_by { return false }
+
+  // An alarm that's still delayed needn't settle, or an opened door would use up more of the delay.
+  if alarm.escalation.stage is :delayed(until) and reading.received_at < until { return true }
+
+  settle = @settle else return true
+  measured_at - alarm.last_bad_arrived_at >= settle
 }
 
 // Ends the open alarm's delay or hold, if its time has come. This needs no reading, since the

@@ -1,7 +1,7 @@
 // The sensor service's client. README.md describes the service.
 import json { Json }
 import web
-import ./humidity { Measured, Reading, unknown_age }
+import ./humidity { Measured, Reading }
 import ./timing
 
 pub type Sensors { api: web.Client }
@@ -20,17 +20,20 @@ fn seconds_in(age: json.RawJson?) -> F64? {
   if seconds.is_finite() { seconds } else { none }
 }
 
-fn age_of(given: F64?) -> Duration {
+// A number that's too large for a Duration counts as `forever`, with its sign. A measurement that's
+// `forever` in the future has no usable age.
+fn age_of(given: F64?) -> Duration? {
   claim if given is not some(seconds) {
-    result < 0s
+    result is none
   } else if Duration.from_float_seconds(seconds) is some(age) {
-    result == age
+    if age == -forever { result is none } else { result == age }
   } else {
-    result.abs() == forever
+    if seconds < 0.0 { result is none } else { result == forever }
   }
 
-  seconds = given else return unknown_age
-  Duration.from_float_seconds(seconds) else if seconds < 0.0 { unknown_age } else { forever }
+  seconds = try given
+  age = Duration.from_float_seconds(seconds) else if seconds < 0.0 { -forever } else { forever }
+  if age == -forever { none } else { age }
 }
 
 fn reading_path(room_name: Str) -> Url { "/humidity?room={room_name}" }

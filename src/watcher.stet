@@ -3,7 +3,7 @@ import tasks
 import uuid
 import ./config { Config, RoomConfig }
 import ./escalation { Event, conservator_at }
-import ./humidity { Measured, unknown_age }
+import ./humidity { Measured }
 import ./pager { Call, Pager }
 import ./room { Alarm, Change, ChangeKind, Room }
 import ./sensors { Sensors }
@@ -141,8 +141,8 @@ fn Watcher.poll_once(self) -> LogLine? {
   if State.observe(reading) is some(change) { @announce(change, reading.percent) }
 
   if reading.is_fresh(State.snapshot().rules.max_reading_age) { return none }
-  if reading.age == unknown_age { return "its last reading has no usable age" }
-  "its last reading is {reading.age} old"
+  age = reading.age else return "its last reading has no usable age"
+  "its last reading is {age} old"
 }
 
 // ## The calls

@@ -51,7 +51,9 @@ pub fn dip_changes_nothing(take room: Room, bad: Reading, later: [Input]) -> Boo
       :reading(reading) => {
         now = reading.received_at
         if now < max(bad.received_at, reading.asked_at) { break }  // The clock never goes back.
-        if reading.age >= 0s and (reading.asked_at - reading.age) - bad.received_at >= settle {
+        if reading.age is some(age)
+            and age >= 0s
+            and (reading.asked_at - age) - bad.received_at >= settle {
           break
         }
 

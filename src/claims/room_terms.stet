@@ -27,9 +27,10 @@ spec fn tells_of_danger(was: Escalation, retires_number: Bool, change: Change?) 
 }
 
 spec fn shows_recovery(rules: Rules, alarm: Alarm, reading: Reading) -> Bool {
-  measured_at = reading.asked_at - reading.age
+  age = reading.age else return false
+  measured_at = reading.asked_at - age
   is_in(rules.range, reading)
-    and reading.age >= 0s
+    and age >= 0s
     and reading.received_at - measured_at <= rules.max_reading_age
     and measured_at > alarm.last_bad_measured_by
     and if rules.settle is some(settle) and not is_delayed(alarm, reading.received_at) {
