@@ -2,6 +2,8 @@
 //
 // An episode is a run of alarms, each opening within the grace period of the last recovery. They
 // share one Escalation.
+//
+// The terms that the claims use, such as `opens_alarm`, are defined in claims/room_terms.stet.
 import ./cancellations { Cancellations }
 import ./escalation { Escalation, Event, has_lapsed, is_used_up, starts_again }
 import ./humidity { Danger, Measured, Range, Reading, Side }
@@ -103,128 +105,31 @@ pub fn Room.snapshot(self) -> Room {
 
 pub fn Room.has_open(self, number: Int) -> Bool { @alarm is some(open) and open.number == number }
 
+// ## Readings
+
 // Only a reading can close an alarm, so a poll that fails has nothing to tell a room.
 pub fn Room.observe(edit self, reading: Reading) -> Change? {
-  // A room that's out of range always has an alarm, and one that isn't never gets a new one.
-  claim if not is_in(@rules.range, reading) { @alarm is not none }
-  claim if old @alarm is none and @alarm is not none { not is_in(@rules.range, reading) }
-
-  // An alarm closes on a fresh, safe reading that was measured after the last bad one, and after
-  // any time that the air needs to settle, and on no other.
-  claim if old @alarm is some(was) { (@alarm is none) == shows_recovery(@rules, was, reading) }
-
-  // While an alarm stays open, only danger that's unheard disturbs its calls. So until someone has
-  // acknowledged, changing sides doesn't.
-  claim if old @alarm is some(was) and @alarm is some(open) {
-    open.opened_at == was.opened_at
-      and if is_unheard(@rules, was.escalation, reading.percent) {
-        tells_of_danger(was.escalation, was.call_has_come_due, result)
-          and calls_start_again(old self, self)
+  // A reading that's out of range always leaves an alarm open: a new one, or the one that was.
+  claim if not is_in(@rules.range, reading) {
+    keeps_bad_reading(old self, self, reading)
+      and if old @alarm is none {
+        opens_alarm(old self, self, reading, result)
       } else {
-        result is none
-          and open.number == was.number
-          and open.call_has_come_due == was.call_has_come_due
-          and open.told == was.told
-          and open.escalation == was.escalation
+        continues_alarm(old self, self, reading, result)
       }
   }
 
-  // Danger is never delayed, and an acknowledgment only keeps it quiet if it was already urgent,
-  // and for that side.
-  claim if is_dangerous(@rules, reading.percent) {
-    @alarm is some(open) and open.escalation.is_urgent and match open.escalation.stage {
-      :delayed(_) => false
-      :acknowledged(given) => {
-        latest_escalation(old self) == open.escalation
-          and is_on(@rules.range, reading.percent, given.side)
-      }
-      :due | :retrying(_) | :ringing(_) => true
-    }
+  // One that's in range closes the alarm if it shows a recovery, and otherwise changes nothing.
+  claim if old @alarm is some(was) and shows_recovery(@rules, was, reading) {
+    closes_alarm(old self, self, reading.received_at, result)
+  } else if is_in(@rules.range, reading) {
+    result is none and identical(self, old self)
   }
 
-  // An alarm keeps the last bad percentage, when it arrived, and the latest time that a bad one
-  // could be from.
-  claim if @alarm is some(open) and not is_in(@rules.range, reading) {
-    latest = reading.received_at - max(reading.age else 0s, 0s)
-    identical(open.percent, reading.percent)
-      and open.last_bad_arrived_at == reading.received_at
-      and open.last_bad_measured_by
-        == if old @alarm is some(was) { max(was.last_bad_measured_by, latest) } else { latest }
-  }
+  // Whatever those rules say, danger is never delayed, or quieted by an answer that didn't know of
+  // it.
+  claim if is_dangerous(@rules, reading.percent) { heeds_danger(old self, self, reading.percent) }
 
-  claim if @alarm is not none and is_in(@rules.range, reading) { identical(self, old self) }
-
-  // A recovery keeps the step that was reached, which is the next one if this turn has nothing
-  // left, along with the time and attempts that `paused` claims. Nothing else changes what's kept.
-  claim if old @alarm is some(was) and @alarm is none {
-    @last_recovery is some(kept)
-      and kept.at == reading.received_at
-      and kept.escalation == was.escalation.paused(kept.at)
-      and kept.escalation.step
-        == was.escalation.step + if is_used_up(was.escalation, kept.at) { 1 } else { 0 }
-  } else {
-    @last_recovery == old @last_recovery
-  }
-
-  // An alarm that closes is put down to have its calls canceled, unless it never had any due.
-  claim if old @alarm is some(was) and @alarm is none {
-    result == Change { kind: :recovered, retires_number: was.call_has_come_due }
-      and if was.call_has_come_due {
-        cancellations.adds(old @to_cancel, @to_cancel, was.number, :recovered)
-      }
-  }
-
-  // A new alarm is at that step after a quick relapse, or else at the top.
-  claim if old @alarm is none and @alarm is some(open) {
-    open.escalation.step == first_step(old self, reading.received_at)
-  }
-
-  // It takes up its episode as it was left, unless this reading's danger is unheard.
-  claim if old @alarm is none and @alarm is some(open) {
-    start = starting_point(old self, reading.received_at)
-    if is_unheard(@rules, start, reading.percent) {
-      tells_of_danger(start, false, result) and starts_again(start, open.escalation)
-    } else {
-      open.escalation == start and match start.stage {
-        :due => if is_relapse(old self, reading.received_at) {
-          result == Change { kind: :resumed }
-        } else {
-          result == Change { kind: :opened }
-        }
-        :delayed(_) => result == Change { kind: :delayed }
-        :acknowledged(_) => result == Change { kind: :held }
-        :retrying(_) | :ringing(_) => false
-      }
-    }
-  }
-
-  // A new episode inherits nothing.
-  claim if old @alarm is none
-      and @alarm is some(open)
-      and not is_relapse(old self, reading.received_at) {
-    open.escalation.time_left == @rules.time_to_acknowledge
-      and open.escalation.failures == 0
-      and open.escalation.is_urgent == is_dangerous(@rules, reading.percent)
-      and if @rules.delay > 0s and not open.escalation.is_urgent {
-        open.escalation.stage == :delayed(reading.received_at + @rules.delay)
-      } else {
-        open.escalation.stage is :due
-      }
-  }
-
-  // A new alarm has a number that no earlier one had, since the pager refuses a canceled one.
-  claim if old @alarm is none and @alarm is some(open) {
-    open.number == old @last_number + 1
-      and open.opened_at == reading.received_at
-      and open.call_has_come_due == (open.escalation.stage is :due)
-      and open.told is :nothing
-  } else if @alarm is none or result?.retires_number != true {
-    @last_number == old @last_number
-  }
-
-  // The result tells of every opening and closing, and of each number to cancel, which is what
-  // wakes the room's other tasks.
-  claim if old @alarm is none { (result is none) == (@alarm is none) }
   claim tells_of_retiring(old self, self, result)
   claim identical(@rules, old @rules)
 
@@ -303,6 +208,8 @@ fn Rules.ends_spell(self, alarm: Alarm, reading: Reading) -> Bool {
   measured_at - alarm.last_bad_arrived_at >= settle
 }
 
+// ## The end of a delay or a hold
+
 // Ends the open alarm's delay or hold, if its time has come. This needs no reading, since the
 // sensor may be silent.
 pub fn Room.end_quiet(edit self, now: MonotonicTime) -> Change? {
@@ -332,6 +239,8 @@ pub fn Room.end_quiet(edit self, now: MonotonicTime) -> Change? {
 
   @start_again(open, if open.escalation.stage is :delayed(_) { :delay_ended } else { :hold_lapsed })
 }
+
+// ## Calls and their answers
 
 // Notes that a call giving this percentage is about to be tried under this number.
 pub fn Room.mark_tried(edit self, number: Int, percent: Measured) {
