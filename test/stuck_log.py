@@ -1,38 +1,31 @@
 #!/usr/bin/env python3
 """Checks that the built program, $PROGRAM, keeps calling while nobody reads its log."""
 import contextlib
-import json
 import os
 import pty
-import signal
 import socket
-import subprocess
-import threading
 import time
-from http.server import BaseHTTPRequestHandler, ThreadingHTTPServer
+
+import harness
 
 called = []
 
 
-class Services(BaseHTTPRequestHandler):
-    def reply(self, value):
-        # The program hangs up on a request that it has canceled.
-        with contextlib.suppress(ConnectionError):
-            self.send_response(200)
-            self.end_headers()
-            self.wfile.write(json.dumps(value).encode())
+class Services(harness.Services):
+    protocol_version = "HTTP/1.0"  # The other scripts keep their connections open.
 
-    def do_GET(self):
-        is_poll = self.path.startswith("/humidity")
-        answered = "bo" if "bo" in called else None
-        self.reply({"percent": 70, "age_seconds": 0} if is_poll else {"acknowledged_by": answered})
+    def humidity(self, room):
+        return 70
 
-    def do_PUT(self):
-        called.append(json.loads(self.rfile.read(int(self.headers["Content-Length"])))["to"])
-        self.reply({})
+    def place_call(self, alarm, step, call):
+        called.append(call["to"])
 
-    def log_message(self, *_):
-        pass
+    def acknowledged_by(self, alarm):
+        return "bo" if "bo" in called else None
+
+
+def is_done():
+    return called == ["ann", "bo"]
 
 
 def socket_pair():
@@ -49,36 +42,16 @@ def fill(writer):
     os.set_blocking(writer, True)
 
 
-server = ThreadingHTTPServer(("127.0.0.1", 0), Services)
-threading.Thread(target=server.serve_forever, daemon=True).start()
-url = f"http://127.0.0.1:{server.server_port}"
-
-with open("stuck.json", "w") as config:
-    room = {"name": "paper", "low": 45, "high": 55, "call": ["ann", "bo"]}
-    json.dump({"rooms": [room], "poll_seconds": 0.1, "acknowledge_seconds": 0.2}, config)
+room = {"name": "paper", "low": 45, "high": 55, "call": ["ann", "bo"]}
+config = harness.write_config([room], poll_seconds=0.1, acknowledge_seconds=0.2)
+url = harness.serve(Services)
 
 for make_stream in [os.pipe, socket_pair, pty.openpty]:
+    print("with a full stream from", make_stream.__name__)
     called.clear()
     reader, writer = make_stream()
     fill(writer)
-    worker = subprocess.Popen(
-        [os.environ["PROGRAM"], "stuck.json"],
-        env={**os.environ, "SENSOR_URL": url, "PAGER_URL": url},
-        stdout=subprocess.PIPE,
-        stderr=writer,
-        text=True,
+    report = harness.report_when(
+        is_done, config=config, url=url, log=writer, seconds=10, seconds_to_stop=4
     )
-
-    try:
-        deadline = time.monotonic() + 10
-        while called != ["ann", "bo"]:
-            assert time.monotonic() < deadline, (make_stream.__name__, called)
-            time.sleep(0.05)
-
-        worker.send_signal(signal.SIGTERM)
-        report, _ = worker.communicate(timeout=4)
-    finally:
-        worker.kill()
-
-    assert worker.returncode == 0, (make_stream.__name__, worker.returncode)
     assert report.startswith("Open alarms: 1\n- paper: 70%"), report
