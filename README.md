@@ -1,29 +1,52 @@
 # Gallery climate alarm escalator
 
-Watches the humidity of a museum's treatment rooms. When a room leaves its range, it calls that
-room's conservators in order until one acknowledges or the room recovers.
+Air that's too damp or too dry can do lasting harm to the artworks in a museum's treatment rooms. This
+program is a worker that keeps running and watches the humidity of those rooms. When a room leaves its
+safe range, the worker opens an *alarm*, and calls that room's conservators in order until one of them
+acknowledges or the room recovers. It reads the rooms from a sensor service, and places its calls
+through a paging service, the *pager*.
 
-## Running it
-`stet build` writes tmp/main, and `stet release` writes a folder to ship, out/. Save this as
-rooms.json:
+## Trying it
+You need `stet` and Python 3, but neither of the services. Run these commands in the project's folder:
+
+    stet build
+    python3 example/demo.py tmp/main
+
+The demo starts fakes of both services, and runs the worker with the config in example/rooms.json:
 
 ```json
 {
   "rooms": [
-    {
-      "name": "paper", "low": 45, "high": 55, "call": ["ann", "bo", "cy"],
-      "delay_seconds": 300, "hold_seconds": 3600, "danger_low": 35, "danger_high": 65,
-      "settle_seconds": 120
-    },
-    {"name": "paintings", "low": 40, "high": 60, "call": ["di", "ann"]}
+    {"name": "paintings", "low": 40, "high": 60, "call": ["di", "ann"]},
+    {"name": "paper", "low": 45, "high": 55, "call": ["ann", "bo", "cy"]}
   ],
-  "acknowledge_seconds": 180
+  "poll_seconds": 0.5,
+  "acknowledge_seconds": 3
 }
 ```
 
-    SENSOR_URL=http://127.0.0.1:8001 PAGER_URL=http://127.0.0.1:8002 tmp/main rooms.json
+The paintings room gets too dry and recovers. Then the paper room gets too damp, ann doesn't answer, and
+bo does. After about six seconds, the demo stops the worker. You'll see its log and then its report,
+with a random ID in place of `ID`:
 
-If the paging service needs a bearer token, set PAGER_TOKEN. PAGER_URL then has to be https or local.
+    rooms to watch: 2
+    "paintings": 35%, out of range, so calls start from the top
+    "paintings": called di
+    "paintings": 50%, back in range, so calls are canceled
+    "paper": 60%, out of range, so calls start from the top
+    "paper": called ann
+    "paper": called bo
+    "paper": acknowledged by bo
+    Open alarms: 1
+    - paper: 60% (safe is 45% to 55%), open for 0 min, acknowledged by "bo" (alarm ID)
+
+## Running it
+`stet release` writes a folder to ship, out/. Set SENSOR_URL and PAGER_URL to the addresses of your own
+[services](#the-services), and run `out/main CONFIG`, where CONFIG is a file like the one above. If the
+pager needs a bearer token, set PAGER_TOKEN. PAGER_URL then has to be https or local.
+
+Each room has a `name`, a safe range from `low` to `high` percent, and the people to `call`, in order.
+These settings go beside `rooms`, and apply to all of them:
 
 | Setting | Default | Meaning |
 |-|-|-|
