@@ -39,15 +39,15 @@
   too damp to too dry with no safe reading between is the same alarm.
 - A safe reading counts only if it's fresh and was measured after all of the alarm's bad ones. Its age
   is counted back from when it was asked for, so a slow reply looks older.
-- A reply whose percentage is missing, isn't a number, or is "NaN" or "Infinity" is silence. So is one
-  that isn't JSON, even if only its age is a bare `NaN`.
+- A reply whose percentage is missing, isn't a number, or is "NaN" or "Infinity" is silence.
 - An age in quotes, even "3" or "Infinity", isn't a number. Nor is one that's too large for a float.
 - The log gives a silent sensor's age, even a negative one. It says "no usable age" for one that isn't a
   number, is below about -36,000 years, or is exactly -1,000,000,000 seconds.
 
 ### Calls and relapses
-- Each retry and each next call waits for a check for an acknowledgment, so a slow check delays it. If
-  acknowledgments can't be read, the calls go on as if there were none.
+- Each retry and each next call waits for a check for an acknowledgment that was sent once the wait was
+  over, so a slow check delays it. If acknowledgments can't be read, the calls go on as if there were
+  none.
 - An attempt counts as failed if it stalls, is refused or is cut short by a recovery. One that rang but
   was never confirmed has failed too, and isn't owed a fifth of the time.
 - The grace period runs from the reading that showed the recovery.
@@ -58,7 +58,7 @@
 ### Acknowledgments
 - Any name that isn't blank counts, even if that person's turn has passed or they aren't on the call
   list. The alarm stays open.
-- A recovery makes no last check for an acknowledgment, so one given since the last check isn't seen.
+- The pager isn't asked about an alarm while it's delayed or held.
 - When an acknowledgment is seen, it's judged by the alarm's last bad reading alone. If that's dangerous
   on a side that it doesn't cover, it's dropped at once, even if the sensor is now silent or the room is
   settling. Danger that a milder bad reading has replaced doesn't drop it.
@@ -86,6 +86,7 @@
 
 ### The log and the shutdown
 - If nobody reads the log, up to 1 MiB of it waits in memory, and later lines are dropped and counted.
+  But if standard error can't be opened as a stream, a write to it does block.
 - A shutdown sends all the waiting cancellations at once and gives them 2 seconds. It then gives the log
   1 second before the report. It leaves an open alarm's calls ringing.
 - The report's warnings come room by room, in the config's order.

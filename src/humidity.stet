@@ -1,6 +1,6 @@
 // What a humidity reading says about a room.
 //
-// Doubt is settled in the artworks' favor: a reading that's out of range counts however old it is,
+// Doubt favors the artworks: a reading that's out of range counts however old it is,
 // while a safe one has to be fresh.
 
 // A measured humidity, in percent. It has no bounds, since a sensor that's wet can read over 100,
